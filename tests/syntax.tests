@@ -1,0 +1,36 @@
+import anyorder { ParseError, Term, parse }
+
+test "each kind of term is read" {
+  expect parse(" + ( 1.5,π , f(), ?x, ?xs*, ?ys+ )\n") == :apply("+", [
+    :atom("1.5"),
+    :atom("π"),
+    :apply("f", []),
+    :variable("x", :single),
+    :variable("xs", :run),
+    :variable("ys", :nonempty_run),
+  ])
+}
+
+test "an odd name is written in quotes" {
+  text = `"a b"("", "say ""hi""", ?"x*"*, *)`
+  expect parse(text)
+    == :apply("a b", [:atom(""), :atom(`say "hi"`), :variable("x*", :run), :atom("*")])
+  expect "{parse(text)}" == text
+}
+
+test "text that isn't one term is refused" {
+  text =
+    each("", "f(", "f(a", "f(a,)", "f(,a)", "f(a b)", "a b", "f(a))", "?", "? x", "?f(a)", `"a`)
+  expect parse(text) fails ParseError { .. }
+}
+
+test "an error says where it is" {
+  expect parse("f(a,\n  b c)") fails ParseError { line: 2, column: 5, .. }
+}
+
+test "any term is read back as it was written" (term: Term) { expect parse("{term}") == term }
+
+test "a term may be very deep" {
+  text = "s(".repeat(50_000) + "0" + ")".repeat(50_000)
+  expect "{parse(text)}" == text
+}
