@@ -3,11 +3,13 @@
 pub module
 
 import scan
+import ./laws
 import ./syntax
 import ./term
 
 pub type Term = term.Term
 pub type Kind = term.Kind
+pub type Laws = laws.Laws
 pub type ParseError = scan.ParseError
 
 // Reads a term such as `plus(a, times(2, ?x), ?rest*)`. Printing a term gives text that this reads.
