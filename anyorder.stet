@@ -3,6 +3,7 @@
 pub module
 
 import scan
+import ./bindings
 import ./laws
 import ./syntax
 import ./term
@@ -10,6 +11,9 @@ import ./term
 pub type Term = term.Term
 pub type Kind = term.Kind
 pub type Laws = laws.Laws
+pub type Bindings = bindings.Bindings
+pub type Value = bindings.Value
+pub type BadVariable = bindings.BadVariable
 pub type ParseError = scan.ParseError
 
 // Reads a term such as `plus(a, times(2, ?x), ?rest*)`. Printing a term gives text that this reads.
