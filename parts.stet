@@ -1,0 +1,42 @@
+// A pattern as a list of its distinct subterms, which are its parts. A variable that's repeated is
+// one part, and so is any other subterm.
+
+import ./catalog { Catalog }
+import ./laws { Laws }
+import ./room { Room }
+import ./term { Head, Token }
+
+// A position in the list of parts. A part comes after its arguments.
+internal type PartId = Size
+
+internal data Part {
+  head: Head,
+  arguments: List<PartId> = [],
+  is_associative: Bool = false,
+  is_commutative: Bool = false,
+}
+
+// Returns the parts of a flat outline. The last is the whole pattern.
+internal fn parts_of(tokens: [Token], laws: Laws) -> List<Part> {
+  (catalog, _) = Catalog.of(tokens, laws)
+  catalog.nodes.map(node => Part {
+    head: node.head,
+    arguments: node.arguments.map(id => PartId(Int(id))),
+    is_associative: laws.ignores_grouping(node.head),
+    is_commutative: laws.ignores_order(node.head),
+  })
+}
+
+internal fn Part.is_variable(self) -> Bool { @head is :variable(_, _) }
+internal fn Part.is_run(self) -> Bool { @head is :variable(_, :run | :nonempty_run) }
+
+// How many of `parent`'s arguments this part can take. Under an associative operator, a single
+// variable can take several as a group.
+internal fn Part.room_in(self, parent: Part) -> Room {
+  match @head {
+    :variable(_, :run) => Room { least: 0, flexible: 1 }
+    :variable(_, :nonempty_run) => Room { least: 1, flexible: 1 }
+    :variable(_, :single) if parent.is_associative => Room { least: 1, flexible: 1 }
+    :variable(_, :single) | :atom(_) | :operator(_) => Room { least: 1 }
+  }
+}

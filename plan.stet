@@ -1,0 +1,232 @@
+// Decides the order in which a pattern's parts are matched. The order is the same for every
+// subject, so it's worked out once, as a list of steps for the machine.
+//
+// Whatever is forced comes first, anywhere in the pattern. Only when nothing is forced does the
+// plan make a choice, and it takes the kind that's likely to rule out the most for the least work.
+
+import ./parts { Part, PartId }
+import ./room { Room }
+
+// A step can rely on what the steps before it have captured. The arguments that are still to be
+// matched are kept in numbered spans.
+internal type Step =
+  // Checks the head of the term that a part captured, and puts its arguments in a span.
+  | open_span(Open)
+  // Finds the subterm that a part has to equal, now that all of its arguments are known.
+  | look_up(PartId)
+  // Finds a part whose value is known.
+  | find(Cut)
+  // Gives a part one argument.
+  | take_one(Cut)
+  // Gives a variable any number of arguments, from one end of the span.
+  | stretch(Cut)
+
+internal data Open { part: PartId, room: Room, slot: Size }
+
+// Places a part in a span of `parent`'s arguments, which leaves a span on each side of it.
+internal data Cut { part: PartId, parent: PartId, span: Size, before: Side, after: Side }
+internal data Side { room: Room, span: Size }
+
+internal data Plan { parts: List<Part>, root: PartId, steps: List<Step> = [], span_count: Size = 0 }
+
+// Some of `parent`'s arguments that no step has placed yet, and the slot that they have to fill.
+data Pending { parent: PartId, parts: Deque<PartId>, room: Room, slot: Size }
+
+type Planner {
+  plan: Plan,
+  pending: List<Pending> = [],
+  is_known: List<Bool>,
+  // For each part, the parts that it's an argument of, once for each time that it appears.
+  parents: List<List<PartId>>,
+  // For each part, how many of its arguments aren't known yet.
+  unknown_counts: List<Size>,
+}
+
+// The kinds of choice, in the order that they're made. A variable that appears only once accepts
+// anything, so it waits until all that could fail has passed.
+type Priority = last_in_place | known_value | application | repeated_variable | lone_variable
+
+// Which pending list to choose in, and which of its parts to place.
+data Choice { priority: Priority, list: Size, at: Size }
+
+internal fn Plan.new(take parts: List<Part>, root: PartId) -> Plan {
+  var parents = List<List<PartId>>.filled(parts.size, [])
+  for id, part in parts {
+    for argument in part.arguments { parents[argument].push(id) }
+  }
+
+  var planner = Planner {
+    is_known: List.filled(parts.size, false),
+    parents,
+    unknown_counts: parts.map(part => part.arguments.size),
+    plan: Plan { parts, root },
+  }
+
+  planner.capture(root)
+  planner.look_up_leaves()
+  loop {
+    planner.place_forced_parts()
+    if planner.pending.is_empty() { return planner.plan }
+    planner.choose(planner.best_choice())
+  }
+}
+
+fn Planner.room_of(self, part: PartId, parent: PartId) -> Room {
+  @plan.parts[part].room_in(@plan.parts[parent])
+}
+
+fn Planner.total_room(self, parts: Deque<PartId>, parent: PartId) -> Room {
+  var room = Room {}
+  for part in parts { room = room.plus(@room_of(part, parent)) }
+  room
+}
+
+fn Planner.new_span(edit self) -> Size {
+  @plan.span_count += 1
+  @plan.span_count - 1
+}
+
+fn Planner.add_pending(edit self, take pending: Pending) {
+  if not pending.parts.is_empty() { @pending.push(pending) }
+}
+
+// Follows a step that gave a part its value. Unless it's a variable, the value has to be checked.
+fn Planner.capture(edit self, part: PartId) {
+  if not @plan.parts[part].is_variable() { @open(part) }
+  @learn(part)
+}
+
+fn Planner.open(edit self, part: PartId) {
+  var parts = Deque<PartId>()
+  for argument in @plan.parts[part].arguments { parts.push_back(argument) }
+  room = @total_room(parts, part)
+  slot = @new_span()
+  @plan.steps.push(:open_span(Open { part, room, slot }))
+  @add_pending(Pending { parent: part, parts, room, slot })
+}
+
+// Marks a part as known, and looks up each part that this completes.
+fn Planner.learn(edit self, first: PartId) {
+  @is_known[first] = true
+  var learned: List<PartId> = [first]
+  while learned.pop() is some(part) {
+    for parent in @parents[part] {
+      @unknown_counts[parent] -= 1
+      if @unknown_counts[parent] > 0 or @is_known[parent] { continue }
+      @plan.steps.push(:look_up(parent))
+      @is_known[parent] = true
+      learned.push(parent)
+    }
+  }
+}
+
+// This leads to every part that has no variables, so a subject that lacks one is refused at once.
+fn Planner.look_up_leaves(edit self) {
+  for id in 0..@plan.parts.size {
+    part = @plan.parts[id]
+    if @is_known[id] or part.is_variable() or not part.arguments.is_empty() { continue }
+    @plan.steps.push(:look_up(id))
+    @learn(id)
+  }
+}
+
+fn Planner.place_forced_parts(edit self) {
+  loop {
+    step_count = @plan.steps.size
+    for pending in @pending.take() { @trim_span(pending) }
+    if @plan.steps.size == step_count { return }
+  }
+}
+
+// A part at either end of a span has only one place, as long as its width is known.
+fn Planner.trim_span(edit self, take pending: Pending) {
+  while pending.parts.first() is some(part) and @has_known_width(part, pending.parent) {
+    pending.parts.pop_front()
+    pending.room = pending.room.minus(@room_of(part, pending.parent))
+    pending.slot = @cut(pending, part, Room {}, pending.room).after.span
+  }
+
+  while pending.parts.last() is some(part) and @has_known_width(part, pending.parent) {
+    pending.parts.pop_back()
+    pending.room = pending.room.minus(@room_of(part, pending.parent))
+    pending.slot = @cut(pending, part, pending.room, Room {}).before.span
+  }
+
+  @add_pending(pending)
+}
+
+fn Planner.has_known_width(self, part: PartId, parent: PartId) -> Bool {
+  @is_known[part] or @room_of(part, parent).flexible == 0
+}
+
+fn Planner.cut(edit self, pending: Pending, part: PartId, before: Room, after: Room) -> Cut {
+  cut = Cut {
+    part,
+    parent: pending.parent,
+    span: pending.slot,
+    before: Side { room: before, span: @new_span() },
+    after: Side { room: after, span: @new_span() },
+  }
+
+  if @is_known[part] {
+    @plan.steps.push(:find(cut))
+  } else {
+    is_one = @has_known_width(part, pending.parent)
+    @plan.steps.push(if is_one { :take_one(cut) } else { :stretch(cut) })
+    @capture(part)
+  }
+
+  cut
+}
+
+fn Planner.best_choice(self) -> Choice {
+  choices = List.filled_by(@pending.size, list => @span_choice(list))
+  choices.min_by(choice => Int(choice.priority)) else panic("something is pending")
+}
+
+fn Planner.span_choice(self, list: Size) -> Choice {
+  parts = @pending[list].parts.map(part => part)
+  if parts.find_where(part => @is_known[part]) is some(at) {
+    return Choice { priority: :known_value, list, at }
+  }
+
+  if parts.find_where(part => not @plan.parts[part].is_variable()) is some(at) {
+    return Choice { priority: :application, list, at }
+  }
+
+  if parts.any(part => @is_repeated(part)) {
+    return Choice {
+      priority: if parts.size == 1 { :last_in_place } else { :repeated_variable },
+      list,
+      at: 0,
+    }
+  }
+
+  Choice { priority: :lone_variable, list, at: 0 }
+}
+
+fn Planner.is_repeated(self, part: PartId) -> Bool { @parents[part].size > 1 }
+
+fn Planner.choose(edit self, choice: Choice) {
+  pending = @pending.remove(choice.list)
+  var left = @split_span(pending, choice.at)
+  left.retain(each => not each.parts.is_empty())
+
+  // What's left keeps its place in line, so that lone variables are filled from left to right.
+  @pending.replace_range(choice.list, choice.list, left)
+}
+
+fn Planner.split_span(edit self, pending: Pending, at: Size) -> List<Pending> {
+  parent = pending.parent
+  var before = Deque<PartId>(), after = Deque<PartId>()
+  for i, part in pending.parts {
+    if i < at { before.push_back(part) }
+    if i > at { after.push_back(part) }
+  }
+
+  cut = @cut(pending, pending.parts[at], @total_room(before, parent), @total_room(after, parent))
+  [
+    Pending { parent, parts: before, room: cut.before.room, slot: cut.before.span },
+    Pending { parent, parts: after, room: cut.after.room, slot: cut.after.span },
+  ]
+}

@@ -1,0 +1,40 @@
+import ./laws { Laws }
+import ./parts { parts_of }
+import ./syntax
+
+// Describes each step of a pattern's plan by what it does, and the head of the part that it's
+// about.
+fn steps(pattern: Str) -> Text {
+  laws = Laws(associative: ["a"])
+  parts = parts_of(laws.flat_outline(syntax.parse(pattern)), laws)
+  plan = Plan(parts, parts.size - 1)
+  plan.steps
+    .map(step => {
+      (verb, part) = match step {
+        :open_span(open) => ("open", open.part)
+        :look_up(part) => ("look up", part)
+        :find(cut) => ("find", cut.part)
+        :take_one(cut) => ("take", cut.part)
+        :stretch(cut) => ("stretch", cut.part)
+      }
+
+      match parts[part].head {
+        :atom(name) | :operator(name) | :variable(name, _) => "{verb} {name}"
+      }
+    })
+    .join(", ")
+}
+
+test "a fixed part is placed before the runs around it" {
+  expect steps("f(?x*, ?y*, p, ?z*)")
+    == "open f, look up p, find p, stretch x, stretch y, stretch z"
+}
+
+test "a variable gets its value where there's no choice" {
+  expect steps("f(a(?x, ?y), ?y)") == "open f, take a, open a, take y, find y, stretch x"
+}
+
+test "a part whose variables are known is looked up" {
+  expect steps("f(?x, ?r*, g(?x), ?s*)")
+    == "open f, take x, look up g, find g, stretch r, stretch s"
+}
