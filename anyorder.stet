@@ -4,7 +4,9 @@ pub module
 
 import scan
 import ./bindings
+import ./budget
 import ./laws
+import ./pattern
 import ./syntax
 import ./term
 
@@ -14,7 +16,12 @@ pub type Laws = laws.Laws
 pub type Bindings = bindings.Bindings
 pub type Value = bindings.Value
 pub type BadVariable = bindings.BadVariable
+pub type Pattern = pattern.Pattern
+pub type Matches = pattern.Matches
+pub type OutOfBudget = budget.OutOfBudget
 pub type ParseError = scan.ParseError
+
+pub const default_budget = budget.default_budget
 
 // Reads a term such as `plus(a, times(2, ?x), ?rest*)`. Printing a term gives text that this reads.
 pub fn parse(text: Str) -> Term fails ParseError { term.from_outline(syntax.parse(text)) }

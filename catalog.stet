@@ -5,14 +5,18 @@
 // two ids doesn't depend on how the term was arranged, or on what else is in it.
 
 import ./laws { Laws }
-import ./term { Head, Term, Token, from_outline, pop_arguments }
+import ./term { Head, Token, pop_arguments }
 
 internal type Id = index of Catalog.nodes
 
 // The arguments of a commutative operator are sorted.
 internal data Node { height: Size, head: Head, arguments: List<Id> }
 
-internal type Catalog { internal readonly nodes: List<Node> }
+internal type Catalog {
+  internal readonly nodes: List<Node>,
+  // Each id at its own position, for `alone` to lend.
+  all_ids: List<Id>,
+}
 
 fn Node.is_before(self, other: Node) -> Bool {
   (@height, head_key(@head), @arguments[..])
@@ -29,7 +33,7 @@ fn head_key(head: Head) -> (Int, Str, Int) {
 
 // Returns the catalog of a flat outline, and the id of the subterm that starts at each token.
 internal fn Catalog.of(tokens: [Token], laws: Laws) -> (Catalog, List<Id>) {
-  var catalog = Catalog { nodes: [] }
+  var catalog = Catalog { nodes: [], all_ids: [] }
   var ids = List<Id?>.filled(tokens.size, none)
   for height, level in levels(tokens) {
     var nodes = level.map(subterm => {
@@ -41,8 +45,12 @@ internal fn Catalog.of(tokens: [Token], laws: Laws) -> (Catalog, List<Id>) {
 
     nodes.sort_with((a, b) => a.1.is_before(b.1))
     for (at, node) in take nodes {
-      if catalog.nodes.last() != node { catalog.nodes.push(node) }
-      ids[at] = Id.at(catalog.nodes, catalog.nodes.size - 1)
+      if catalog.nodes.last() != node {
+        catalog.nodes.push(node)
+        catalog.all_ids.push(Id.at(catalog.nodes, catalog.nodes.size - 1))
+      }
+
+      ids[at] = catalog.all_ids.last()
     }
   }
 
@@ -67,7 +75,18 @@ fn levels(tokens: [Token]) -> List<List<Subterm>> {
   by_height
 }
 
-internal fn Catalog.term(self, root: Id) -> Term {
+// Returns the id of the subterm with this head and these arguments, if there is one.
+internal fn Catalog.find(self, head: Head, take arguments: List<Id>) -> Id? {
+  height = arguments.map(id => @nodes[id].height + 1).max() else 0
+  wanted = Node { height, head, arguments }
+  id = try @all_ids.get(@nodes.partition_point(node => node.is_before(wanted)))
+  if @nodes[id] == wanted { id } else { none }
+}
+
+// Returns a list of just this id, without allocating.
+internal fn Catalog.alone(self, id: Id) -> [Id] { @all_ids[Int(id)..Int(id) + 1] }
+
+internal fn Catalog.outline(self, root: Id) -> List<Token> {
   var tokens = List<Token>(), waiting: List<Id> = [root]
   while waiting.pop() is some(id) {
     node = @nodes[id]
@@ -75,5 +94,5 @@ internal fn Catalog.term(self, root: Id) -> Term {
     for argument in reverse node.arguments { waiting.push(argument) }
   }
 
-  from_outline(tokens)
+  tokens
 }

@@ -23,7 +23,7 @@ pub fn Laws.flatten(self, term: Term) -> Term { from_outline(@flat_outline(term.
 // them the same, so the result also suits a Map's key.
 pub fn Laws.normalize(self, term: Term) -> Term {
   (catalog, ids) = Catalog.of(@flat_outline(term.outline()), self)
-  catalog.term(ids[0])
+  from_outline(catalog.outline(ids[0]))
 }
 
 // Returns whether two terms are equal up to the laws.

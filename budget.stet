@@ -1,0 +1,25 @@
+// Limits how much work a search does.
+
+// This many steps take well under a second.
+pub const default_budget = 10_000_000
+
+// The search stopped before it could tell whether there's another match.
+pub data OutOfBudget {}
+
+OutOfBudget is Shown {
+  fn text(self) -> Text {
+    "the search used up its budget, so there may be more matches"
+  }
+}
+
+internal data Budget { left: Size }
+
+// Pays for starting one more move of a search.
+internal fn Budget.begin_move(edit self) fails OutOfBudget {
+  if @left == 0 { fail OutOfBudget {} }
+  @left -= 1
+}
+
+// Pays for the terms that a move has looked at or copied. A move that has begun is allowed to
+// finish even if it costs more than is left, so any budget above 0 takes a search forward.
+internal fn Budget.spend(edit self, steps: Size) { @left = max(@left - steps, 0) }

@@ -1,0 +1,76 @@
+// What each part of a pattern has captured from the subject, in the match that's being tried.
+
+import ./bindings { Value }
+import ./budget { Budget }
+import ./catalog { Catalog, Id }
+import ./parts { Part, PartId }
+import ./term { Term, from_outline }
+
+// The arguments of the subterm `owner` from `start` up to `end`.
+internal data Span { owner: Id, start: Size, end: Size }
+
+internal fn Span.size(self) -> Size { @end - @start }
+
+internal fn Span.arguments(self, catalog: Catalog) -> [Id] {
+  from catalog
+
+  catalog.nodes[@owner].arguments[@start..@end]
+}
+
+// `owner` is the subterm that the arguments were taken from. If a single variable has captured
+// several of them, its value is the owner's operator applied to those.
+internal type Capture = nothing | one(Id) | span(Span)
+
+internal fn Capture.arguments(self, catalog: Catalog) -> [Id] {
+  match self {
+    :one(id) => catalog.alone(id)
+    :span(span) => span.arguments(catalog)
+    :nothing => panic("the plan captures a part before it uses it")
+  }
+}
+
+fn Capture.owner(self) -> Id {
+  match self {
+    :span(span) => span.owner
+    :nothing | :one(_) => panic("only a capture of several arguments is asked for its owner")
+  }
+}
+
+// Returns the arguments that `parent` has to have where `part` appears in it, given that this is
+// the part's capture. Returns none if that would be a term which isn't in the subject.
+internal fn Capture.arguments_in(
+  self,
+  part: Part,
+  parent: Part,
+  catalog: Catalog,
+  edit budget: Budget,
+) -> [Id]? {
+  from self, catalog
+
+  captured = @arguments(catalog)
+  if part.is_run() { return captured }
+
+  if captured is [id] {
+    node = catalog.nodes[id]
+    is_group = parent.is_associative and node.head == parent.head and node.arguments.size > 1
+    return if is_group { node.arguments[..] } else { captured }
+  }
+
+  operator = catalog.nodes[@owner()].head
+  if operator == parent.head { return captured }
+  budget.spend(captured.size)
+  catalog.alone(try catalog.find(operator, copy captured))
+}
+
+// Returns the value of the variable `part`, given that this is its capture.
+internal fn Capture.value(self, part: Part, catalog: Catalog, edit budget: Budget) -> Value {
+  var terms = @arguments(catalog).map(id => {
+    outline = catalog.outline(id)
+    budget.spend(outline.size)
+    from_outline(outline)
+  })
+
+  if part.is_run() { return :run(terms) }
+  if terms.size == 1 { return :term(terms.remove(0)) }
+  :term(catalog.nodes[@owner()].head.with_arguments(terms))
+}

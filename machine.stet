@@ -1,0 +1,180 @@
+// Runs a plan on a subject, by backtracking. All of its state is data, so it can stop after a match
+// or when its budget runs out, and go on later.
+//
+// No record is kept of earlier matches. Each step's choices give different values to some part, and
+// a part's value follows from the bindings, so two paths can't end in the same bindings.
+
+import ./bindings { Bindings }
+import ./budget { Budget, OutOfBudget }
+import ./captures { Capture, Span }
+import ./catalog { Catalog, Id }
+import ./parts { PartId }
+import ./plan { Cut, Open, Plan }
+import ./room { divide }
+
+// How one of a step's choices went. After `:rejected`, the step may have other choices.
+type Outcome = accepted | rejected | no_more_choices
+
+internal type Machine {
+  plan: Frozen<Plan>,
+  internal readonly catalog: Catalog,
+  captures: List<Capture>,
+  spans: List<Span?>,
+  // For each step that has been reached, the number of the choice to try next. It's one longer than
+  // the plan when a match is complete, and empty when the search is over.
+  trail: List<Size> = [],
+}
+
+internal fn Machine.new(take plan: Frozen<Plan>, take catalog: Catalog) -> Machine {
+  Machine {
+    captures: List.filled(plan.parts.size, :nothing),
+    spans: List.filled(plan.span_count, none),
+    plan,
+    catalog,
+  }
+}
+
+// Begins a search for the matches of one subterm.
+internal fn Machine.start(edit self, subject: Id) {
+  require @is_finished()
+
+  @captures[@plan.root] = :one(subject)
+  @trail.push(0)
+}
+
+internal fn Machine.is_finished(self) -> Bool { @trail.is_empty() }
+
+// Moves on to the next match, and returns false if there are no more.
+internal fn Machine.advance(edit self, edit budget: Budget) -> Bool fails OutOfBudget {
+  while not @is_finished() {
+    budget.begin_move()
+    at = @trail.size - 1
+    if at == @plan.steps.size {
+      @trail.pop()
+      return true
+    }
+
+    choice = @trail[at]
+    @trail[at] += 1
+    match @try_choice(at, choice, edit budget) {
+      :accepted => @trail.push(0)
+      :rejected => {}
+      :no_more_choices => @trail.pop()
+    }
+  }
+
+  false
+}
+
+// Returns the bindings of the match that `advance` has just found.
+internal fn Machine.bindings(self, edit budget: Budget) -> Bindings {
+  var bindings = Bindings {}
+  for id in 0..=@plan.root {
+    part = @plan.parts[id]
+    if part.head is :variable(name, _) {
+      bindings.values[name] = @captures[id].value(part, @catalog, edit budget)
+    }
+  }
+
+  bindings
+}
+
+fn Machine.try_choice(edit self, at: Size, choice: Size, edit budget: Budget) -> Outcome {
+  match @plan.steps[at] {
+    :open_span(open) => only_choice(choice == 0 and @open_span(open))
+    :look_up(part) => only_choice(choice == 0 and @look_up(part, edit budget))
+    :find(cut) => @find(cut, choice, edit budget)
+    :take_one(cut) => @take_one(cut, choice)
+    :stretch(cut) => @stretch(cut, choice)
+  }
+}
+
+fn only_choice(is_accepted: Bool) -> Outcome {
+  if is_accepted { :accepted } else { :no_more_choices }
+}
+
+// Returns the term that the part captured, if it has the right head and number of arguments.
+fn Machine.term_to_open(self, open: Open) -> Id? {
+  id = @captures[open.part].arguments(@catalog)[0]
+  node = @catalog.nodes[id]
+  if node.head == @plan.parts[open.part].head and open.room.fits(node.arguments.size) {
+    id
+  } else {
+    none
+  }
+}
+
+fn Machine.open_span(edit self, open: Open) -> Bool {
+  owner = @term_to_open(open) else return false
+  @spans[open.slot] = Span { owner, start: 0, end: @catalog.nodes[owner].arguments.size }
+  true
+}
+
+fn Machine.known_arguments(self, part: PartId, parent: PartId, edit budget: Budget) -> [Id]? {
+  from self
+
+  @captures[part].arguments_in(@plan.parts[part], @plan.parts[parent], @catalog, edit budget)
+}
+
+fn Machine.look_up(edit self, id: PartId, edit budget: Budget) -> Bool {
+  part = @plan.parts[id]
+  var arguments = List<Id>()
+  for argument in part.arguments {
+    known = @known_arguments(argument, id, edit budget) else return false
+    budget.spend(1 + known.size)
+    arguments.extend(known)
+  }
+
+  if part.is_commutative { arguments.sort() }
+  @captures[id] = :one(@catalog.find(part.head, arguments) else return false)
+  true
+}
+
+fn Machine.span(self, cut: Cut) -> Span { @spans[cut.span] else panic("an earlier step made it") }
+
+// Returns one of the places for a part of this width, counting from the left, that leave the right
+// amount of room on each side.
+fn Machine.place(self, cut: Cut, width: Size, choice: Size) -> Span? {
+  span = @span(cut)
+  if width > span.size() { return none }
+  (least, most) = divide(span.size() - width, cut.before.room, cut.after.room)
+  if least + choice > most { return none }
+  start = span.start + least + choice
+  Span { ..span, start, end: start + width }
+}
+
+fn Machine.keep_sides(edit self, cut: Cut, place: Span) {
+  span = @span(cut)
+  @spans[cut.before.span] = Span { ..span, end: place.start }
+  @spans[cut.after.span] = Span { ..span, start: place.end }
+}
+
+fn Machine.find(edit self, cut: Cut, choice: Size, edit budget: Budget) -> Outcome {
+  wanted = @known_arguments(cut.part, cut.parent, edit budget) else return :no_more_choices
+  place = @place(cut, wanted.size, choice) else return :no_more_choices
+  for i, id in place.arguments(@catalog) {
+    budget.spend(1)
+    if id != wanted[i] { return :rejected }
+  }
+
+  @keep_sides(cut, place)
+  :accepted
+}
+
+fn Machine.take_one(edit self, cut: Cut, choice: Size) -> Outcome {
+  place = @place(cut, 1, choice) else return :no_more_choices
+  @captures[cut.part] = :span(place)
+  @keep_sides(cut, place)
+  :accepted
+}
+
+// The choices go from the fewest arguments to the most.
+fn Machine.stretch(edit self, cut: Cut, choice: Size) -> Outcome {
+  room = @plan.parts[cut.part].room_in(@plan.parts[cut.parent])
+  (least, most) = divide(@span(cut).size(), room, cut.before.room.plus(cut.after.room))
+  if least + choice > most { return :no_more_choices }
+  place = @place(cut, least + choice, 0) else panic("the width leaves enough room")
+  @captures[cut.part] = :span(place)
+  @keep_sides(cut, place)
+  :accepted
+}
