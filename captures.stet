@@ -4,6 +4,7 @@ import ./bindings { Value }
 import ./budget { Budget }
 import ./catalog { Catalog, Id }
 import ./parts { Part, PartId }
+import ./shares { Shares }
 import ./term { Term, from_outline }
 
 // The arguments of the subterm `owner` from `start` up to `end`.
@@ -17,14 +18,15 @@ internal fn Span.arguments(self, catalog: Catalog) -> [Id] {
   catalog.nodes[@owner].arguments[@start..@end]
 }
 
-// `owner` is the subterm that the arguments were taken from. If a single variable has captured
-// several of them, its value is the owner's operator applied to those.
-internal type Capture = nothing | one(Id) | span(Span)
+// If a single variable has captured several arguments, its value is their operator applied to them.
+// A share says which subterm it was taken from, and keeps the shares that are still to be tried.
+internal type Capture = nothing | one(Id) | span(Span) | share(Id, Shares<Id>)
 
 internal fn Capture.arguments(self, catalog: Catalog) -> [Id] {
   match self {
     :one(id) => catalog.alone(id)
     :span(span) => span.arguments(catalog)
+    :share(_, shares) => shares.current
     :nothing => panic("the plan captures a part before it uses it")
   }
 }
@@ -32,6 +34,7 @@ internal fn Capture.arguments(self, catalog: Catalog) -> [Id] {
 fn Capture.owner(self) -> Id {
   match self {
     :span(span) => span.owner
+    :share(owner, _) => owner
     :nothing | :one(_) => panic("only a capture of several arguments is asked for its owner")
   }
 }

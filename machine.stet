@@ -4,13 +4,15 @@
 // No record is kept of earlier matches. Each step's choices give different values to some part, and
 // a part's value follows from the bindings, so two paths can't end in the same bindings.
 
+import ./bag { Bag }
 import ./bindings { Bindings }
 import ./budget { Budget, OutOfBudget }
 import ./captures { Capture, Span }
 import ./catalog { Catalog, Id }
 import ./parts { PartId }
-import ./plan { Cut, Open, Plan }
+import ./plan { Cut, Open, Pick, Plan, Remove, Share }
 import ./room { divide }
+import ./shares { Shares }
 
 // How one of a step's choices went. After `:rejected`, the step may have other choices.
 type Outcome = accepted | rejected | no_more_choices
@@ -20,6 +22,7 @@ internal type Machine {
   internal readonly catalog: Catalog,
   captures: List<Capture>,
   spans: List<Span?>,
+  bags: List<Bag<Id>>,
   // For each step that has been reached, the number of the choice to try next. It's one longer than
   // the plan when a match is complete, and empty when the search is over.
   trail: List<Size> = [],
@@ -29,6 +32,7 @@ internal fn Machine.new(take plan: Frozen<Plan>, take catalog: Catalog) -> Machi
   Machine {
     captures: List.filled(plan.parts.size, :nothing),
     spans: List.filled(plan.span_count, none),
+    bags: List.filled(plan.bag_count, Bag<Id>([])),
     plan,
     catalog,
   }
@@ -81,21 +85,29 @@ internal fn Machine.bindings(self, edit budget: Budget) -> Bindings {
 
 fn Machine.try_choice(edit self, at: Size, choice: Size, edit budget: Budget) -> Outcome {
   match @plan.steps[at] {
-    :open_span(open) => only_choice(choice == 0 and @open_span(open))
-    :look_up(part) => only_choice(choice == 0 and @look_up(part, edit budget))
+    :open_span(open) => accepted_if(choice == 0 and @open_span(open))
+    :look_up(part) => accepted_if(choice == 0 and @look_up(part, edit budget))
     :find(cut) => @find(cut, choice, edit budget)
     :take_one(cut) => @take_one(cut, choice)
     :stretch(cut) => @stretch(cut, choice)
+    :open_bag(open) => accepted_if(choice == 0 and @open_bag(open, edit budget))
+    :pick(pick) => @pick(pick, choice)
+    :share(share) if choice == 0 => @first_share(share, edit budget)
+    :share(share) => @next_share(share, edit budget)
+    :remove(remove) => @remove(remove, choice, edit budget)
   }
 }
 
-fn only_choice(is_accepted: Bool) -> Outcome {
+fn accepted_if(is_accepted: Bool) -> Outcome {
   if is_accepted { :accepted } else { :no_more_choices }
 }
 
+// Returns the one term that was captured by a part which isn't a variable.
+fn Machine.captured_term(self, part: PartId) -> Id { @captures[part].arguments(@catalog)[0] }
+
 // Returns the term that the part captured, if it has the right head and number of arguments.
 fn Machine.term_to_open(self, open: Open) -> Id? {
-  id = @captures[open.part].arguments(@catalog)[0]
+  id = @captured_term(open.part)
   node = @catalog.nodes[id]
   if node.head == @plan.parts[open.part].head and open.room.fits(node.arguments.size) {
     id
@@ -177,4 +189,57 @@ fn Machine.stretch(edit self, cut: Cut, choice: Size) -> Outcome {
   @captures[cut.part] = :span(place)
   @keep_sides(cut, place)
   :accepted
+}
+
+fn Machine.open_bag(edit self, open: Open, edit budget: Budget) -> Bool {
+  owner = @term_to_open(open) else return false
+  arguments = @catalog.nodes[owner].arguments
+  budget.spend(arguments.size)
+  @bags[open.slot] = Bag<Id>(arguments)
+  true
+}
+
+fn Machine.pick(edit self, pick: Pick, choice: Size) -> Outcome {
+  entry = @bags[pick.bag].entries.get(choice) else return :no_more_choices
+  if entry.count == 0 { return :rejected }
+  @captures[pick.part] = :one(entry.item)
+  :accepted
+}
+
+fn Machine.first_share(edit self, share: Share, edit budget: Budget) -> Outcome {
+  bag = @bags[share.bag]
+  budget.spend(bag.entries.size + bag.size())
+  var pool = List<Id>()
+  for entry in bag.entries { pool.grow_by(entry.count / share.times, entry.item) }
+
+  room = @plan.parts[share.part].room_in(@plan.parts[share.parent])
+  (least, most) = divide(bag.size(), room.times(share.times), share.others)
+  shares = Shares<Id>.first(pool, least.ceil_div(share.times), most.floor_div(share.times))
+  @captures[share.part] = :share(@captured_term(share.parent), shares else return :no_more_choices)
+  :accepted
+}
+
+fn Machine.next_share(edit self, share: Share, edit budget: Budget) -> Outcome {
+  :share(_, shares) = edit @captures[share.part] else panic("the first choice made the shares")
+  budget.spend(shares.current.size)
+  accepted_if(shares.advance())
+}
+
+// A removal has one choice. Being asked for another is its cue to put the arguments back.
+fn Machine.remove(edit self, remove: Remove, choice: Size, edit budget: Budget) -> Outcome {
+  if choice > 0 {
+    @bags[remove.bag].undo()
+    return :no_more_choices
+  }
+
+  parts = @plan.parts
+  wanted = @captures[remove.part].arguments_in(
+    parts[remove.part],
+    parts[remove.parent],
+    @catalog,
+    edit budget,
+  ) else return :no_more_choices
+  budget.spend(wanted.size)
+  edit bag = @bags[remove.bag]
+  if bag.remove(wanted) and remove.others.fits(bag.size()) { :accepted } else { :rejected }
 }

@@ -8,7 +8,7 @@ import ./parts { Part, PartId }
 import ./room { Room }
 
 // A step can rely on what the steps before it have captured. The arguments that are still to be
-// matched are kept in numbered spans.
+// matched are kept in numbered slots: spans if their order matters, and bags if it doesn't.
 internal type Step =
   // Checks the head of the term that a part captured, and puts its arguments in a span.
   | open_span(Open)
@@ -20,6 +20,14 @@ internal type Step =
   | take_one(Cut)
   // Gives a variable any number of arguments, from one end of the span.
   | stretch(Cut)
+  // Like `open_span`, for a commutative operator.
+  | open_bag(Open)
+  // Gives a part one of a bag's arguments, and leaves it in the bag.
+  | pick(Pick)
+  // Gives a variable any number of a bag's arguments, and leaves them in the bag.
+  | share(Share)
+  // Takes a part whose value is known out of a bag.
+  | remove(Remove)
 
 internal data Open { part: PartId, room: Room, slot: Size }
 
@@ -27,7 +35,20 @@ internal data Open { part: PartId, room: Room, slot: Size }
 internal data Cut { part: PartId, parent: PartId, span: Size, before: Side, after: Side }
 internal data Side { room: Room, span: Size }
 
-internal data Plan { parts: List<Part>, root: PartId, steps: List<Step> = [], span_count: Size = 0 }
+internal data Pick { part: PartId, bag: Size }
+
+// The variable appears in the bag `times` times, and the bag's other parts need `others`.
+internal data Share { part: PartId, parent: PartId, bag: Size, times: Size, others: Room }
+
+internal data Remove { part: PartId, parent: PartId, bag: Size, others: Room }
+
+internal data Plan {
+  parts: List<Part>,
+  root: PartId,
+  steps: List<Step> = [],
+  span_count: Size = 0,
+  bag_count: Size = 0,
+}
 
 // Some of `parent`'s arguments that no step has placed yet, and the slot that they have to fill.
 data Pending { parent: PartId, parts: Deque<PartId>, room: Room, slot: Size }
@@ -44,7 +65,14 @@ type Planner {
 
 // The kinds of choice, in the order that they're made. A variable that appears only once accepts
 // anything, so it waits until all that could fail has passed.
-type Priority = last_in_place | known_value | application | repeated_variable | lone_variable
+type Priority =
+  | last_in_place
+  | known_value
+  | application
+  | repeated_variable
+  | repeated_share
+  | lone_variable
+  | lone_share
 
 // Which pending list to choose in, and which of its parts to place.
 data Choice { priority: Priority, list: Size, at: Size }
@@ -86,6 +114,13 @@ fn Planner.new_span(edit self) -> Size {
   @plan.span_count - 1
 }
 
+fn Planner.new_bag(edit self) -> Size {
+  @plan.bag_count += 1
+  @plan.bag_count - 1
+}
+
+fn Planner.is_bag(self, pending: Pending) -> Bool { @plan.parts[pending.parent].is_commutative }
+
 fn Planner.add_pending(edit self, take pending: Pending) {
   if not pending.parts.is_empty() { @pending.push(pending) }
 }
@@ -100,8 +135,10 @@ fn Planner.open(edit self, part: PartId) {
   var parts = Deque<PartId>()
   for argument in @plan.parts[part].arguments { parts.push_back(argument) }
   room = @total_room(parts, part)
-  slot = @new_span()
-  @plan.steps.push(:open_span(Open { part, room, slot }))
+  is_bag = @plan.parts[part].is_commutative
+  slot = if is_bag { @new_bag() } else { @new_span() }
+  open = Open { part, room, slot }
+  @plan.steps.push(if is_bag { :open_bag(open) } else { :open_span(open) })
   @add_pending(Pending { parent: part, parts, room, slot })
 }
 
@@ -133,9 +170,23 @@ fn Planner.look_up_leaves(edit self) {
 fn Planner.place_forced_parts(edit self) {
   loop {
     step_count = @plan.steps.size
-    for pending in @pending.take() { @trim_span(pending) }
+    for pending in @pending.take() {
+      if @is_bag(pending) { @trim_bag(pending) } else { @trim_span(pending) }
+    }
+
     if @plan.steps.size == step_count { return }
   }
+}
+
+fn Planner.trim_bag(edit self, take pending: Pending) {
+  parent = pending.parent
+  for part in pending.parts.filter(part => @is_known[part]) {
+    pending.room = pending.room.minus(@room_of(part, parent))
+    @plan.steps.push(:remove(Remove { part, parent, bag: pending.slot, others: pending.room }))
+  }
+
+  pending.parts.retain(part => not @is_known[part])
+  @add_pending(pending)
 }
 
 // A part at either end of a span has only one place, as long as its width is known.
@@ -180,8 +231,38 @@ fn Planner.cut(edit self, pending: Pending, part: PartId, before: Room, after: R
 }
 
 fn Planner.best_choice(self) -> Choice {
-  choices = List.filled_by(@pending.size, list => @span_choice(list))
-  choices.min_by(choice => Int(choice.priority)) else panic("something is pending")
+  var choices = List<Choice>()
+  for list, pending in @pending {
+    if not @is_bag(pending) {
+      choices.push(@span_choice(list))
+      continue
+    }
+
+    is_last = pending.parts.all(part => part == pending.parts[0])
+    for at, part in pending.parts {
+      priority = @bag_priority(part, pending.parent, is_last) else continue
+      choices.push(Choice { priority, list, at })
+    }
+  }
+
+  choices.min_by(choice => Int(choice.priority)) else panic("a run only waits for a pending span")
+}
+
+// Returns none for a run that also appears where order matters. It has to get its value there,
+// since a bag can't say what order it's in.
+fn Planner.bag_priority(self, id: PartId, parent: PartId, is_last: Bool) -> Priority? {
+  part = @plan.parts[id]
+  if not part.is_variable() { return :application }
+  if part.is_run() and @parents[id].any(other => not @plan.parts[other].is_commutative) {
+    return none
+  }
+
+  is_one = @has_known_width(id, parent)
+  if not @is_repeated(id) {
+    return if is_one { :lone_variable } else { :lone_share }
+  }
+
+  if is_last { :last_in_place } else if is_one { :repeated_variable } else { :repeated_share }
 }
 
 fn Planner.span_choice(self, list: Size) -> Choice {
@@ -208,12 +289,28 @@ fn Planner.span_choice(self, list: Size) -> Choice {
 fn Planner.is_repeated(self, part: PartId) -> Bool { @parents[part].size > 1 }
 
 fn Planner.choose(edit self, choice: Choice) {
+  if @is_bag(@pending[choice.list]) {
+    part = @pending[choice.list].parts[choice.at]
+    @plan.steps.push(@bag_step(@pending[choice.list], part))
+    @capture(part)
+    return
+  }
+
   pending = @pending.remove(choice.list)
   var left = @split_span(pending, choice.at)
   left.retain(each => not each.parts.is_empty())
 
   // What's left keeps its place in line, so that lone variables are filled from left to right.
   @pending.replace_range(choice.list, choice.list, left)
+}
+
+fn Planner.bag_step(self, pending: Pending, part: PartId) -> Step {
+  parent = pending.parent
+  if @has_known_width(part, parent) { return :pick(Pick { part, bag: pending.slot }) }
+
+  times = pending.parts.count(each => each == part)
+  others = pending.room.minus(@room_of(part, parent).times(times))
+  :share(Share { part, parent, bag: pending.slot, times, others })
 }
 
 fn Planner.split_span(edit self, pending: Pending, at: Size) -> List<Pending> {

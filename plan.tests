@@ -5,7 +5,7 @@ import ./syntax
 // Describes each step of a pattern's plan by what it does, and the head of the part that it's
 // about.
 fn steps(pattern: Str) -> Text {
-  laws = Laws(associative: ["a"])
+  laws = Laws(associative: ["a", "ac"], commutative: ["ac"])
   parts = parts_of(laws.flat_outline(syntax.parse(pattern)), laws)
   plan = Plan(parts, parts.size - 1)
   plan.steps
@@ -16,6 +16,10 @@ fn steps(pattern: Str) -> Text {
         :find(cut) => ("find", cut.part)
         :take_one(cut) => ("take", cut.part)
         :stretch(cut) => ("stretch", cut.part)
+        :open_bag(open) => ("open", open.part)
+        :pick(pick) => ("pick", pick.part)
+        :share(share) => ("share", share.part)
+        :remove(remove) => ("remove", remove.part)
       }
 
       match parts[part].head {
@@ -37,4 +41,9 @@ test "a variable gets its value where there's no choice" {
 test "a part whose variables are known is looked up" {
   expect steps("f(?x, ?r*, g(?x), ?s*)")
     == "open f, take x, look up g, find g, stretch r, stretch s"
+}
+
+test "a bag loses its fixed parts before its variables share the rest" {
+  expect steps("ac(?r*, ?x, g(?x), p)")
+    == "open ac, look up p, remove p, pick g, open g, remove g, take x, remove x, share r, remove r"
 }

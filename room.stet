@@ -16,6 +16,10 @@ internal fn Room.minus(self, other: Room) -> Room {
   Room { least: @least - other.least, flexible: @flexible - other.flexible }
 }
 
+internal fn Room.times(self, count: Size) -> Room {
+  Room { least: @least * count, flexible: @flexible * count }
+}
+
 // Returns the least and the most that `first` can take of `total` arguments, if `second` has to
 // take the rest. The least is greater than the most if they can't be divided.
 internal fn divide(total: Size, first: Room, second: Room) -> (Int, Int) {

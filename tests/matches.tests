@@ -34,6 +34,36 @@ test "a repeated variable has one value" {
   expect matches("f(?x, ?x)", "f(p, q)") == ""
 }
 
+test "a commutative operator's arguments match in any order" {
+  expect matches("c(f(?x), ?y)", "c(q, f(p))") == `{x = p, y = q}`
+  expect matches("c(?x, ?y)", "c(q, p)") == `{x = p, y = q} {x = q, y = p}`
+  expect matches("c(?x, ?y)", "c(p, q, r)") == ""
+  expect matches("ac(?x, f(?x), ?r*)", "ac(q, ac(f(ac(p, q)), r), p)") == `{r = [r], x = ac(p, q)}`
+}
+
+test "equal arguments don't make a match appear twice" {
+  expect matches("c(?x, ?y)", "c(p, p)") == `{x = p, y = p}`
+  expect matches("ac(f(?x), f(?y))", "ac(f(p), f(p))") == `{x = p, y = p}`
+  expect matches("ac(?x, ?y)", "ac(p, p, p)") == `{x = p, y = ac(p, p)} {x = ac(p, p), y = p}`
+  expect matches("c(?r*)", "c(q, p, q)") == `{r = [p, q, q]}`
+}
+
+test "a variable that's repeated in a bag takes equal shares" {
+  expect matches("ac(?x, ?x)", "ac(p, q, q, p)") == `{x = ac(p, q)}`
+  expect matches("ac(?x, ?x)", "ac(p, q, q)") == ""
+}
+
+test "a run takes its order from where order matters" {
+  expect matches("f(c(?r*), f(?r*))", "f(c(p, q), f(q, p))") == `{r = [q, p]}`
+  expect matches("c(?r*, f(?r*, ?s*))", "c(p, q, f(q, p, r))") == `{r = [q, p], s = [r]}`
+}
+
+test "each appearance of a variable has to capture the same arguments" {
+  expect matches("f(?x, ac(?x, q))", "f(ac(p), ac(p, q))") == ""
+  expect matches("f(f(?r*), a(?r*))", "f(f(a(p, q), r), a(p, q, r))") == ""
+  expect matches("ac(?x, ?r*)", "p") == ""
+}
+
 test "a variable in the subject is a leaf" {
   expect matches("f(?x, ?y)", "f(?y, p)") == `{x = ?y, y = p}`
 }
