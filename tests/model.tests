@@ -1,6 +1,6 @@
-// A slow, plain model of the laws. It shares only its types with the package.
+// A slow, plain model of the laws and of matching. It shares only its types with the package.
 
-import anyorder { Laws, Term }
+import anyorder { Bindings, Laws, Term, Value }
 
 // Each operator is named for its laws: `a` is associative, `c` is commutative, `ac` and `ac2` are
 // both, and `f` is neither.
@@ -33,3 +33,96 @@ pub fn normal(term: Term) -> Term {
 }
 
 pub fn in_order(terms: [Term]) -> List<Term> { terms.sorted_by(term => "{term}") }
+
+// Tries every order of a commutative operator's arguments, and every way to cut them up. Returns a
+// description of each match.
+pub fn model_matches(pattern: Term, subject: Term) -> Set<Text> {
+  found = match_term(flat(pattern), normal(subject), Bindings {})
+  Set.of(found.map(bindings => describe(pattern, bindings)))
+}
+
+// Gives the same text for bindings that are equal up to the laws.
+pub fn describe(pattern: Term, bindings: Bindings) -> Text {
+  lines = bindings.values.map((name, value) => match value {
+    :term(term) => "{name} = {normal(term)}"
+    :run(terms) if has_order(pattern, name) => "{name} = {terms.map(normal)}"
+    :run(terms) => "{name} = {in_order(terms.map(normal))}"
+  })
+
+  lines.sorted().join("; ")
+}
+
+fn has_order(pattern: Term, run: Str) -> Bool {
+  :apply(operator, arguments) = pattern else return false
+  arguments.any(argument => match argument {
+    :variable(name, _) => name == run and not is_commutative(operator)
+    else => has_order(argument, run)
+  })
+}
+
+fn match_term(pattern: Term, subject: Term, so_far: Bindings) -> List<Bindings> {
+  match (pattern, subject) {
+    (:variable(name, _), _) => bind(name, :term(normal(subject)), so_far)
+    (:apply(operator, parts), :apply(other, arguments)) if operator == other => {
+      orders = if is_commutative(operator) { permutations(arguments) } else { [arguments] }
+      var found = List<Bindings>()
+      for order in orders {
+        for bindings in match_list(operator, parts, order, so_far) { found.push_unique(bindings) }
+      }
+
+      found
+    }
+    else => if pattern == subject { [so_far] } else { [] }
+  }
+}
+
+fn match_list(operator: Str, parts: [Term], arguments: [Term], so_far: Bindings) -> List<Bindings> {
+  part = parts.first() else return if arguments.is_empty() { [so_far] } else { [] }
+  var found = List<Bindings>()
+  for count in 0..=arguments.size {
+    for bindings in match_run(operator, part, arguments[..count], so_far) {
+      found.append(match_list(operator, parts[1..], arguments[count..], bindings))
+    }
+  }
+
+  found
+}
+
+fn match_run(operator: Str, part: Term, run: [Term], so_far: Bindings) -> List<Bindings> {
+  match part {
+    :variable(name, :run) => bind(name, :run(copy run), so_far)
+    :variable(name, :nonempty_run) if run.size > 0 => bind(name, :run(copy run), so_far)
+    :variable(_, :single) if run.size > 1 and is_associative(operator) =>
+      match_term(part, :apply(operator, copy run), so_far)
+    else => if run.size == 1 { match_term(part, run[0], so_far) } else { [] }
+  }
+}
+
+fn bind(name: Str, value: Value, so_far: Bindings) -> List<Bindings> {
+  var bindings = copy so_far
+  if bindings.values.get_or_insert(name, value) == value { [bindings] } else { [] }
+}
+
+fn permutations(terms: [Term]) -> List<List<Term>> {
+  if terms.is_empty() { return [[]] }
+  var all = List<List<Term>>()
+  for at, term in terms {
+    if terms[..at].has(term) { continue }
+    for rest in permutations(terms[..at] + terms[at + 1..]) { all.push([term] + rest) }
+  }
+
+  all
+}
+
+pub fn model_substitute(template: Term, bindings: Bindings) -> List<Term> {
+  match template {
+    :atom(_) => [template]
+    :apply(operator, arguments) => [
+      :apply(operator, arguments.flat_map(argument => model_substitute(argument, bindings))),
+    ]
+    :variable(name, _) => match bindings.values.get(name) else panic("each variable is bound") {
+      :term(term) => [term]
+      :run(terms) => terms
+    }
+  }
+}

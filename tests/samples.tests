@@ -1,8 +1,8 @@
 // Random terms over the model's operators. They use few names, so that subterms often repeat.
 
-import anyorder { Term }
+import anyorder { Bindings, Term }
 import random { Rng }
-import ./model { is_associative, is_commutative }
+import ./model { flat, model_substitute, is_associative, is_commutative }
 
 pub fn one_of(edit rng: Rng, names: [Str]) -> Text { names[rng.below(names.size)] }
 
@@ -30,4 +30,67 @@ pub fn rearranged(edit rng: Rng, term: Term) -> Term {
   }
 
   :apply(operator, arguments)
+}
+
+pub fn random_pattern(edit rng: Rng, depth: Int) -> Term {
+  operator = random_operator(edit rng)
+  count = if rng.below(10) == 0 { rng.below(5) } else { 2 + rng.below(2) }
+  :apply(operator, List.filled_by(count, _ => match rng.below(if depth > 0 { 10 } else { 6 }) {
+    0 => random_term(edit rng, 1)
+    1..=3 => :variable(one_of(edit rng, ["x", "x", "y", "z"]), :single)
+    4 => :variable(one_of(edit rng, ["r", "r", "s"]), :run)
+    5 => if rng.below(2) == 0 { :variable("r", :run) } else { :variable("n", :nonempty_run) }
+    else => random_pattern(edit rng, depth - 1)
+  }))
+}
+
+fn random_bindings(edit rng: Rng) -> Bindings {
+  var bindings = Bindings {}
+  for name in ["x", "y", "z"] { bindings.values[name] = :term(random_term(edit rng, 1)) }
+  for (name, least) in [("r", 0), ("s", 0), ("n", 1)] {
+    count = least + rng.below(3 - least)
+    bindings.values[name] = :run(List.filled_by(count, _ => random_term(edit rng, rng.below(2))))
+  }
+
+  bindings
+}
+
+// Returns a pattern and a subject that often matches it, and otherwise nearly does. They're small
+// enough for the model.
+pub fn random_problem(edit rng: Rng) -> (Term, Term) {
+  loop {
+    pattern = random_pattern(edit rng, 1 + rng.below(2))
+    var subject = model_substitute(pattern, random_bindings(edit rng))[0]
+    if rng.below(3) == 0 { subject = disturbed(edit rng, subject) }
+    if order_count(flat(subject)) <= 2000.0 { return (pattern, rearranged(edit rng, subject)) }
+  }
+}
+
+// Adds, drops or swaps an argument somewhere in the term.
+pub fn disturbed(edit rng: Rng, term: Term) -> Term {
+  :apply(operator, original) = term else return random_term(edit rng, 1)
+  var arguments = copy original
+  at = rng.below(arguments.size + 1)
+  if at == arguments.size {
+    arguments.push(random_term(edit rng, 1))
+  } else {
+    match rng.below(4) {
+      0 => arguments.remove(at)
+      1 => arguments.swap(at, 0)
+      else => arguments[at] = disturbed(edit rng, original[at])
+    }
+  }
+
+  :apply(operator, arguments)
+}
+
+// How many ways there are to order the arguments of all the term's commutative operators.
+fn order_count(term: Term) -> F64 {
+  :apply(operator, arguments) = term else return 1.0
+  var count = 1.0
+  for at, argument in arguments {
+    count *= order_count(argument) * if is_commutative(operator) { F64(at + 1) } else { 1.0 }
+  }
+
+  count
 }

@@ -1,0 +1,61 @@
+// Tries the rules in NOTES.md on random patterns and subjects.
+
+import anyorder { Bindings, Pattern }
+import random
+import ./model { describe, model_matches, model_substitute, normal, test_laws }
+import ./samples { random_problem, rearranged }
+
+const problems_per_seed = 20
+
+test "the matches are the model's, each comes once, and each gives the subject" (seed: u64) {
+  set_time_limit(120s)
+  var rng = random.new(seed)
+  for _ in 0..problems_per_seed {
+    (pattern, subject) = random_problem(edit rng)
+    found = Pattern(test_laws(), pattern).matches(subject).list()
+    descriptions = Set.of(found.map(bindings => describe(pattern, bindings)))
+    problem = "{pattern} against {subject}"  // A failure prints this.
+    expect (problem, descriptions) == (problem, model_matches(pattern, subject))
+    expect descriptions.size == found.size
+
+    for bindings in found {
+      instance = bindings.substitute(pattern)
+      expect [instance] == model_substitute(pattern, bindings)
+      expect normal(instance) == normal(subject)
+    }
+  }
+}
+
+test "rearranging the pattern or the subject changes neither the matches nor their order" (
+  seed: u64,
+) {
+  set_time_limit(120s)
+  var rng = random.new(seed)
+  for _ in 0..problems_per_seed {
+    (pattern, subject) = random_problem(edit rng)
+    expected = Pattern(test_laws(), pattern).matches(subject).list()
+    other = Pattern(test_laws(), rearranged(edit rng, pattern))
+    expect other.matches(rearranged(edit rng, subject)).list() == expected
+  }
+}
+
+test "a search that keeps running out of budget still gives every match once" (seed: u64) {
+  set_time_limit(120s)
+  var rng = random.new(seed)
+  for _ in 0..problems_per_seed {
+    (term, subject) = random_problem(edit rng)
+    pattern = Pattern(test_laws(), term)
+    var search = pattern.matches(subject, 0), found = List<Bindings>()
+    loop {
+      next = search.next() catch _ {
+        expect search.budget_left() == 0
+        search.set_budget(1 + rng.below(4))
+        continue
+      }
+
+      found.push(next else break)
+    }
+
+    expect found == pattern.matches(subject).list()
+  }
+}
