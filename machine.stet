@@ -200,21 +200,36 @@ fn Machine.open_bag(edit self, open: Open, edit budget: Budget) -> Bool {
 }
 
 fn Machine.pick(edit self, pick: Pick, choice: Size) -> Outcome {
-  entry = @bags[pick.bag].entries.get(choice) else return :no_more_choices
+  own = @bags[pick.bag].entries
+  entry = own.get(choice) else {
+    other = pick.groups_from else return :no_more_choices
+    group = @bags[other].entries.get(choice - own.size) else return :no_more_choices
+    if @catalog.nodes[group.item].head != @plan.parts[pick.parent].head { return :rejected }
+    group
+  }
+
   if entry.count == 0 { return :rejected }
   @captures[pick.part] = :one(entry.item)
   :accepted
 }
 
 fn Machine.first_share(edit self, share: Share, edit budget: Budget) -> Outcome {
-  bag = @bags[share.bag]
-  budget.spend(bag.entries.size + bag.size())
+  bag = @bags[share.here.bag]
+  times = share.here.times
+  budget.spend(bag.entries.size * (1 + share.elsewhere.size) + bag.size())
   var pool = List<Id>()
-  for entry in bag.entries { pool.grow_by(entry.count / share.times, entry.item) }
+  for entry in bag.entries {
+    var count = entry.count / times
+    for use in share.elsewhere {
+      count = min(count, @bags[use.bag].count(entry.item) / use.times)
+    }
+
+    pool.grow_by(count, entry.item)
+  }
 
   room = @plan.parts[share.part].room_in(@plan.parts[share.parent])
-  (least, most) = divide(bag.size(), room.times(share.times), share.others)
-  shares = Shares<Id>.first(pool, least.ceil_div(share.times), most.floor_div(share.times))
+  (least, most) = divide(bag.size(), room.times(times), share.others)
+  shares = Shares<Id>.first(pool, least.ceil_div(times), most.floor_div(times))
   @captures[share.part] = :share(@captured_term(share.parent), shares else return :no_more_choices)
   :accepted
 }

@@ -35,10 +35,16 @@ internal data Open { part: PartId, room: Room, slot: Size }
 internal data Cut { part: PartId, parent: PartId, span: Size, before: Side, after: Side }
 internal data Side { room: Room, span: Size }
 
-internal data Pick { part: PartId, bag: Size }
+// `groups_from` is for a single variable that's also in the bag of another operator. If
+// it takes a group from this bag, that group has to be one argument of the other. So its only
+// choices are the arguments of the two bags, and not every share of this one.
+internal data Pick { part: PartId, parent: PartId, bag: Size, groups_from: Size? = none }
 
-// The variable appears in the bag `times` times, and the bag's other parts need `others`.
-internal data Share { part: PartId, parent: PartId, bag: Size, times: Size, others: Room }
+// The bag's other parts need `others`. The same arguments have to be in each bag of `elsewhere`.
+internal data Share { part: PartId, parent: PartId, here: Use, elsewhere: List<Use>, others: Room }
+
+// A variable appears in this bag this many times.
+internal data Use { bag: Size, times: Size }
 
 internal data Remove { part: PartId, parent: PartId, bag: Size, others: Room }
 
@@ -262,7 +268,19 @@ fn Planner.bag_priority(self, id: PartId, parent: PartId, is_last: Bool) -> Prio
     return if is_one { :lone_variable } else { :lone_share }
   }
 
-  if is_last { :last_in_place } else if is_one { :repeated_variable } else { :repeated_share }
+  if is_last { return :last_in_place }
+  if is_one or @parents[id].any(other => @regroups(id, parent, other)) {
+    :repeated_variable
+  } else {
+    :repeated_share
+  }
+}
+
+// Whether a group that the variable takes under `parent` is just one argument in `other`'s bag.
+fn Planner.regroups(self, variable: PartId, parent: PartId, other: PartId) -> Bool {
+  not @plan.parts[variable].is_run()
+    and @plan.parts[other].is_commutative
+    and @plan.parts[other].head != @plan.parts[parent].head
 }
 
 fn Planner.span_choice(self, list: Size) -> Choice {
@@ -306,11 +324,29 @@ fn Planner.choose(edit self, choice: Choice) {
 
 fn Planner.bag_step(self, pending: Pending, part: PartId) -> Step {
   parent = pending.parent
-  if @has_known_width(part, parent) { return :pick(Pick { part, bag: pending.slot }) }
+  pick = Pick { part, parent, bag: pending.slot }
+  if @has_known_width(part, parent) { return :pick(pick) }
 
-  times = pending.parts.count(each => each == part)
-  others = pending.room.minus(@room_of(part, parent).times(times))
-  :share(Share { part, parent, bag: pending.slot, times, others })
+  here = pending.use_of(part)
+  others = pending.room.minus(@room_of(part, parent).times(here.times))
+  var elsewhere = List<Use>()
+  for other in @pending {
+    if other.parent == parent or not @is_bag(other) or not other.parts.any(each => each == part) {
+      continue
+    }
+
+    if not @regroups(part, parent, other.parent) {
+      elsewhere.push(other.use_of(part))
+    } else if others.flexible > 0 {
+      return :pick(Pick { ..pick, groups_from: other.slot })
+    }
+  }
+
+  :share(Share { part, parent, here, elsewhere, others })
+}
+
+fn Pending.use_of(self, part: PartId) -> Use {
+  Use { bag: @slot, times: @parts.count(each => each == part) }
 }
 
 fn Planner.split_span(edit self, pending: Pending, at: Size) -> List<Pending> {
