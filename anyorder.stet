@@ -7,6 +7,7 @@ import ./bindings
 import ./budget
 import ./laws
 import ./pattern
+import ./portions
 import ./syntax
 import ./term
 
@@ -18,6 +19,8 @@ pub type Value = bindings.Value
 pub type BadVariable = bindings.BadVariable
 pub type Pattern = pattern.Pattern
 pub type Matches = pattern.Matches
+pub type Portions = portions.Portions
+pub type Portion = portions.Portion
 pub type OutOfBudget = budget.OutOfBudget
 pub type ParseError = scan.ParseError
 

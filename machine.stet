@@ -83,6 +83,11 @@ internal fn Machine.bindings(self, edit budget: Budget) -> Bindings {
   bindings
 }
 
+// Returns the arguments that each of the plan's margins took, in the match that was just found.
+internal fn Machine.margins(self) -> List<[Id]> {
+  @captures[@plan.root + 1..].map(capture => capture.arguments(@catalog))
+}
+
 fn Machine.try_choice(edit self, at: Size, choice: Size, edit budget: Budget) -> Outcome {
   match @plan.steps[at] {
     :open_span(open) => accepted_if(choice == 0 and @open_span(open))

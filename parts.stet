@@ -6,7 +6,7 @@ import ./laws { Laws }
 import ./room { Room }
 import ./term { Head, Token }
 
-// A position in the list of parts. A part comes after its arguments.
+// A position in the list of parts.
 internal type PartId = Size
 
 internal data Part {
@@ -25,6 +25,22 @@ internal fn parts_of(tokens: [Token], laws: Laws) -> List<Part> {
     is_associative: laws.ignores_grouping(node.head),
     is_commutative: laws.ignores_order(node.head),
   })
+}
+
+// Lets a pattern match a group of its top operator's arguments, if that's associative. It adds
+// runs, called margins, to take the others: one on each side, or just one if order doesn't matter.
+// They're the only parts that come after the root.
+internal fn with_margins(take parts: List<Part>) -> List<Part> {
+  root = parts.size - 1
+  if not parts[root].is_associative { return parts }
+
+  parts[root].arguments.insert(0, parts.size)
+  parts.push(Part { head: :variable("before", :run) })
+  if parts[root].is_commutative { return parts }
+
+  parts[root].arguments.push(parts.size)
+  parts.push(Part { head: :variable("after", :run) })
+  parts
 }
 
 internal fn Part.is_variable(self) -> Bool { @head is :variable(_, _) }

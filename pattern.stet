@@ -5,19 +5,25 @@ import ./budget { Budget, OutOfBudget, default_budget }
 import ./catalog { Catalog }
 import ./laws { Laws }
 import ./machine { Machine }
-import ./parts { parts_of }
+import ./parts { parts_of, with_margins }
 import ./plan { Plan }
+import ./portions { Portions }
 import ./term { Kind, Term, Token }
 
 // Make one once, and match it against any number of subjects.
-pub type Pattern { laws: Laws, plan: Frozen<Plan> }
+pub type Pattern { laws: Laws, plan: Frozen<Plan>, portion_plan: Frozen<Plan> }
 
 // Fails if the whole pattern is a run, or if one name is used for two kinds of variable.
 pub fn Pattern.new(take laws: Laws, term: Term) -> Pattern fails BadVariable {
   outline = laws.flat_outline(term.outline())
   _ = variable_kinds(outline)
   parts = parts_of(outline, laws)
-  Pattern { plan: Frozen.of(Plan(parts, parts.size - 1)), laws }
+  root = parts.size - 1
+  Pattern {
+    laws,
+    plan: Frozen.of(Plan(parts, root)),
+    portion_plan: Frozen.of(Plan(with_margins(parts), root)),
+  }
 }
 
 fn variable_kinds(outline: [Token]) -> Map<Text, Kind> fails BadVariable {
@@ -38,6 +44,12 @@ pub fn Pattern.matches(self, subject: Term, budget: Size = default_budget) -> Ma
   var machine = Machine(@plan, catalog)
   machine.start(ids[0])
   Matches { machine, budget: Budget { left: budget } }
+}
+
+// Returns the portions of the subject that the pattern matches, from the outside in and from left
+// to right. Like `matches`, it finds them on demand, and the budget is for all of them together.
+pub fn Pattern.portions(self, subject: Term, budget: Size = default_budget) -> Portions {
+  Portions(@laws, @portion_plan, subject, budget)
 }
 
 // A search that's under way. Loop over it with `for`, or call `next`, `first` or `list`.

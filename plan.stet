@@ -301,7 +301,9 @@ fn Planner.span_choice(self, list: Size) -> Choice {
     }
   }
 
-  Choice { priority: :lone_variable, list, at: 0 }
+  // A variable is offered few arguments first, so a margin goes before its neighbors. Then a
+  // portion starts out as large as it can be, and `product(0, ?rest*)` takes the whole product.
+  Choice { priority: :lone_variable, list, at: parts.find_where(part => part > @plan.root) else 0 }
 }
 
 fn Planner.is_repeated(self, part: PartId) -> Bool { @parents[part].size > 1 }
