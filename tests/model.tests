@@ -126,3 +126,37 @@ pub fn model_substitute(template: Term, bindings: Bindings) -> List<Term> {
     }
   }
 }
+
+// Returns each way to cut a portion out of a flat term: what's left, with `_` in the portion's
+// place, and the portion itself. Only `grouping`'s arguments are grouped.
+pub fn cuts(term: Term, grouping: Str) -> List<(Term, Term)> {
+  var all: List<(Term, Term)> = [(:atom("_"), term)]
+  :apply(operator, arguments) = term else return all
+  for at, argument in arguments {
+    for (left, portion) in cuts(argument, grouping) {
+      all.push((:apply(operator, arguments[..at] + [left] + arguments[at + 1..]), portion))
+    }
+  }
+
+  if operator != grouping or not is_associative(operator) { return all }
+  for mask in 1..(1 << arguments.size) - 1 {
+    var left = List<Term>(), inside = List<Term>(), positions = List<Int>()
+    for at, argument in arguments {
+      if ((mask >> at) & 1) == 0 {
+        left.push(argument)
+        continue
+      }
+
+      if inside.is_empty() { left.push(:atom("_")) }
+      inside.push(argument)
+      positions.push(at)
+    }
+
+    is_unbroken = positions[positions.size - 1] - positions[0] < positions.size
+    if is_commutative(operator) or is_unbroken {
+      all.push((:apply(operator, left), :apply(operator, inside)))
+    }
+  }
+
+  all
+}

@@ -1,9 +1,9 @@
 // Tries the rules in NOTES.md on random patterns and subjects.
 
-import anyorder { Bindings, Pattern }
+import anyorder { Bindings, Pattern, Portion, Portions, Term }
 import random
-import ./model { describe, model_matches, model_substitute, normal, test_laws }
-import ./samples { random_problem, rearranged }
+import ./model { cuts, describe, flat, model_matches, model_substitute, normal, test_laws }
+import ./samples { random_portion_problem, random_problem, rearranged, top_operator }
 
 const problems_per_seed = 20
 
@@ -57,5 +57,56 @@ test "a search that keeps running out of budget still gives every match once" (s
     }
 
     expect found == pattern.matches(subject).list()
+  }
+}
+
+test "the portions are the model's, each comes once, and the rest is left alone" (seed: u64) {
+  set_time_limit(120s)
+  var rng = random.new(seed)
+  for _ in 0..problems_per_seed {
+    (pattern, subject) = random_portion_problem(edit rng)
+    all_cuts = cuts(flat(subject), top_operator(pattern))
+    var expected = Set<(Term, Text)>(), found = Set<(Term, Text)>()
+    for (left, portion) in all_cuts {
+      for description in model_matches(pattern, portion) {
+        expected.add((normal(left), description))
+      }
+    }
+
+    for portion in Pattern(test_laws(), pattern).portions(subject) {
+      left = portion.replace(:atom("_"))
+      expect all_cuts.has((left, portion.term()))
+      expect found.add((normal(left), describe(pattern, portion.bindings)))
+      expect normal(portion.replace(portion.bindings.substitute(pattern))) == normal(subject)
+    }
+
+    problem = "{pattern} in {subject}"  // A failure prints this.
+    expect (problem, found) == (problem, expected)
+  }
+}
+
+test "a search for portions that keeps running out of budget still gives each once" (seed: u64) {
+  set_time_limit(120s)
+  var rng = random.new(seed)
+  for _ in 0..problems_per_seed {
+    (term, subject) = random_portion_problem(edit rng)
+    pattern = Pattern(test_laws(), term)
+    var search = pattern.portions(subject, 0)
+    for expected in pattern.portions(subject) {
+      portion = try next_portion(edit search, 1 + rng.below(4))
+      expect portion.bindings == expected.bindings
+      expect portion.replace(:atom("_")) == expected.replace(:atom("_"))
+    }
+
+    expect next_portion(edit search, 1) is none
+  }
+}
+
+fn next_portion(edit search: Portions, allowance: Size) -> Portion? {
+  loop {
+    return search.next() catch _ {
+      search.set_budget(allowance)
+      continue
+    }
   }
 }

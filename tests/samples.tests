@@ -94,3 +94,27 @@ fn order_count(term: Term) -> F64 {
 
   count
 }
+
+// Like `random_problem`, but the likely match is among other arguments, or deeper in the subject.
+pub fn random_portion_problem(edit rng: Rng) -> (Term, Term) {
+  loop {
+    (pattern, inner) = random_problem(edit rng)
+    var arguments = List.filled_by(rng.below(3), _ => random_term(edit rng, 1))
+    arguments.insert(rng.below(arguments.size + 1), inner)
+    operator = if rng.below(3) > 0 { top_operator(pattern) } else { random_operator(edit rng) }
+    subject = Term.apply(operator, arguments)
+    if order_count(flat(subject)) <= 200.0 and widest(flat(subject)) <= 7 {
+      return (pattern, subject)
+    }
+  }
+}
+
+pub fn top_operator(term: Term) -> Text {
+  :apply(operator, _) = term else panic("a random pattern starts with an operator")
+  operator
+}
+
+fn widest(term: Term) -> Int {
+  :apply(_, arguments) = term else return 0
+  max(arguments.size, arguments.map(widest).max() else 0)
+}
