@@ -8,6 +8,7 @@ import ./budget
 import ./laws
 import ./pattern
 import ./portions
+import ./rule
 import ./syntax
 import ./term
 
@@ -21,6 +22,7 @@ pub type Pattern = pattern.Pattern
 pub type Matches = pattern.Matches
 pub type Portions = portions.Portions
 pub type Portion = portions.Portion
+pub type Rule = rule.Rule
 pub type OutOfBudget = budget.OutOfBudget
 pub type ParseError = scan.ParseError
 

@@ -26,7 +26,7 @@ pub fn Pattern.new(take laws: Laws, term: Term) -> Pattern fails BadVariable {
   }
 }
 
-fn variable_kinds(outline: [Token]) -> Map<Text, Kind> fails BadVariable {
+internal fn variable_kinds(outline: [Token]) -> Map<Text, Kind> fails BadVariable {
   var kinds = Map<Text, Kind>()
   for at, token in outline {
     :variable(name, kind) = token.head else continue

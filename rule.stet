@@ -1,0 +1,35 @@
+// A pattern together with what to replace it by.
+
+import ./bindings { BadVariable }
+import ./budget { OutOfBudget, default_budget }
+import ./laws { Laws }
+import ./pattern { Pattern, variable_kinds }
+import ./term { Kind, Term }
+
+pub type Rule { pattern: Pattern, replacement: Term }
+
+// Fails unless every match of the pattern can fill in the replacement.
+pub fn Rule.new(laws: Laws, pattern: Term, take replacement: Term) -> Rule fails BadVariable {
+  captured = variable_kinds(pattern.outline())
+  for name, needed in variable_kinds(replacement.outline()) {
+    kind = captured.get(name) else fail :unbound(name)
+    if not can_fill(kind, needed) { fail :wrong_kind(name) }
+  }
+
+  Rule { pattern: Pattern(laws, pattern), replacement }
+}
+
+fn can_fill(captured: Kind, needed: Kind) -> Bool {
+  captured == needed or (captured == :nonempty_run and needed == :run)
+}
+
+// Returns the flattened subject with its first matching portion replaced, or none if no portion
+// matches. To choose among the portions, use `Pattern.portions`.
+pub fn Rule.apply(self, subject: Term, budget: Size = default_budget) -> Term? fails OutOfBudget {
+  portion = try @pattern.portions(subject, budget).first()
+  filled = portion.bindings.substitute(@replacement) catch _ {
+    panic("`new` checked the variables")
+  }
+
+  portion.replace(filled)
+}

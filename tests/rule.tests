@@ -1,0 +1,29 @@
+import anyorder { OutOfBudget, Rule, parse }
+import ./model { test_laws }
+
+fn rule(pattern: Str, replacement: Str) -> Rule {
+  Rule(test_laws(), parse(pattern), parse(replacement))
+}
+
+fn applied(pattern: Str, replacement: Str, subject: Str) -> Text? {
+  "{try rule(pattern, replacement).apply(parse(subject))}"
+}
+
+test applied {
+  "ac(?x, f(?x))", "0", "ac(r, f(p), q, p)"      => "ac(r, 0, q)"
+  "ac(0, ?x)", "?x", "f(ac(p, 0))"               => "f(p)"
+  "ac(0, ?r*)", "0", "ac(p, 0, q)"               => "0"
+  "f(?r+)", "a(?r*, ?r*)", "a(p, f(q, r), f(p))" => "a(p, q, r, q, r, f(p))"
+  "ac(?x, f(?x))", "0", "ac(f(p), q)"            => none
+}
+
+test "a replacement that a match might not fill is refused" {
+  expect rule("f(?x)", "?y") fails :unbound("y")
+  expect rule("f(?x)", "f(?x*)") fails :wrong_kind("x")
+  expect rule("f(?x*)", each("f(?x)", "f(?x+)")) fails :wrong_kind("x")
+  expect rule("f(?x*)", "?x*") fails :run_at_top("x")
+}
+
+test "running out of budget isn't the same as not applying" {
+  expect rule("r", "p").apply(parse("f(p, q)"), 1) fails OutOfBudget {}
+}
