@@ -72,6 +72,7 @@ internal fn Machine.advance(edit self, edit budget: Budget) -> Bool fails OutOfB
 
 // Returns the bindings of the match that `advance` has just found.
 internal fn Machine.bindings(self, edit budget: Budget) -> Bindings {
+  budget.spend(@plan.parts.size)
   var bindings = Bindings {}
   for id in 0..=@plan.root {
     part = @plan.parts[id]
@@ -89,7 +90,8 @@ internal fn Machine.margins(self) -> List<[Id]> {
 }
 
 fn Machine.try_choice(edit self, at: Size, choice: Size, edit budget: Budget) -> Outcome {
-  match @plan.steps[at] {
+  plan = copy @plan  // This only adds to its count, and saves copying the step.
+  match plan.steps[at] {
     :open_span(open) => accepted_if(choice == 0 and @open_span(open))
     :look_up(part) => accepted_if(choice == 0 and @look_up(part, edit budget))
     :find(cut) => @find(cut, choice, edit budget)

@@ -56,3 +56,11 @@ test "a factor is found among the terms of a sum" {
 test "a search that would take ages stops at its budget" {
   expect first("ac(?x, ?x, ?y, ?y)", "ac({many("p#, p#")}, q, r)") fails OutOfBudget {}
 }
+
+test "the budget covers each match's bindings, even empty ones" {
+  var search = Pattern(test_laws(), parse("f({many("?r#*")})")).matches(parse("f(p)"))
+  _ = search.next()
+  before = search.budget_left()
+  expect search.next() is not none
+  expect before - search.budget_left() >= count
+}
