@@ -50,7 +50,16 @@ internal fn Machine.is_finished(self) -> Bool { @trail.is_empty() }
 
 // Moves on to the next match, and returns false if there are no more.
 internal fn Machine.advance(edit self, edit budget: Budget) -> Bool fails OutOfBudget {
+  claim terminates
+  claim if fails { budget.left == 0 and not @is_finished() }
+  claim if succeeds and not result { @is_finished() }
+  claim if (old self).is_finished() { succeeds and not result }
+  claim if not (old self).is_finished() { fails or budget.left < old budget.left }
+
   while not @is_finished() {
+    invariant budget.left < old budget.left or (budget == old budget and @trail == old @trail)
+    decreases budget.left
+
     budget.begin_move()
     at = @trail.size - 1
     if at == @plan.steps.size {

@@ -59,6 +59,10 @@ pub Matches is Iterator {
   // Returns the next match, or none if there are no more. If it runs out of budget, nothing is
   // lost: after `set_budget`, it goes on from where it stopped.
   fn next(edit self) -> Bindings? fails OutOfBudget {
+    claim if fails { @budget_left() == 0 and not @machine.is_finished() }
+    claim if succeeds and result is none { @machine.is_finished() }
+    claim if (old self).machine.is_finished() { succeeds and result is none }
+
     if not @machine.advance(edit @budget) { return none }
     @machine.bindings(edit @budget)
   }

@@ -59,7 +59,13 @@ pub Portions is Iterator {
   // Returns the next portion, or none if there are no more. If it runs out of budget, nothing is
   // lost: after `set_budget`, it goes on from where it stopped.
   fn next(edit self) -> Portion? fails OutOfBudget {
+    claim if fails { @budget_left() == 0 and not @is_finished() }
+    claim if succeeds and result is none { @is_finished() }
+    claim if (old self).is_finished() { succeeds and result is none }
+
     loop {
+      decreases (@unvisited.size, @budget.left)
+
       if @machine.advance(edit @budget) {
         if @current() is some(portion) { return portion }
       } else {
@@ -69,6 +75,8 @@ pub Portions is Iterator {
     }
   }
 }
+
+spec fn Portions.is_finished(self) -> Bool { @machine.is_finished() and @unvisited.is_empty() }
 
 pub fn Portions.budget_left(self) -> Size { @budget.left }
 pub fn Portions.set_budget(edit self, steps: Size) { @budget.left = steps }
