@@ -95,7 +95,10 @@ fn Portions.current(edit self) -> Portion? {
     }
 
     @budget.spend(positions.size)
-    group = try Group.of(positions)
+    if positions.is_empty() { return none }
+
+    // allow(slow-guard): it costs no more than making the list did.
+    group = Group(positions)
   }
 
   Portion { bindings: @machine.bindings(edit @budget), subject: @subject, place: @place, group }

@@ -57,7 +57,8 @@ internal fn Subject.distinct_places(self) -> List<Place> {
 fn Subject.outline(self, place: Place) -> [Token] { @tokens[place..@ends[place]] }
 
 // Some of an operator's arguments, by their positions among them, in increasing order.
-internal type Group = List<Size> where not it.is_empty()
+internal type Group = List<Size>
+  where not it.is_empty() and every i in 1..it.size { it[i - 1] < it[i] }
 
 // Returns the subterm at a place, or with a group, just those of its arguments.
 internal fn Subject.term(self, place: Place, group: Group?) -> Term {
@@ -89,8 +90,16 @@ internal fn Subject.replace(self, place: Place, group: Group?, replacement: Term
 
 // Returns the arguments without those in the group, and with a none where the first of those was.
 fn replace_group(arguments: [Place], group: Group) -> List<Place?> {
+  claim result
+    == range_list(0, arguments.size)
+      .filter(at => at == group[0] or not group.has(at))
+      .map(at => if at == group[0] { none } else { arguments.get(at) })
+
   var kept = List<Place?>(), passed = 0
   for at, argument in arguments {
+    invariant 0 <= passed <= group.size
+    invariant every i in 0..group.size { (i < passed) == (group[i] < at) }
+
     if group.get(passed) == at {
       if passed == 0 { kept.push(none) }
       passed += 1
