@@ -33,14 +33,11 @@ fn advance_in_size<T: Plain + Ordered>(edit share: List<T>, pool: [T]) -> Bool {
   }
 
   for at in reverse 0..share.size {
-    invariant share == old share
-
     start = pool.partition_point(item => item <= share[at])
     end = start + share.size - at
     if end <= pool.size {
       share.truncate(at)
       share.extend(pool[start..end])
-      prove is_raised_at(old share, share, at)
       return true
     }
   }

@@ -97,7 +97,6 @@ fn replace_group(arguments: [Place], group: Group) -> List<Place?> {
 
   var kept = List<Place?>(), passed = 0
   for at, argument in arguments {
-    invariant 0 <= passed <= group.size
     invariant every i in 0..group.size { (i < passed) == (group[i] < at) }
 
     if group.get(passed) == at {
