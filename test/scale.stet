@@ -1,0 +1,38 @@
+// Runs the package on subjects of about a million nodes: wide, deep and nested in pairs.
+
+import anyorder { Laws, OutOfBudget, Pattern, Rule, parse }
+
+const count = 500_000
+const budget = 100 * count
+
+data Wrong { what: Text }
+
+fn check(what: Str, is_right: Bool) {
+  if not is_right { fail Wrong { what } }
+}
+
+// Returns many arguments, such as "g(p0), g(p1), …" for "g(p#)".
+fn many(shape: Str) -> Text {
+  List.filled_by(count, i => shape.replace("#", "{i}")).join(", ")
+}
+
+fn main() {
+  laws = Laws(associative: ["plus"], commutative: ["plus"])
+  cancel = Rule(laws, parse("plus(?x, neg(?x))"), parse("0"))
+
+  wide = cancel.apply(parse("plus(z, {many("neg(p#)")}, neg(z))"), budget)
+  check("a wide sum", wide == parse("plus(0, {many("neg(p#)")})"))
+
+  nested = cancel.apply(parse("plus(".repeat(count) + "neg(z), {many("p#)")}"), budget)
+  check("a sum that's nested in pairs", nested is none)
+
+  around = "s(".repeat(2 * count)
+  closing = ")".repeat(2 * count)
+  deep = cancel.apply(parse("{around}plus(neg(z), z){closing}"), budget)
+  check("a deep term", deep is some(term) and "{term}" == "{around}0{closing}")
+
+  var search =
+    Pattern(laws, parse("plus(?x, ?x, ?y, ?y)")).matches(parse("plus({many("p#, p#")}, q, r)"))
+  _ = search.next() catch OutOfBudget(_) { return }
+  fail Wrong { what: "a search that's too hard" }
+}
