@@ -14,3 +14,15 @@
 5. Running out of budget never looks like having no match, or no more matches.
 6. Replacing a portion leaves the other arguments alone: none is lost, repeated or moved past another.
 7. I only pay for the matches that I ask for, and no search runs on past its budget.
+
+## Other rules
+- A variable's value is flattened and sorted, as by `normalize`: shallower terms first, and then by name, byte by byte. So arguments that a variable carries into a replacement may change order under a commutative operator.
+- An operator's laws go by its name, whatever its number of arguments. The atom `f` isn't the application `f()`.
+- Numbers are atoms like any other, so `1` isn't `1.0`.
+- A variable in a subject is a leaf like an atom, and has nothing to do with the pattern's variable of that name.
+- Every variable has a name, and `?_` is a name like any other.
+- A pattern is refused if it's just a run, or if it uses one name for two kinds of variable. A rule is also refused if some match might not fill its replacement.
+- Portions come from the outside in, and then from left to right. In a group, a variable that appears once takes all that it can first, so `times(0, ?rest*)` first matches the whole product.
+- A group has at least one argument, and is only matched by a pattern that starts with its operator. So the pattern `?x` finds subterms, and no groups.
+- Equal arguments of a commutative operator count as one place, and the first of them is the one that's replaced.
+- A group's replacement goes where its first argument was.

@@ -1,4 +1,7 @@
 // Matches patterns against terms whose operators may ignore order or grouping.
+//
+// Declare `Laws`, and make a `Pattern` or a `Rule` from terms that you build or `parse`. README.md
+// has an example.
 
 pub module
 
