@@ -57,7 +57,7 @@ A step is about one term looked at or copied, and the move that uses up the budg
 Proved:
 - `next()` only fails when its budget is 0 and the search has work left, and only returns none when it has none left. A search that's over stays over. That the work covers every match is only tested.
 - The backtracking loop ends, and uses budget whenever it has work to do. That the steps it's charged are in proportion to its time is only measured.
-- The numbers of arguments that are worked out for one part of a pattern are exactly those that suit both it and the parts that need the rest.
+- When arguments are divided between two sides of a pattern, the range of sizes that's worked out has every size that suits both, and no other. Trying each size is only tested.
 - Each selection of a commutative operator's arguments comes strictly after the one before it, so a variable's list of choices has no repeats.
 - Replacing a group keeps each of the operator's other arguments, once and in order. Finding the group and rebuilding the term around it are only tested.
 

@@ -65,8 +65,21 @@ type Planner {
   is_known: List<Bool>,
   // For each part, the parts that it's an argument of, once for each time that it appears.
   parents: List<List<PartId>>,
+  surroundings: List<Surroundings>,
   // For each part, how many of its arguments aren't known yet.
   unknown_counts: List<Size>,
+}
+
+// Whether a part appears anywhere that order matters, and whether it appears under two different
+// commutative operators.
+data Surroundings { is_in_span: Bool, is_in_unlike_bags: Bool }
+
+fn Surroundings.new(parents: [PartId], parts: [Part]) -> Surroundings {
+  bags = parents.filter(parent => parts[parent].is_commutative)
+  Surroundings {
+    is_in_span: bags.size < parents.size,
+    is_in_unlike_bags: bags.any(bag => parts[bag].head != parts[bags[0]].head),
+  }
 }
 
 // The kinds of choice, in the order that they're made. A variable that appears only once accepts
@@ -91,6 +104,7 @@ internal fn Plan.new(take parts: List<Part>, root: PartId) -> Plan {
 
   var planner = Planner {
     is_known: List.filled(parts.size, false),
+    surroundings: parents.map(each => Surroundings(each, parts)),
     parents,
     unknown_counts: parts.map(part => part.arguments.size),
     plan: Plan { parts, root },
@@ -259,9 +273,7 @@ fn Planner.best_choice(self) -> Choice {
 fn Planner.bag_priority(self, id: PartId, parent: PartId, is_last: Bool) -> Priority? {
   part = @plan.parts[id]
   if not part.is_variable() { return :application }
-  if part.is_run() and @parents[id].any(other => not @plan.parts[other].is_commutative) {
-    return none
-  }
+  if part.is_run() and @surroundings[id].is_in_span { return none }
 
   is_one = @has_known_width(id, parent)
   if not @is_repeated(id) {
@@ -269,7 +281,7 @@ fn Planner.bag_priority(self, id: PartId, parent: PartId, is_last: Bool) -> Prio
   }
 
   if is_last { return :last_in_place }
-  if is_one or @parents[id].any(other => @regroups(id, parent, other)) {
+  if is_one or (not part.is_run() and @surroundings[id].is_in_unlike_bags) {
     :repeated_variable
   } else {
     :repeated_share
@@ -278,9 +290,7 @@ fn Planner.bag_priority(self, id: PartId, parent: PartId, is_last: Bool) -> Prio
 
 // Whether a group that the variable takes under `parent` is just one argument in `other`'s bag.
 fn Planner.regroups(self, variable: PartId, parent: PartId, other: PartId) -> Bool {
-  not @plan.parts[variable].is_run()
-    and @plan.parts[other].is_commutative
-    and @plan.parts[other].head != @plan.parts[parent].head
+  not @plan.parts[variable].is_run() and @plan.parts[other].head != @plan.parts[parent].head
 }
 
 fn Planner.span_choice(self, list: Size) -> Choice {
