@@ -16,10 +16,22 @@ internal data Budget { left: Size }
 
 // Pays for starting one more move of a search.
 internal fn Budget.begin_move(edit self) fails OutOfBudget {
+  claim fails == (old @left == 0)
+  claim @left == max(old @left - 1, 0)
+
   if @left == 0 { fail OutOfBudget {} }
   @left -= 1
 }
 
 // Pays for the terms that a move has looked at or copied. A move that has begun is allowed to
 // finish even if it costs more than is left, so any budget above 0 takes a search forward.
-internal fn Budget.spend(edit self, steps: Size) { @left = max(@left - steps, 0) }
+internal fn Budget.spend(edit self, steps: Size) {
+  claim @left == max(old @left - steps, 0)
+
+  @left = max(@left - steps, 0)
+}
+
+// Whether at least this many steps have been taken from `before`, or else all that it had.
+internal spec fn Budget.has_paid(self, before: Budget, steps: Int) -> Bool {
+  @left <= max(before.left - steps, 0)
+}

@@ -67,6 +67,8 @@ internal fn Capture.arguments_in(
 
 // Returns the value of the variable `part`, given that this is its capture.
 internal fn Capture.value(self, part: Part, catalog: Catalog, edit budget: Budget) -> Value {
+  claim budget.has_paid(old budget, @arguments(catalog).size)
+
   var terms = @arguments(catalog).map(id => {
     outline = catalog.outline(id)
     budget.spend(outline.size)

@@ -81,6 +81,8 @@ internal fn Machine.advance(edit self, edit budget: Budget) -> Bool fails OutOfB
 
 // Returns the bindings of the match that `advance` has just found.
 internal fn Machine.bindings(self, edit budget: Budget) -> Bindings {
+  claim budget.has_paid(old budget, @plan.parts.size)
+
   budget.spend(@plan.parts.size)
   var bindings = Bindings {}
   for id in 0..=@plan.root {
@@ -145,6 +147,8 @@ fn Machine.known_arguments(self, part: PartId, parent: PartId, edit budget: Budg
 }
 
 fn Machine.look_up(edit self, id: PartId, edit budget: Budget) -> Bool {
+  claim if result { budget.has_paid(old budget, @plan.parts[id].arguments.size) }
+
   part = @plan.parts[id]
   var arguments = List<Id>()
   for argument in part.arguments {
@@ -208,6 +212,8 @@ fn Machine.stretch(edit self, cut: Cut, choice: Size) -> Outcome {
 }
 
 fn Machine.open_bag(edit self, open: Open, edit budget: Budget) -> Bool {
+  claim if result { budget.has_paid(old budget, @bags[open.slot].size()) }
+
   owner = @term_to_open(open) else return false
   arguments = @catalog.nodes[owner].arguments
   budget.spend(arguments.size)
@@ -230,6 +236,11 @@ fn Machine.pick(edit self, pick: Pick, choice: Size) -> Outcome {
 }
 
 fn Machine.first_share(edit self, share: Share, edit budget: Budget) -> Outcome {
+  // Each distinct argument is looked for in each bag, and the pool may be a copy of them all.
+  spec own = (old @bags)[share.here.bag]
+
+  claim budget.has_paid(old budget, own.entries.size * (1 + share.elsewhere.size) + own.size())
+
   bag = @bags[share.here.bag]
   times = share.here.times
   budget.spend(bag.entries.size * (1 + share.elsewhere.size) + bag.size())
@@ -251,6 +262,8 @@ fn Machine.first_share(edit self, share: Share, edit budget: Budget) -> Outcome 
 }
 
 fn Machine.next_share(edit self, share: Share, edit budget: Budget) -> Outcome {
+  claim budget.has_paid(old budget, (old @captures[share.part]).arguments(@catalog).size)
+
   :share(_, shares) = edit @captures[share.part] else panic("the first choice made the shares")
   budget.spend(shares.current.size)
   accepted_if(shares.advance())
@@ -258,6 +271,11 @@ fn Machine.next_share(edit self, share: Share, edit budget: Budget) -> Outcome {
 
 // A removal has one choice. Being asked for another is its cue to put the arguments back.
 fn Machine.remove(edit self, remove: Remove, choice: Size, edit budget: Budget) -> Outcome {
+  require remove.bag < @bags.size
+
+  // Whatever is taken out is paid for, which also covers putting it back.
+  claim budget.has_paid(old budget, (old @bags[remove.bag]).size() - @bags[remove.bag].size())
+
   if choice > 0 {
     @bags[remove.bag].undo()
     return :no_more_choices

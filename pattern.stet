@@ -40,6 +40,8 @@ internal fn variable_kinds(outline: [Token]) -> Map<Text, Kind> fails BadVariabl
 // Returns the ways in which the pattern matches the whole subject. None is looked for until it's
 // asked for, and the budget is for all of them together.
 pub fn Pattern.matches(self, subject: Term, budget: Size = default_budget) -> Matches {
+  claim result.budget_left() == budget
+
   (catalog, ids) = Catalog.of(@laws.flat_outline(subject.outline()), @laws)
   var machine = Machine(@plan, catalog)
   machine.start(ids[0])
@@ -49,6 +51,8 @@ pub fn Pattern.matches(self, subject: Term, budget: Size = default_budget) -> Ma
 // Returns the portions of the subject that the pattern matches, from the outside in and from left
 // to right. Like `matches`, it finds them on demand, and the budget is for all of them together.
 pub fn Pattern.portions(self, subject: Term, budget: Size = default_budget) -> Portions {
+  claim result.budget_left() == budget
+
   Portions(@laws, @portion_plan, subject, budget)
 }
 

@@ -1,0 +1,87 @@
+// A budget only limits a search's time if the search is charged for all that it looks at or copies.
+
+import anyorder { OutOfBudget, Pattern, default_budget, parse }
+import ./model { test_laws }
+
+// Writes out each `[shape]` as many arguments, so "f([p#])" is "f(p0, p1, …)".
+fn expanded(text: Str, count: Size) -> Text {
+  (before, rest) = text.cut('[')
+  (shape, after) = (rest else return text).cut(']')
+  arguments = List.filled_by(count, i => shape.replace("#", "{i}")).join(", ")
+  before + arguments + expanded(after else panic("each [ is closed"), count)
+}
+
+type Search = matches | portions
+
+// Returns the steps that it takes to find everything.
+fn cost(kind: Search, pattern: Str, subject: Str, count: Size) -> Int {
+  prepared = Pattern(test_laws(), parse(expanded(pattern, count)))
+  term = parse(expanded(subject, count))
+  match kind {
+    :matches => {
+      var search = prepared.matches(term)
+      while search.next() is not none {}
+      default_budget - search.budget_left()
+    }
+    :portions => {
+      var search = prepared.portions(term)
+      while search.next() is not none {}
+      default_budget - search.budget_left()
+    }
+  }
+}
+
+// Returns what each further argument costs, once there are many.
+fn steps_per_argument(kind: Search, pattern: Str, subject: Str) -> Int {
+  extra = cost(kind, pattern, subject, 2000) - cost(kind, pattern, subject, 1000)
+  if extra % 1000 != 0 { panic("the cost isn't linear") }
+  extra / 1000
+}
+
+// Each row adds a kind of work to those above it, and there's a step for each pass over an
+// argument.
+test steps_per_argument {
+  // Arguments that are never looked at are free.
+  :matches, "f(?r*, g(?x))", "f([p#])"                       => 0
+  // A value is copied, with all that's inside it.
+  :matches, "f(?r*)", "f([p#])"                              => 1
+  :matches, "f(?r*)", "f([g(p#)])"                           => 2
+  :matches, "?x", "f([p#])"                                  => 1
+  // A known run is compared, even if it differs at the end.
+  :matches, "f(g(?r*), ?r*, q)", "f(g([p#], p), [p#], r, q)" => 1
+  // The arguments of a subterm that's looked up are gathered.
+  :matches, "f(g(?r*), ?s*, h(?r*), ?t*)", "f(g([p#]), q)"   => 1
+  // A group is looked up to see if it's one argument of another operator.
+  :matches, "f(a(?x, q), ?s*, ?x, ?t*)", "f(a([p#], q), r)"  => 1
+  // A bag is filled.
+  :matches, "f(q, c(q, ?r*))", "f(q, c([p#]))"               => 1
+  // Its entries and its arguments are gone through, to make a pool.
+  :matches, "c(?r+, ?r+)", "c([p#])"                         => 3
+  :matches, "c(?r+, ?r+)", "c([p], q, r)"                    => 2
+  // A share is removed and copied, and then there's a look for the next one.
+  :matches, "c(?r*)", "c([p#])"                              => 6
+  // Each entry is looked for in a second bag, which is also filled.
+  :matches, "f(c(?r+), c(?r+, ?s*))", "f(c([p#]), c([q#]))"  => 5
+  // Each subterm is a move.
+  :portions, "g(?x)", "f([p#])"                              => 1
+}
+
+test "each variable of a match is paid for, even if it's empty" {
+  var search = Pattern(test_laws(), parse(expanded("f([?r#*])", 1000))).matches(parse("f()"))
+  expect search.next() is not none
+  expect default_budget - search.budget_left() >= 2 * 1000
+}
+
+test "a search gives no more than its budget pays for, however large each match is" {
+  (count, budget) = (2000, 100_000)
+  sum = parse(expanded("ac([p#])", count))
+  var search = Pattern(test_laws(), parse("ac(?x, ?y)")).matches(sum, budget), found = 0
+  loop {
+    bindings = search.next() catch OutOfBudget(_) { break }
+    expect bindings is not none
+    found += 1
+  }
+
+  // Each match has all of the arguments in it, which are removed from a bag and then copied.
+  expect 0 < found <= budget / (2 * count)
+}
