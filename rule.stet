@@ -4,6 +4,7 @@ import ./bindings { BadVariable }
 import ./budget { OutOfBudget, default_budget }
 import ./laws { Laws }
 import ./pattern { Pattern, variable_kinds }
+import ./portions { Portions }
 import ./term { Kind, Term }
 
 pub type Rule { pattern: Pattern, replacement: Term }
@@ -26,6 +27,14 @@ fn can_fill(captured: Kind, needed: Kind) -> Bool {
 // Returns the flattened subject with its first matching portion replaced, or none if no portion
 // matches. To choose among the portions, use `Pattern.portions`.
 pub fn Rule.apply(self, subject: Term, budget: Size = default_budget) -> Term? fails OutOfBudget {
+  // It asks for one portion, from a search of this subject that has the whole budget.
+  claim Portions.next.calls.size == 1
+  claim before Portions.next(search) { identical(search, @pattern.portions(subject, budget)) }
+
+  // It fails exactly when that search runs out, and returns none exactly when it has no portion.
+  claim fails == Portions.next failed _
+  claim (succeeds and result is none) == Portions.next returned none
+
   portion = try @pattern.portions(subject, budget).first()
   filled = portion.bindings.substitute(@replacement) catch _ {
     panic("`new` checked the variables")

@@ -1,6 +1,6 @@
 // Tries the rules in NOTES.md on random patterns and subjects.
 
-import anyorder { Bindings, Pattern, Portion, Portions, Term }
+import anyorder { Bindings, OutOfBudget, Pattern, Portion, Portions, Rule, Term, default_budget }
 import random
 import ./model { cuts, describe, flat, model_matches, model_substitute, normal, test_laws }
 import ./samples { random_portion_problem, random_problem, rearranged, top_operator }
@@ -99,6 +99,27 @@ test "a search for portions that keeps running out of budget still gives each on
     }
 
     expect next_portion(edit search, 1) is none
+  }
+}
+
+test "whatever its budget, a rule gives the one right answer or says that it ran out" (seed: u64) {
+  set_time_limit(120s)
+  var rng = random.new(seed)
+  (pattern, subject) = random_portion_problem(edit rng)
+  replacement = Term.apply("g", [pattern])
+  rule = Rule(test_laws(), pattern, replacement)
+
+  var search = Pattern(test_laws(), pattern).portions(subject)
+  expected = search.next().map(first => first.replace(first.bindings.substitute(replacement)))
+  cost = default_budget - search.budget_left()
+  expect (expected is none) == cuts(flat(subject), top_operator(pattern))
+    .all(((_, portion)) => model_matches(pattern, portion).is_empty())
+
+  expect rule.apply(subject, 0) fails OutOfBudget {}
+  expect rule.apply(subject, cost) == expected
+  for budget in 1..cost by 1 + cost / 30 {
+    answer = rule.apply(subject, budget) catch OutOfBudget(_) { continue }
+    expect answer == expected
   }
 }
 
