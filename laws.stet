@@ -1,7 +1,14 @@
 // The laws that the user declares, and what they do to a term.
 
+part proofs/laws
+
 import ./catalog { Catalog }
 import ./term { Head, Term, Token, from_outline }
+import ./equality { flattened, ungrouped }
+import ./tree {
+  Mark, Tree, all_written, is_outline, marks, reads_back, reads_token, tree_at, tree_of, trees_from,
+  written,
+}
 
 // Says which operators ignore grouping or order. Any other operator minds both.
 pub type Laws { associative: Set<Text>, commutative: Set<Text> }
@@ -17,7 +24,11 @@ fn name_set(names: [Str]) -> Set<Text> {
 }
 
 // Returns the term without the grouping that doesn't matter. Nothing is reordered.
-pub fn Laws.flatten(self, term: Term) -> Term { from_outline(@flat_outline(term.outline())) }
+pub fn Laws.flatten(self, term: Term) -> Term {
+  claim tree_of(result) == flattened(self, tree_of(term))
+
+  from_outline(@flat_outline(term.outline()))
+}
 
 // Returns the term flattened and sorted. Two terms are equal up to the laws exactly when this makes
 // them the same, so the result also suits a Map's key.
@@ -43,13 +54,44 @@ internal fn Laws.ignores_order(self, head: Head) -> Bool {
 data Unfinished { at: Size, unread: Size }
 
 internal fn Laws.flat_outline(self, tokens: [Token]) -> List<Token> {
+  spec whole = tree_at(tokens, 0)
+
+  claim if is_outline(tokens, whole) { is_outline(result, flattened(self, whole)) }
+
   var flat = List<Token>(), unfinished = List<Unfinished>()
-  for token in tokens {
-    while unfinished.last()?.unread == 0 { unfinished.pop() }
+  for at, token in tokens {
+    invariant if is_outline(tokens, whole) {
+      is_under_way(self, flat, unfinished, trees_from(tokens, at), whole)
+    }
+
+    spec waiting = trees_from(tokens, at)
+    while unfinished.last()?.unread == 0 {
+      invariant if is_outline(tokens, whole) {
+        is_under_way(self, flat, unfinished, waiting, whole)
+      }
+
+      proof {
+        if is_outline(tokens, whole) { drops_finished(self, marks(flat), unfinished, waiting) }
+      }
+
+      unfinished.pop()
+    }
+
+    spec (flat_was, unfinished_was) = (flat, unfinished)
+    proof {
+      if is_outline(tokens, whole) { reads_token(tokens, at) }
+    }
+
     if edit unfinished.last() is some(parent) {
       parent.unread -= 1
       if token.head == flat[parent.at].head and @ignores_grouping(token.head) {
         parent.unread += token.arity
+        proof {
+          if is_outline(tokens, whole) {
+            skips_token(self, flat, unfinished_was, unfinished, waiting, whole)
+          }
+        }
+
         continue
       }
 
@@ -58,6 +100,18 @@ internal fn Laws.flat_outline(self, tokens: [Token]) -> List<Token> {
 
     unfinished.push(Unfinished { at: flat.size, unread: token.arity })
     flat.push(Token { head: token.head })
+    proof {
+      if is_outline(tokens, whole) {
+        writes_token(self, flat_was, flat, unfinished_was, unfinished, waiting, whole)
+      }
+    }
+  }
+
+  proof {
+    if is_outline(tokens, whole) {
+      nothing_is_unread(self, marks(flat), unfinished)
+      reads_back(flat, 0, [flattened(self, whole)])
+    }
   }
 
   flat

@@ -4,6 +4,10 @@
 // and never recurses, so a term may be nested as deeply as memory allows.
 
 import ./syntax
+import ./tree {
+  all_written, first_is_written, is_outline, marks, node, reads_back, tree_at, tree_of, trees_from,
+  written,
+}
 
 // A pattern is a term with variables in it. In a subject, a variable is just another leaf.
 pub type Term = atom(Text) | apply(Text, List<Term>) | variable(Text, Kind)
@@ -26,25 +30,42 @@ internal type Head = atom(Text) | operator(Text) | variable(Text, Kind)
 internal data Token { head: Head, arity: Size = 0 }
 
 internal fn Term.outline(self) -> List<Token> {
+  claim is_outline(result, tree_of(self))
+
   var tokens = List<Token>(), waiting = List<read Term>()
   waiting.push(self)
   while waiting.pop() is some(term) {
+    invariant marks(tokens) + all_written(waiting.reversed().map(each => tree_of(each)))
+      == written(tree_of(self))
+
+    proof first_is_written([tree_of(term)] + waiting.reversed().map(each => tree_of(each)))
     match term {
       :atom(name) => tokens.push(Token { head: :atom(name) })
       :variable(name, kind) => tokens.push(Token { head: :variable(name, kind) })
       :apply(name, arguments) => {
         tokens.push(Token { head: :operator(name), arity: arguments.size })
-        for argument in reverse arguments { waiting.push(argument) }
+        spec earlier = waiting.reversed().map(each => tree_of(each))
+        for at, argument in reverse arguments {
+          invariant waiting.reversed().map(each => tree_of(each))
+            == arguments[at..].map(each => tree_of(each)) + earlier
+
+          waiting.push(argument)
+        }
       }
     }
   }
 
+  proof reads_back(tokens, 0, [tree_of(self)])
   tokens
 }
 
 internal fn from_outline(tokens: [Token]) -> Term {
+  claim tree_of(result) == tree_at(tokens, 0)
+
   var built = List<Term>()
-  for token in reverse tokens {
+  for at, token in reverse tokens {
+    invariant built.reversed().map(each => tree_of(each)) == trees_from(tokens, at)
+
     arguments = pop_arguments(edit built, token.arity)
     built.push(token.head.with_arguments(arguments))
   }
@@ -53,6 +74,8 @@ internal fn from_outline(tokens: [Token]) -> Term {
 }
 
 internal fn Head.with_arguments(self, take arguments: List<Term>) -> Term {
+  claim tree_of(result) == node(self, (old arguments).map(each => tree_of(each)))
+
   match self {
     :atom(name) => :atom(name)
     :variable(name, kind) => :variable(name, kind)
@@ -62,6 +85,8 @@ internal fn Head.with_arguments(self, take arguments: List<Term>) -> Term {
 
 // Takes a node's arguments off the stack of a pass that reads an outline backward.
 internal fn pop_arguments<T: Owned>(edit stack: List<T>, arity: Size) -> List<T> {
+  claim identical((old stack).reversed(), result + stack.reversed()) and result.size == arity
+
   var arguments = stack.split_off(stack.size - arity)
   arguments.reverse()
   arguments
