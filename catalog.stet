@@ -23,7 +23,7 @@ fn Node.is_before(self, other: Node) -> Bool {
     < (other.height, head_key(other.head), other.arguments[..])
 }
 
-fn head_key(head: Head) -> (Int, Str, Int) {
+internal fn head_key(head: Head) -> (Int, Str, Int) {
   match head {
     :atom(name) => (0, name, 0)
     :variable(name, kind) => (1, name, Int(kind))
