@@ -4,8 +4,18 @@
 // Ids follow one order on all terms: by height, then by head, then by arguments. So the order of
 // two ids doesn't depend on how the term was arranged, or on what else is in it.
 
-import ./laws { Laws }
+part proofs/catalog
+
+import ./equality {
+  are_alike, common_start, flat_keeps_shape, has_one_order, height, is_before, is_flat, normal,
+  normal_is_normal, order_is_total, order_is_transitive,
+}
+import ./laws { Laws, is_flat_outline }
 import ./term { Head, Token, pop_arguments }
+import ./tree {
+  Tree, all_written, first_is_written, is_complete, is_outline, marks, reads_back, reads_token,
+  tree_at, trees_from, written,
+}
 
 internal type Id = index of Catalog.nodes
 
@@ -16,6 +26,24 @@ internal type Catalog {
   internal readonly nodes: List<Node>,
   // Each id at its own position, for `alone` to lend.
   all_ids: List<Id>,
+  // What each id stands for.
+  internal readonly trees: ProofOnly<List<Tree>> = proof_only([]),
+}
+  claim @trees.size == @nodes.size and @all_ids.size == @nodes.size
+  claim every at, id in @all_ids { Int(id) == at }
+  claim every at, node in @nodes { stands_for(node, @trees[at], @trees) }
+  // So no two ids stand for the same tree.
+  claim is_rising(@trees)
+
+internal spec fn Catalog.tree(self, id: Id) -> Tree {
+  @trees.get(Int(id)) else Tree { head: :atom(""), arguments: [] }
+}
+
+internal spec fn Catalog.trees_of(self, ids: [Id]) -> [Tree] { ids.map(id => @tree(id)) }
+
+// Whether each id stands for a flat tree in its normal form.
+internal spec fn Catalog.is_normal(self, laws: Laws) -> Bool {
+  every tree in @trees { is_flat(laws, tree) and normal(laws, tree) == tree }
 }
 
 fn Node.is_before(self, other: Node) -> Bool {
@@ -33,23 +61,59 @@ internal fn head_key(head: Head) -> (Int, Str, Int) {
 
 // Returns the catalog of a flat outline, and the id of the subterm that starts at each token.
 internal fn Catalog.of(tokens: [Token], laws: Laws) -> (Catalog, List<Id>) {
+  proved require is_flat_outline(laws, tokens)
+  claim result.0.is_normal(laws) and result.1.size == tokens.size
+  claim every at, id in result.1 {
+    result.0.trees.get(Int(id)) == normal(laws, tree_at(tokens, at))
+  }
+
   var catalog = Catalog { nodes: [], all_ids: [] }
   var ids = List<Id?>.filled(tokens.size, none)
   for height, level in levels(tokens) {
+    invariant is_numbered(laws, tokens, ids, catalog.trees) and catalog.is_normal(laws)
+    invariant every node in catalog.nodes { node.height < height }
+
     var nodes = level.map(subterm => {
       head = tokens[subterm.at].head
       var arguments = subterm.arguments.map(at => ids[at] else panic("lower levels come first"))
+      spec unsorted = arguments
       if laws.ignores_order(head) { arguments.sort() }
+      proof makes_node(laws, tokens, ids, catalog.trees, subterm, unsorted, Node {
+        height,
+        head,
+        arguments,
+      })
+
       (subterm.at, Node { height, head, arguments })
     })
 
+    prove every (at, node) in nodes {
+      at < tokens.size
+        and node.height == height
+        and stands_for(node, normal_at(laws, tokens, at), catalog.trees)
+    }
+
+    proof nodes_can_be_sorted(laws, tokens, nodes, catalog.trees)
     nodes.sort_with((a, b) => a.1.is_before(b.1))
-    for (at, node) in take nodes {
-      if catalog.nodes.last() != node {
-        catalog.nodes.push(node)
-        catalog.all_ids.push(Id.at(catalog.nodes, catalog.nodes.size - 1))
+    spec sorted = nodes
+    for done, (at, node) in take nodes {
+      invariant is_numbered(laws, tokens, ids, catalog.trees) and catalog.is_normal(laws)
+      invariant every each in catalog.nodes { each.height <= height }
+      invariant every each in sorted {
+        stands_for(each.1, normal_at(laws, tokens, each.0), catalog.trees)
       }
 
+      invariant if catalog.nodes.last() is some(last) {
+        if done == 0 { last.height < height } else { last == sorted[done - 1].1 }
+      }
+
+      spec tree = normal_at(laws, tokens, at)
+      proof {
+        subterm_is_normal(laws, tokens, at)
+        node_has_tree(catalog, node, tree)
+      }
+
+      catalog.add(node)
       ids[at] = catalog.all_ids.last()
     }
   }
@@ -57,16 +121,63 @@ internal fn Catalog.of(tokens: [Token], laws: Laws) -> (Catalog, List<Id>) {
   (catalog, ids.map(id => id else panic("each token is in a level")))
 }
 
+// Numbers a node, unless it's the same as the last.
+fn Catalog.add(edit self, take node: Node) {
+  spec tree = (old self).tree_for(old node)
+
+  proved require stands_for(node, @tree_for(node), @trees)
+  proved require if @nodes.last() is some(last) { not node.is_before(last) }
+  claim @nodes.last() == old node and @trees.last() == tree
+  claim (@nodes == old @nodes and @trees == old @trees)
+    or (@nodes == old @nodes + [old node] and @trees == old @trees + [tree])
+
+  proof {
+    if @nodes.last() is some(last) {
+      nodes_follow_trees(node, tree, last, @trees[@trees.size - 1], @trees)
+      order_is_total(tree, @trees[@trees.size - 1])
+    }
+  }
+
+  if @nodes.last() == node { return }
+  proof keeps_rising(@trees, tree)
+  @trees = proof_only(@trees + [tree])
+  @nodes.push(node)
+  @all_ids.push(Id.at(@nodes, @nodes.size - 1))
+}
+
 // Where a subterm and its arguments start in an outline.
 data Subterm { at: Size, arguments: List<Size> }
 
 // Returns an outline's subterms, grouped by their height.
 fn levels(tokens: [Token]) -> List<List<Subterm>> {
+  proved require is_complete(tokens, 0)
+  claim are_levels(tokens, result)
+
   var by_height = List<List<Subterm>>(), heights = List<Size>.filled(tokens.size, 0)
   var stack = List<Size>()
   for at, token in reverse tokens {
+    invariant are_levels(tokens, by_height) and heights.size == tokens.size
+    invariant every each in stack { at <= each < tokens.size }
+    invariant stack.reversed().map(each => tree_at(tokens, each)) == trees_from(tokens, at)
+    invariant every i, each in heights {
+      each == if i < at { 0 } else { height(tree_at(tokens, i)) }
+    }
+
+    proof reads_token(tokens, at)
     arguments = pop_arguments(edit stack, token.arity)
-    for argument in arguments { heights[at] = max(heights[at], heights[argument] + 1) }
+    prove every each in arguments { at < each < tokens.size }
+    prove arguments.map(each => tree_at(tokens, each)) == tree_at(tokens, at).arguments
+    spec earlier = heights
+    for done, argument in arguments {
+      invariant heights == earlier.with_item_at(at, heights[at])
+      invariant every i in 0..done { earlier[arguments[i]] < heights[at] }
+      invariant heights[at] <= height(tree_at(tokens, at))
+
+      heights[at] = max(heights[at], heights[argument] + 1)
+    }
+
+    prove every i, each in tree_at(tokens, at).arguments { height(each) == earlier[arguments[i]] }
+    prove heights[at] == height(tree_at(tokens, at))
     by_height.grow_to(heights[at] + 1, [])
     by_height[heights[at]].push(Subterm { at, arguments })
     stack.push(at)
@@ -77,6 +188,10 @@ fn levels(tokens: [Token]) -> List<List<Subterm>> {
 
 // Returns the id of the subterm with this head and these arguments, if there is one.
 internal fn Catalog.find(self, head: Head, take arguments: List<Id>) -> Id? {
+  claim if result is some(id) {
+    Int(id) < @nodes.size and @nodes[id].head == head and @nodes[id].arguments == old arguments
+  }
+
   height = arguments.map(id => @nodes[id].height + 1).max() else 0
   wanted = Node { height, head, arguments }
   id = try @all_ids.get(@nodes.partition_point(node => node.is_before(wanted)))
@@ -84,15 +199,31 @@ internal fn Catalog.find(self, head: Head, take arguments: List<Id>) -> Id? {
 }
 
 // Returns a list of just this id, without allocating.
-internal fn Catalog.alone(self, id: Id) -> [Id] { @all_ids[Int(id)..Int(id) + 1] }
+internal fn Catalog.alone(self, id: Id) -> [Id] {
+  claim result == [id]
+
+  @all_ids[Int(id)..Int(id) + 1]
+}
 
 internal fn Catalog.outline(self, root: Id) -> List<Token> {
+  claim is_outline(result, @tree(root))
+
   var tokens = List<Token>(), waiting: List<Id> = [root]
   while waiting.pop() is some(id) {
+    invariant marks(tokens) + all_written(@trees_of(waiting.reversed())) == written(@tree(root))
+
+    spec later = @trees_of(waiting.reversed())
     node = @nodes[id]
+    prove @trees_of(node.arguments) == @tree(id).arguments
+    proof first_is_written([@tree(id)] + later)
     tokens.push(Token { head: node.head, arity: node.arguments.size })
-    for argument in reverse node.arguments { waiting.push(argument) }
+    for at, argument in reverse node.arguments {
+      invariant @trees_of(waiting.reversed()) == @trees_of(node.arguments[at..]) + later
+
+      waiting.push(argument)
+    }
   }
 
+  proof reads_back(tokens, 0, [@tree(root)])
   tokens
 }

@@ -4,10 +4,12 @@ part proofs/laws
 
 import ./catalog { Catalog }
 import ./term { Head, Term, Token, from_outline }
-import ./equality { flattened, ungrouped }
+import ./equality {
+  flattened, flattened_is_flat, flattening_keeps_normal, is_flat, normal, ungrouped,
+}
 import ./tree {
-  Mark, Tree, all_written, is_outline, marks, reads_back, reads_token, tree_at, tree_of, trees_from,
-  written,
+  Mark, Tree, all_written, is_outline, marks, outline_is_unique, reads_back, reads_token, tree_at,
+  tree_of, trees_from, written,
 }
 
 // Says which operators ignore grouping or order. Any other operator minds both.
@@ -33,13 +35,23 @@ pub fn Laws.flatten(self, term: Term) -> Term {
 // Returns the term flattened and sorted. Two terms are equal up to the laws exactly when this makes
 // them the same, so the result also suits a Map's key.
 pub fn Laws.normalize(self, term: Term) -> Term {
+  claim tree_of(result) == normal(self, tree_of(term))
+
+  proof flattening_keeps_normal(self, tree_of(term))
   (catalog, ids) = Catalog.of(@flat_outline(term.outline()), self)
   from_outline(catalog.outline(ids[0]))
 }
 
 // Returns whether two terms are equal up to the laws.
 pub fn Laws.are_equal(self, a: Term, b: Term) -> Bool {
-  @normalize(a).outline() == @normalize(b).outline()
+  claim result == (normal(self, tree_of(a)) == normal(self, tree_of(b)))
+
+  (first, second) = (@normalize(a).outline(), @normalize(b).outline())
+  proof {
+    if tree_at(first, 0) == tree_at(second, 0) { outline_is_unique(first, second, 0) }
+  }
+
+  first == second
 }
 
 internal fn Laws.ignores_grouping(self, head: Head) -> Bool {
@@ -50,13 +62,19 @@ internal fn Laws.ignores_order(self, head: Head) -> Bool {
   head is :operator(name) and @commutative.has(name)
 }
 
+internal spec fn is_flat_outline(laws: Laws, tokens: [Token]) -> Bool {
+  is_outline(tokens, tree_at(tokens, 0)) and is_flat(laws, tree_at(tokens, 0))
+}
+
 // An operator in the flat outline, and how many of its arguments haven't been read.
 data Unfinished { at: Size, unread: Size }
 
 internal fn Laws.flat_outline(self, tokens: [Token]) -> List<Token> {
   spec whole = tree_at(tokens, 0)
 
-  claim if is_outline(tokens, whole) { is_outline(result, flattened(self, whole)) }
+  claim if is_outline(tokens, whole) {
+    is_outline(result, flattened(self, whole)) and is_flat_outline(self, result)
+  }
 
   var flat = List<Token>(), unfinished = List<Unfinished>()
   for at, token in tokens {
@@ -110,6 +128,7 @@ internal fn Laws.flat_outline(self, tokens: [Token]) -> List<Token> {
   proof {
     if is_outline(tokens, whole) {
       nothing_is_unread(self, marks(flat), unfinished)
+      flattened_is_flat(self, whole)
       reads_back(flat, 0, [flattened(self, whole)])
     }
   }

@@ -2,7 +2,7 @@
 // one part, and so is any other subterm.
 
 import ./catalog { Catalog }
-import ./laws { Laws }
+import ./laws { Laws, is_flat_outline }
 import ./room { Room }
 import ./term { Head, Token }
 
@@ -18,6 +18,8 @@ internal data Part {
 
 // Returns the parts of a flat outline. The last is the whole pattern.
 internal fn parts_of(tokens: [Token], laws: Laws) -> List<Part> {
+  proved require is_flat_outline(laws, tokens)
+
   (catalog, _) = Catalog.of(tokens, laws)
   catalog.nodes.map(node => Part {
     head: node.head,

@@ -227,3 +227,78 @@ proof fn obeys_laws(laws: Laws, operator: Head, before: [Tree], group: [Tree], a
     == normal_arguments(laws, operator, group)
   alike_is_equal(laws, inner, plain)
 }
+
+// Whether no associative operator has a group among its arguments, at any depth.
+internal spec fn is_flat(laws: Laws, tree: Tree) -> Bool {
+  every each in tree.arguments {
+    is_flat(laws, each) and not (each.head == tree.head and laws.ignores_grouping(tree.head))
+  }
+}
+
+internal proof fn pieces_all_pass<T: Exact, U: Exact>(
+  list: [T],
+  piece: fn(T) -> List<U>,
+  test: fn(U) -> Bool,
+) {
+  require every each in list {
+    every item in piece(each) { test(item) }
+  }
+
+  claim every item in list.flat_map(piece) { test(item) }
+}
+
+internal proof fn flattened_is_flat(laws: Laws, tree: Tree) {
+  claim is_flat(laws, flattened(laws, tree))
+
+  prove every each in tree.arguments { is_flat(laws, flattened(laws, each)) } by {
+    flattened_is_flat(laws, each)
+  }
+
+  pieces_all_pass(
+    tree.arguments,
+    each => ungrouped(laws, tree.head, flattened(laws, each)),
+    item => is_flat(laws, item)
+      and not (item.head == tree.head and laws.ignores_grouping(tree.head)),
+  )
+}
+
+internal proof fn has_no_groups(laws: Laws, operator: Head, trees: [Tree]) {
+  require every each in trees {
+    not (each.head == operator and laws.ignores_grouping(operator))
+  }
+
+  decreases trees.size
+  claim normal_arguments(laws, operator, trees) == trees.map(each => normal(laws, each))
+
+  if trees.last() is some(last) {
+    has_no_groups(laws, operator, trees[..trees.size - 1])
+    normal_is_alike(laws, last)
+  }
+}
+
+// A flat tree only has to be sorted.
+internal proof fn flat_keeps_shape(laws: Laws, tree: Tree) {
+  require is_flat(laws, tree)
+
+  spec inner = tree.arguments.map(each => normal(laws, each))
+
+  claim normal(laws, tree).head == tree.head
+  claim normal(laws, tree).arguments
+    == if laws.ignores_order(tree.head) { in_order(inner) } else { inner }
+  claim height(normal(laws, tree)) == height(tree) and is_flat(laws, normal(laws, tree))
+
+  has_no_groups(laws, tree.head, tree.arguments)
+  prove every each in tree.arguments {
+    height(normal(laws, each)) == height(each)
+      and is_flat(laws, normal(laws, each))
+      and normal(laws, each).head == each.head
+  } by {
+    flat_keeps_shape(laws, each)
+  }
+
+  permutation_has_same_items(normal(laws, tree).arguments, inner)
+  prove every i, each in inner { height(each) == height(tree.arguments[i]) }
+  prove every each in inner {
+    height(each) < height(normal(laws, tree)) and height(each) < height(tree)
+  }
+}
