@@ -1,6 +1,14 @@
 // The values of a pattern's variables, and putting them into a template.
 
-import ./term { Kind, Term, pop_arguments }
+part proofs/bindings
+
+import ./equality {
+  alike_is_equal, are_alike, group_is_alike, normal, normal_arguments, normal_is_alike,
+  reordering_pieces, stays_alike, ungrouped,
+}
+import ./laws { Laws }
+import ./term { Head, Kind, Term, pop_arguments }
+import ./tree { Tree, node, reads_token, tree_at, tree_of, trees_from, trees_of }
 
 pub type Value = term(Term) | run(List<Term>)
 
@@ -45,16 +53,50 @@ pub fn Bindings.run(self, name: Str) -> [Term]? {
   if @values.get(name) is some(:run(terms)) { terms } else { none }
 }
 
+// What a template becomes. That's one tree, unless the template is a run or has no value.
+internal spec fn Bindings.filled(self, template: Tree) -> [Tree] {
+  if template.head is :variable(name, _) {
+    return if @values.get(name) is some(value) { value.trees() } else { [] }
+  }
+
+  [node(template.head, template.arguments.flat_map(each => @filled(each)))]
+}
+
+internal spec fn Value.trees(self) -> [Tree] {
+  match self {
+    :term(term) => [tree_of(term)]
+    :run(terms) => trees_of(terms)
+  }
+}
+
 // Returns the template with each variable replaced by its value. A run is spliced in among its
 // operator's other arguments. The result isn't flattened.
 pub fn Bindings.substitute(self, template: Term) -> Term fails BadVariable {
+  claim if succeeds { [tree_of(result)] == @filled(tree_of(template)) }
+
   if template is :variable(name, kind) and kind != :single { fail :run_at_top(name) }
 
   // Each entry is what one subterm of the template has become.
   var built = List<List<Term>>()
-  for token in reverse template.outline() {
+  tokens = template.outline()
+  for at, token in reverse tokens {
+    invariant built.reversed().map(terms => trees_of(terms))
+      == trees_from(tokens, at).map(tree => @filled(tree))
+    invariant if at < tokens.size and tokens[at].head is not :variable(_, :run | :nonempty_run) {
+      built.last()?.size == 1
+    }
+
+    proof reads_token(tokens, at)
+    spec templates = tree_at(tokens, at).arguments
     var arguments = List<Term>()
-    for terms in pop_arguments(edit built, token.arity) { arguments.append(terms) }
+    pieces = pop_arguments(edit built, token.arity)
+    prove pieces.map(terms => trees_of(terms)) == templates.map(tree => @filled(tree))
+    for done, terms in take pieces {
+      invariant trees_of(arguments) == @all_filled(templates[..done])
+
+      arguments.append(terms)
+    }
+
     built.push(match token.head {
       :variable(name, kind) => @terms_for(name, kind)
       :atom(_) | :operator(_) => [token.head.with_arguments(arguments)]
@@ -65,6 +107,10 @@ pub fn Bindings.substitute(self, template: Term) -> Term fails BadVariable {
 }
 
 fn Bindings.terms_for(self, name: Str, kind: Kind) -> List<Term> fails BadVariable {
+  claim if succeeds {
+    trees_of(result) == @values[name].trees() and (kind != :single or result.size == 1)
+  }
+
   value = @values.get(name) else fail :unbound(name)
   match (kind, value) {
     (:single, :term(term)) => [term]

@@ -21,6 +21,8 @@ internal spec fn tree_of(term: Term) -> Tree {
   }
 }
 
+internal spec fn trees_of(terms: [Term]) -> [Tree] { terms.map(each => tree_of(each)) }
+
 // The trees whose outlines follow one another, from the token at `at` to the end.
 internal spec fn trees_from(tokens: [Token], at: Int) -> [Tree] {
   decreases tokens.size - at
