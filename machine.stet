@@ -9,8 +9,9 @@ import ./bindings { Bindings }
 import ./budget { Budget, OutOfBudget }
 import ./captures { Capture, Span }
 import ./catalog { Catalog, Id }
+import ./ledger { CheckedPlan }
 import ./parts { PartId }
-import ./plan { Cut, Open, Pick, Plan, Remove, Share }
+import ./plan { Cut, Open, Pick, Remove, Share }
 import ./room { divide }
 import ./shares { Shares }
 
@@ -18,7 +19,7 @@ import ./shares { Shares }
 type Outcome = accepted | rejected | no_more_choices
 
 internal type Machine {
-  plan: Frozen<Plan>,
+  plan: Frozen<CheckedPlan>,
   internal readonly catalog: Catalog,
   captures: List<Capture>,
   spans: List<Span?>,
@@ -28,7 +29,7 @@ internal type Machine {
   trail: List<Size> = [],
 }
 
-internal fn Machine.new(take plan: Frozen<Plan>, take catalog: Catalog) -> Machine {
+internal fn Machine.new(take plan: Frozen<CheckedPlan>, take catalog: Catalog) -> Machine {
   Machine {
     captures: List.filled(plan.parts.size, :nothing),
     spans: List.filled(plan.span_count, none),

@@ -16,9 +16,17 @@ internal data Part {
   is_commutative: Bool = false,
 }
 
+internal spec fn follow_laws(parts: [Part], laws: Laws) -> Bool {
+  every part in parts {
+    part.is_associative == laws.ignores_grouping(part.head)
+      and part.is_commutative == laws.ignores_order(part.head)
+  }
+}
+
 // Returns the parts of a flat outline. The last is the whole pattern.
 internal fn parts_of(tokens: [Token], laws: Laws) -> List<Part> {
   proved require is_flat_outline(laws, tokens)
+  claim follow_laws(result, laws)
 
   (catalog, _) = Catalog.of(tokens, laws)
   catalog.nodes.map(node => Part {
@@ -33,6 +41,10 @@ internal fn parts_of(tokens: [Token], laws: Laws) -> List<Part> {
 // runs, called margins, to take the others: one on each side, or just one if order doesn't matter.
 // They're the only parts that come after the root.
 internal fn with_margins(take parts: List<Part>) -> List<Part> {
+  claim every laws: Laws {
+    if follow_laws(old parts, laws) { follow_laws(result, laws) }
+  }
+
   root = parts.size - 1
   if not parts[root].is_associative { return parts }
 

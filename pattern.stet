@@ -4,14 +4,15 @@ import ./bindings { BadVariable, Bindings }
 import ./budget { Budget, OutOfBudget, default_budget }
 import ./catalog { Catalog }
 import ./laws { Laws }
+import ./ledger { CheckedPlan }
 import ./machine { Machine }
-import ./parts { parts_of, with_margins }
+import ./parts { Part, PartId, follow_laws, parts_of, with_margins }
 import ./plan { Plan }
 import ./portions { Portions }
 import ./term { Kind, Term, Token }
 
 // Make one once, and match it against any number of subjects.
-pub type Pattern { laws: Laws, plan: Frozen<Plan>, portion_plan: Frozen<Plan> }
+pub type Pattern { laws: Laws, plan: Frozen<CheckedPlan>, portion_plan: Frozen<CheckedPlan> }
 
 // Fails if the whole pattern is a run, or if one name is used for two kinds of variable.
 pub fn Pattern.new(take laws: Laws, term: Term) -> Pattern fails BadVariable {
@@ -20,10 +21,19 @@ pub fn Pattern.new(take laws: Laws, term: Term) -> Pattern fails BadVariable {
   parts = parts_of(outline, laws)
   root = parts.size - 1
   Pattern {
+    plan: checked_plan(parts, root, laws),
+    portion_plan: checked_plan(with_margins(parts), root, laws),
     laws,
-    plan: Frozen.of(Plan(parts, root)),
-    portion_plan: Frozen.of(Plan(with_margins(parts), root)),
   }
+}
+
+fn checked_plan(take parts: List<Part>, root: PartId, laws: Laws) -> Frozen<CheckedPlan> {
+  proved require follow_laws(parts, laws)
+  claim result.parts == old parts and result.root == root and identical(result.laws, laws)
+
+  Frozen.of(
+    CheckedPlan.of(Plan(parts, root), proof_only(laws)) else panic("the planner places every part")
+  )
 }
 
 internal fn variable_kinds(outline: [Token]) -> Map<Text, Kind> fails BadVariable {

@@ -48,6 +48,33 @@ internal data Use { bag: Size, times: Size }
 
 internal data Remove { part: PartId, parent: PartId, bag: Size, others: Room }
 
+// Returns the part that the step gives a value to.
+internal fn Step.captured_part(self) -> PartId? {
+  match self {
+    :look_up(part) => part
+    :take_one(cut) | :stretch(cut) => cut.part
+    :pick(pick) => pick.part
+    :share(share) => share.part
+    :open_span(_) | :find(_) | :open_bag(_) | :remove(_) => none
+  }
+}
+
+// Returns the part whose head the step checks.
+internal fn Step.checked_part(self) -> PartId? {
+  match self {
+    :look_up(part) => part
+    :open_span(open) | :open_bag(open) => open.part
+    else => none
+  }
+}
+
+internal fn Step.cut(self) -> Cut? {
+  match self {
+    :find(cut) | :take_one(cut) | :stretch(cut) => cut
+    else => none
+  }
+}
+
 internal data Plan {
   parts: List<Part>,
   root: PartId,
@@ -97,6 +124,8 @@ type Priority =
 data Choice { priority: Priority, list: Size, at: Size }
 
 internal fn Plan.new(take parts: List<Part>, root: PartId) -> Plan {
+  claim result.parts == old parts and result.root == root
+
   var parents = List<List<PartId>>.filled(parts.size, [])
   for id, part in parts {
     for argument in part.arguments { parents[argument].push(id) }

@@ -5,8 +5,8 @@ import ./bindings { Bindings }
 import ./budget { Budget, OutOfBudget }
 import ./catalog { Catalog, Id }
 import ./laws { Laws }
+import ./ledger { CheckedPlan }
 import ./machine { Machine }
-import ./plan { Plan }
 import ./subject { Group, Place, Subject }
 import ./term { Term }
 
@@ -39,7 +39,7 @@ pub type Portions {
 
 internal fn Portions.new(
   laws: Laws,
-  take plan: Frozen<Plan>,
+  take plan: Frozen<CheckedPlan>,
   term: Term,
   budget: Size,
 ) -> Portions {
