@@ -31,6 +31,7 @@ spec fn Bag.is_sorted(self) -> Bool {
 
 internal fn Bag.new(sorted: [T]) -> Bag<T> {
   claim every item: T { result.held(item) == sorted.count_of(item) }
+  claim is_permutation(result.items(), sorted)
   claim if sorted.is_sorted() { result.is_sorted() }
 
   entries = sorted.chunks_by(item => item).map(run => Entry { item: run[0], count: run.size })
@@ -48,7 +49,7 @@ internal fn Bag.new(sorted: [T]) -> Bag<T> {
 }
 
 internal fn Bag.size(self) -> Size {
-  claim result == @entries.sum(entry => entry.count)
+  claim result == @items().size
 
   @full_size - @removed.size
 }
@@ -76,6 +77,7 @@ internal fn Bag.remove(edit self, items: [T]) -> Bool {
     every item: T { @held(item) == (old self).held(item) - items.count_of(item) }
   }
 
+  claim if result { is_permutation((old self).items(), @items() + items) }
   claim if (old self).is_sorted() {
     @is_sorted() and (result or any item in items { items.count_of(item) > (old self).held(item) })
   }
@@ -112,7 +114,7 @@ internal fn Bag.undo(edit self) {
 }
 
 // Whether this bag is `earlier` after one removal, which may have stopped partway.
-spec fn Bag.undoes_to(self, earlier: Bag<T>) -> Bool {
+internal spec fn Bag.undoes_to(self, earlier: Bag<T>) -> Bool {
   @full_size == earlier.full_size
     and @marks == earlier.marks + [earlier.removed.size]
     and earlier.removed.is_prefix_of(@removed)

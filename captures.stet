@@ -1,11 +1,16 @@
 // What each part of a pattern has captured from the subject, in the match that's being tried.
 
+part proofs/captures
+
 import ./bindings { Value }
 import ./budget { Budget }
-import ./catalog { Catalog, Id }
+import ./catalog { Catalog, Id, has_arguments }
+import ./equality { is_written_as }
+import ./laws { Laws }
 import ./parts { Part, PartId }
 import ./shares { Shares }
-import ./term { Term, from_outline }
+import ./term { Head, Term, from_outline }
+import ./tree { Tree, node, tree_of, trees_of }
 
 // The arguments of the subterm `owner` from `start` up to `end`.
 internal data Span { owner: Id, start: Size, end: Size }
@@ -14,6 +19,7 @@ internal fn Span.size(self) -> Size { @end - @start }
 
 internal fn Span.arguments(self, catalog: Catalog) -> [Id] {
   from catalog
+  claim result == @ids(catalog)
 
   catalog.nodes[@owner].arguments[@start..@end]
 }
@@ -23,6 +29,8 @@ internal fn Span.arguments(self, catalog: Catalog) -> [Id] {
 internal type Capture = nothing | one(Id) | span(Span) | share(Id, Shares<Id>)
 
 internal fn Capture.arguments(self, catalog: Catalog) -> [Id] {
+  claim self is not :nothing and result == @ids(catalog)
+
   match self {
     :one(id) => catalog.alone(id)
     :span(span) => span.arguments(catalog)
@@ -49,25 +57,36 @@ internal fn Capture.arguments_in(
   edit budget: Budget,
 ) -> [Id]? {
   from self, catalog
+  claim every laws: Laws {
+    if result is some(ids)
+        and @suits(part, catalog, laws)
+        and parent.is_associative == laws.ignores_grouping(parent.head) {
+      is_written_as(laws, parent.head, @trees(part, catalog), catalog.trees_of(ids))
+    }
+  }
 
   captured = @arguments(catalog)
   if part.is_run() { return captured }
 
   if captured is [id] {
-    node = catalog.nodes[id]
-    is_group = parent.is_associative and node.head == parent.head and node.arguments.size > 1
-    return if is_group { node.arguments[..] } else { captured }
+    term = catalog.nodes[id]
+    proof has_arguments(catalog, id)
+    is_group = parent.is_associative and term.head == parent.head and term.arguments.size > 1
+    return if is_group { term.arguments[..] } else { captured }
   }
 
   operator = catalog.nodes[@owner()].head
   if operator == parent.head { return captured }
   budget.spend(captured.size)
-  catalog.alone(try catalog.find(operator, copy captured))
+  group = try catalog.find(operator, copy captured)
+  proof has_arguments(catalog, group)
+  catalog.alone(group)
 }
 
 // Returns the value of the variable `part`, given that this is its capture.
 internal fn Capture.value(self, part: Part, catalog: Catalog, edit budget: Budget) -> Value {
-  claim budget.has_paid(old budget, @arguments(catalog).size)
+  claim result.trees() == @trees(part, catalog)
+  claim budget.has_paid(old budget, @ids(catalog).size)
 
   var terms = @arguments(catalog).map(id => {
     outline = catalog.outline(id)

@@ -159,7 +159,7 @@ fn Ledger.is_open(self, steps: [Step], at: Size, bag: Size, parent: PartId) -> B
 }
 
 // Whether the cut places one of its span's parts, and leaves the others to the two sides.
-fn Ledger.allows_cut(self, parts: [Part], steps: [Step], at: Size, cut: Cut) -> Bool {
+internal fn Ledger.allows_cut(self, parts: [Part], steps: [Step], at: Size, cut: Cut) -> Bool {
   whole = @segments.get(cut.span) else return false
   before = @segments.get(cut.before.span) else return false
   after = @segments.get(cut.after.span) else return false
@@ -177,7 +177,7 @@ fn Ledger.allows_cut(self, parts: [Part], steps: [Step], at: Size, cut: Cut) -> 
 }
 
 // Whether this step makes the span, which then either is cut up or has to be empty.
-fn Ledger.makes_span(self, steps: [Step], at: Size, slot: Size, room: Room) -> Bool {
+internal fn Ledger.makes_span(self, steps: [Step], at: Size, slot: Size, room: Room) -> Bool {
   segment = @segments.get(slot) else return false
   if segment.made_at != at { return false }
   cut_at = segment.cut_at else return segment.start == segment.end and room == Room {}

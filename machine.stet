@@ -4,16 +4,24 @@
 // No record is kept of earlier matches. Each step's choices give different values to some part, and
 // a part's value follows from the bindings, so two paths can't end in the same bindings.
 
+part proofs/machine
+
 import ./bag { Bag }
 import ./bindings { Bindings }
 import ./budget { Budget, OutOfBudget }
 import ./captures { Capture, Span }
-import ./catalog { Catalog, Id }
-import ./ledger { CheckedPlan }
+import ./catalog { Catalog, Id, has_arguments }
+import ./equality {
+  alike_is_equal, are_alike, is_written_as, normal, normal_arguments, reordering_pieces,
+  stays_alike, written_is_alike,
+}
+import ./ledger { CheckedPlan, Segment, removals_from }
 import ./parts { PartId }
-import ./plan { Cut, Open, Pick, Remove, Share }
-import ./room { divide }
+import ./plan { Cut, Open, Pick, Remove, Share, Step }
+import ./room { Room, divide }
 import ./shares { Shares }
+import ./term { Head }
+import ./tree { Tree, node }
 
 // How one of a step's choices went. After `:rejected`, the step may have other choices.
 type Outcome = accepted | rejected | no_more_choices
@@ -27,9 +35,37 @@ internal type Machine {
   // For each step that has been reached, the number of the choice to try next. It's one longer than
   // the plan when a match is complete, and empty when the search is over.
   trail: List<Size> = [],
+  // The bags as they were when each step on the trail was reached.
+  past_bags: ProofOnly<List<List<Bag<Id>>>> = proof_only([]),
+}
+
+// The value that a part has captured, which is one tree unless the part is a run.
+internal spec fn Machine.value(self, part: PartId) -> [Tree] {
+  if part < @captures.size and part < @plan.parts.size {
+    @captures[part].trees(@plan.parts[part], @catalog)
+  } else {
+    []
+  }
+}
+
+internal spec fn Machine.values(self, parts: [PartId]) -> [Tree] {
+  parts.flat_map(part => @value(part))
+}
+
+// Whether a part's value is its head applied to its arguments' values, up to the laws.
+internal spec fn Machine.is_matched(self, id: PartId) -> Bool {
+  @plan.parts.get(id) is some(part)
+    and @value(id) is [tree]
+    and normal(@plan.laws, tree) == normal(@plan.laws, node(part.head, @values(part.arguments)))
+}
+
+internal spec fn Machine.is_match(self) -> Bool {
+  every id, part in @plan.parts { part.is_variable() or @is_matched(id) }
 }
 
 internal fn Machine.new(take plan: Frozen<CheckedPlan>, take catalog: Catalog) -> Machine {
+  claim result.is_valid() and result.is_finished()
+
   Machine {
     captures: List.filled(plan.parts.size, :nothing),
     spans: List.filled(plan.span_count, none),
@@ -42,15 +78,20 @@ internal fn Machine.new(take plan: Frozen<CheckedPlan>, take catalog: Catalog) -
 // Begins a search for the matches of one subterm.
 internal fn Machine.start(edit self, subject: Id) {
   require @is_finished()
+  proved require @is_valid()
+  claim @is_valid()
 
   @captures[@plan.root] = :one(subject)
   @trail.push(0)
+  @past_bags = proof_only([@bags])
 }
 
 internal fn Machine.is_finished(self) -> Bool { @trail.is_empty() }
 
 // Moves on to the next match, and returns false if there are no more.
 internal fn Machine.advance(edit self, edit budget: Budget) -> Bool fails OutOfBudget {
+  proved require @is_valid()
+  claim @is_valid() and if succeeds and result { @is_match() }
   claim terminates
   claim if fails { budget.left == 0 and not @is_finished() }
   claim if succeeds and not result { @is_finished() }
@@ -59,22 +100,34 @@ internal fn Machine.advance(edit self, edit budget: Budget) -> Bool fails OutOfB
 
   while not @is_finished() {
     invariant budget.left < old budget.left or (budget == old budget and @trail == old @trail)
+    invariant @is_valid()
     decreases budget.left
 
+    spec earlier = self
     budget.begin_move()
     at = @trail.size - 1
     if at == @plan.steps.size {
       @trail.pop()
+      proof steps_back(earlier, self)
       return true
     }
 
     choice = @trail[at]
     @trail[at] += 1
-    match @try_choice(at, choice, edit budget) {
-      :accepted => @trail.push(0)
+    spec ready = self
+    proof gets_ready(earlier, ready)
+    outcome = @try_choice(at, choice, edit budget)
+    spec tried = self
+    match outcome {
+      :accepted => {
+        @trail.push(0)
+        @past_bags = proof_only(@past_bags[..at + 1] + [@bags])
+      }
       :rejected => {}
       :no_more_choices => @trail.pop()
     }
+
+    proof moves_on(earlier, ready, tried, self, outcome)
   }
 
   false
@@ -102,6 +155,14 @@ internal fn Machine.margins(self) -> List<[Id]> {
 }
 
 fn Machine.try_choice(edit self, at: Size, choice: Size, edit budget: Budget) -> Outcome {
+  proved require at < @plan.steps.size and @is_at(@plan.steps[at])
+  claim @has_tried(old self, @plan.steps[at], result == :accepted)
+  claim if @plan.steps[at] is :remove(remove) {
+    is_undoable(choice, result, (old @bags).get(remove.bag), @bags.get(remove.bag))
+  }
+
+  claim budget.left <= old budget.left
+
   plan = copy @plan  // This only adds to its count, and saves copying the step.
   match plan.steps[at] {
     :open_span(open) => accepted_if(choice == 0 and @open_span(open))
@@ -136,7 +197,11 @@ fn Machine.term_to_open(self, open: Open) -> Id? {
 }
 
 fn Machine.open_span(edit self, open: Open) -> Bool {
+  proved require @is_at(:open_span(open))
+  claim @has_tried(old self, :open_span(open), result)
+
   owner = @term_to_open(open) else return false
+  proof has_arguments(@catalog, owner)
   @spans[open.slot] = Span { owner, start: 0, end: @catalog.nodes[owner].arguments.size }
   true
 }
@@ -148,18 +213,39 @@ fn Machine.known_arguments(self, part: PartId, parent: PartId, edit budget: Budg
 }
 
 fn Machine.look_up(edit self, id: PartId, edit budget: Budget) -> Bool {
+  proved require @is_at(:look_up(id))
+  claim @has_tried(old self, :look_up(id), result)
+
   claim if result { budget.has_paid(old budget, @plan.parts[id].arguments.size) }
 
   part = @plan.parts[id]
   var arguments = List<Id>()
-  for argument in part.arguments {
+  for at, argument in part.arguments {
+    invariant budget.has_paid(old budget, at)
+    invariant are_alike(
+      @plan.laws,
+      part.head,
+      @under(id, @values(part.arguments[..at])),
+      @under(id, @catalog.trees_of(arguments)),
+    )
+
     known = @known_arguments(argument, id, edit budget) else return false
+    proof written_is_alike(@plan.laws, part.head, @value(argument), @catalog.trees_of(known))
     budget.spend(1 + known.size)
     arguments.extend(known)
   }
 
+  spec unsorted = arguments
   if part.is_commutative { arguments.sort() }
-  @captures[id] = :one(@catalog.find(part.head, arguments) else return false)
+  proof permutation_map(arguments, unsorted, each => @catalog.tree(each))
+  found = @catalog.find(part.head, arguments) else return false
+  @captures[id] = :one(found)
+  proof {
+    has_arguments(@catalog, found)
+    keeps_values(old self, self, part.arguments)
+    looks_up(self, id, @catalog.tree(found), @catalog.trees_of(unsorted))
+  }
+
   true
 }
 
@@ -183,6 +269,9 @@ fn Machine.keep_sides(edit self, cut: Cut, place: Span) {
 }
 
 fn Machine.find(edit self, cut: Cut, choice: Size, edit budget: Budget) -> Outcome {
+  proved require @is_at(:find(cut))
+  claim @has_tried(old self, :find(cut), result == :accepted)
+
   wanted = @known_arguments(cut.part, cut.parent, edit budget) else return :no_more_choices
   place = @place(cut, wanted.size, choice) else return :no_more_choices
   for i, id in place.arguments(@catalog) {
@@ -191,38 +280,54 @@ fn Machine.find(edit self, cut: Cut, choice: Size, edit budget: Budget) -> Outco
   }
 
   @keep_sides(cut, place)
+  proof cuts_span(self, cut, (old self).span(cut), place)
   :accepted
 }
 
 fn Machine.take_one(edit self, cut: Cut, choice: Size) -> Outcome {
+  proved require @is_at(:take_one(cut))
+  claim @has_tried(old self, :take_one(cut), result == :accepted)
+
   place = @place(cut, 1, choice) else return :no_more_choices
   @captures[cut.part] = :span(place)
   @keep_sides(cut, place)
+  proof cuts_span(self, cut, (old self).span(cut), place)
   :accepted
 }
 
 // The choices go from the fewest arguments to the most.
 fn Machine.stretch(edit self, cut: Cut, choice: Size) -> Outcome {
+  proved require @is_at(:stretch(cut))
+  claim @has_tried(old self, :stretch(cut), result == :accepted)
+
   room = @plan.parts[cut.part].room_in(@plan.parts[cut.parent])
   (least, most) = divide(@span(cut).size(), room, cut.before.room.plus(cut.after.room))
   if least + choice > most { return :no_more_choices }
   place = @place(cut, least + choice, 0) else panic("the width leaves enough room")
   @captures[cut.part] = :span(place)
   @keep_sides(cut, place)
+  proof cuts_span(self, cut, (old self).span(cut), place)
   :accepted
 }
 
 fn Machine.open_bag(edit self, open: Open, edit budget: Budget) -> Bool {
+  proved require @is_at(:open_bag(open))
+  claim @has_tried(old self, :open_bag(open), result)
+
   claim if result { budget.has_paid(old budget, @bags[open.slot].size()) }
 
   owner = @term_to_open(open) else return false
   arguments = @catalog.nodes[owner].arguments
   budget.spend(arguments.size)
   @bags[open.slot] = Bag<Id>(arguments)
+  proof opens_bag(@catalog, @bags[open.slot], owner)
   true
 }
 
 fn Machine.pick(edit self, pick: Pick, choice: Size) -> Outcome {
+  proved require @is_at(:pick(pick))
+  claim @has_tried(old self, :pick(pick), result == :accepted)
+
   own = @bags[pick.bag].entries
   entry = own.get(choice) else {
     other = pick.groups_from else return :no_more_choices
@@ -237,6 +342,9 @@ fn Machine.pick(edit self, pick: Pick, choice: Size) -> Outcome {
 }
 
 fn Machine.first_share(edit self, share: Share, edit budget: Budget) -> Outcome {
+  proved require @is_at(:share(share))
+  claim @has_tried(old self, :share(share), result == :accepted)
+
   // Each distinct argument is looked for in each bag, and the pool may be a copy of them all.
   spec own = (old @bags)[share.here.bag]
 
@@ -263,7 +371,10 @@ fn Machine.first_share(edit self, share: Share, edit budget: Budget) -> Outcome 
 }
 
 fn Machine.next_share(edit self, share: Share, edit budget: Budget) -> Outcome {
-  claim budget.has_paid(old budget, (old @captures[share.part]).arguments(@catalog).size)
+  proved require @is_at(:share(share))
+  claim @has_tried(old self, :share(share), result == :accepted)
+
+  claim budget.has_paid(old budget, (old @captures[share.part]).ids(@catalog).size)
 
   :share(_, shares) = edit @captures[share.part] else panic("the first choice made the shares")
   budget.spend(shares.current.size)
@@ -272,10 +383,12 @@ fn Machine.next_share(edit self, share: Share, edit budget: Budget) -> Outcome {
 
 // A removal has one choice. Being asked for another is its cue to put the arguments back.
 fn Machine.remove(edit self, remove: Remove, choice: Size, edit budget: Budget) -> Outcome {
-  require remove.bag < @bags.size
+  proved require @is_at(:remove(remove))
+  claim @has_tried(old self, :remove(remove), result == :accepted)
+  claim is_undoable(choice, result, (old @bags).get(remove.bag), @bags.get(remove.bag))
 
   // Whatever is taken out is paid for, which also covers putting it back.
-  claim budget.has_paid(old budget, (old @bags[remove.bag]).size() - @bags[remove.bag].size())
+  claim budget.has_paid(old budget, (old self).bag_size(remove.bag) - @bag_size(remove.bag))
 
   if choice > 0 {
     @bags[remove.bag].undo()
@@ -290,6 +403,7 @@ fn Machine.remove(edit self, remove: Remove, choice: Size, edit budget: Budget) 
     edit budget,
   ) else return :no_more_choices
   budget.spend(wanted.size)
-  edit bag = @bags[remove.bag]
-  if bag.remove(wanted) and remove.others.fits(bag.size()) { :accepted } else { :rejected }
+  if not @bags[remove.bag].remove(wanted) { return :rejected }
+  proof removes(self, remove, (old @bags)[remove.bag], @bags[remove.bag], wanted)
+  if remove.others.fits(@bags[remove.bag].size()) { :accepted } else { :rejected }
 }

@@ -68,6 +68,7 @@ pub fn Pattern.portions(self, subject: Term, budget: Size = default_budget) -> P
 
 // A search that's under way. Loop over it with `for`, or call `next`, `first` or `list`.
 pub type Matches { machine: Machine, budget: Budget }
+  claim @machine.is_valid()
 
 pub Matches is Iterator {
   // Returns the next match, or none if there are no more. If it runs out of budget, nothing is

@@ -36,6 +36,7 @@ pub type Portions {
   place: Place,
   unvisited: List<Place>,
 }
+  claim @machine.is_valid()
 
 internal fn Portions.new(
   laws: Laws,

@@ -5,6 +5,8 @@
 internal data Room { least: Size = 0, flexible: Size = 0 }
 
 internal fn Room.fits(self, count: Int) -> Bool {
+  claim result == @allows(count)
+
   count == @least or (count > @least and @flexible > 0)
 }
 
@@ -24,7 +26,7 @@ internal fn Room.times(self, count: Size) -> Room {
 // take the rest. The least is greater than the most if they can't be divided.
 internal fn divide(total: Size, first: Room, second: Room) -> (Int, Int) {
   claim every count: Int {
-    (result.0 <= count <= result.1) == (holds(first, count) and holds(second, total - count))
+    (result.0 <= count <= result.1) == (first.allows(count) and second.allows(total - count))
   }
 
   available = total - second.least
@@ -34,6 +36,6 @@ internal fn divide(total: Size, first: Room, second: Room) -> (Int, Int) {
   )
 }
 
-spec fn holds(room: Room, count: Int) -> Bool {
-  if room.flexible == 0 { count == room.least } else { count >= room.least }
+internal spec fn Room.allows(self, count: Int) -> Bool {
+  if @flexible == 0 { count == @least } else { count >= @least }
 }

@@ -26,3 +26,26 @@ proof fn sorted_runs_rise<T: Exact + Plain + Ordered>(items: [T]) {
 
   if runs.first() is some(run) { sorted_runs_rise(items[run.size..]) }
 }
+
+// What's in the bag, as a list.
+internal spec fn Bag.items(self) -> [T] { listed(@entries) }
+
+spec fn listed<T: Plain + Ordered>(entries: [Entry<T>]) -> [T] {
+  claim result.size == entries.sum(entry => entry.count)
+  claim every item: T {
+    result.count_of(item) == entries.sum(entry => if entry.item == item { entry.count } else { 0 })
+  }
+
+  last = entries.last() else return []
+  listed(entries[..entries.size - 1]) + copies(last.item, last.count)
+}
+
+spec fn copies<T: Plain + Ordered>(item: T, count: Int) -> [T] {
+  decreases count
+  claim result.size == max(count, 0) and every each in result { each == item }
+  claim every other: T {
+    result.count_of(other) == if other == item { result.size } else { 0 }
+  }
+
+  if count <= 0 { [] } else { copies(item, count - 1) + [item] }
+}

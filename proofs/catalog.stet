@@ -194,3 +194,9 @@ proof fn nodes_can_be_sorted(laws: Laws, tokens: [Token], nodes: [(Size, Node)],
     order_is_transitive(all[j], all[i], all[k])
   }
 }
+
+internal proof fn has_arguments(catalog: Catalog, id: Id) {
+  require Int(id) < catalog.nodes.size
+  claim catalog.tree(id).head == catalog.nodes[id].head
+  claim catalog.tree(id).arguments == catalog.trees_of(catalog.nodes[id].arguments)
+}

@@ -302,3 +302,25 @@ internal proof fn flat_keeps_shape(laws: Laws, tree: Tree) {
     height(each) < height(normal(laws, tree)) and height(each) < height(tree)
   }
 }
+
+// Whether a value appears among an operator's arguments as these, either as it is or ungrouped.
+internal spec fn is_written_as(
+  laws: Laws,
+  operator: Head,
+  value: [Tree],
+  arguments: [Tree],
+) -> Bool {
+  value == arguments or (laws.ignores_grouping(operator) and value == [node(operator, arguments)])
+}
+
+internal proof fn written_is_alike(laws: Laws, operator: Head, value: [Tree], arguments: [Tree]) {
+  require is_written_as(laws, operator, value, arguments)
+  claim are_alike(
+    laws,
+    operator,
+    normal_arguments(laws, operator, value),
+    normal_arguments(laws, operator, arguments),
+  )
+
+  group_is_alike(laws, operator, node(operator, arguments))
+}
