@@ -63,6 +63,11 @@ internal fn head_key(head: Head) -> (Int, Str, Int) {
 internal fn Catalog.of(tokens: [Token], laws: Laws) -> (Catalog, List<Id>) {
   proved require is_flat_outline(laws, tokens)
   claim result.0.is_normal(laws) and result.1.size == tokens.size
+  claim result.1.first() is some(root) and Int(root) == result.0.nodes.size - 1
+  claim every tree in result.0.trees {
+    any token in tokens { token.head == tree.head }
+  }
+
   claim every at, id in result.1 {
     result.0.trees.get(Int(id)) == normal(laws, tree_at(tokens, at))
   }
@@ -72,6 +77,7 @@ internal fn Catalog.of(tokens: [Token], laws: Laws) -> (Catalog, List<Id>) {
   for height, level in levels(tokens) {
     invariant is_numbered(laws, tokens, ids, catalog.trees) and catalog.is_normal(laws)
     invariant every node in catalog.nodes { node.height < height }
+    invariant comes_from(laws, tokens, catalog.trees)
 
     var nodes = level.map(subterm => {
       head = tokens[subterm.at].head
@@ -99,6 +105,7 @@ internal fn Catalog.of(tokens: [Token], laws: Laws) -> (Catalog, List<Id>) {
     for done, (at, node) in take nodes {
       invariant is_numbered(laws, tokens, ids, catalog.trees) and catalog.is_normal(laws)
       invariant every each in catalog.nodes { each.height <= height }
+      invariant comes_from(laws, tokens, catalog.trees)
       invariant every each in sorted {
         stands_for(each.1, normal_at(laws, tokens, each.0), catalog.trees)
       }
@@ -116,6 +123,11 @@ internal fn Catalog.of(tokens: [Token], laws: Laws) -> (Catalog, List<Id>) {
       catalog.add(node)
       ids[at] = catalog.all_ids.last()
     }
+  }
+
+  proof {
+    heads_come_from(laws, tokens, catalog.trees)
+    if ids[0] is some(root) { root_is_last(laws, tokens, catalog.trees, Int(root)) }
   }
 
   (catalog, ids.map(id => id else panic("each token is in a level")))

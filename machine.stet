@@ -7,7 +7,7 @@
 part proofs/machine
 
 import ./bag { Bag }
-import ./bindings { Bindings }
+import ./bindings { Bindings, are_equal, equal_arguments_count_the_same }
 import ./budget { Budget, OutOfBudget }
 import ./captures { Capture, Span }
 import ./catalog { Catalog, Id, has_arguments }
@@ -16,7 +16,7 @@ import ./equality {
   stays_alike, written_is_alike,
 }
 import ./ledger { CheckedPlan, Segment, removals_from }
-import ./parts { PartId }
+import ./parts { Part, PartId, are_tidy, has_distinct_names, has_parts, part_tree }
 import ./plan { Cut, Open, Pick, Remove, Share, Step }
 import ./room { Room, divide }
 import ./shares { Shares }
@@ -27,7 +27,7 @@ import ./tree { Tree, node }
 type Outcome = accepted | rejected | no_more_choices
 
 internal type Machine {
-  plan: Frozen<CheckedPlan>,
+  internal readonly plan: Frozen<CheckedPlan>,
   internal readonly catalog: Catalog,
   captures: List<Capture>,
   spans: List<Span?>,
@@ -63,8 +63,22 @@ internal spec fn Machine.is_match(self) -> Bool {
   every id, part in @plan.parts { part.is_variable() or @is_matched(id) }
 }
 
+// Whether each of the pattern's variables has the value that it captured.
+internal spec fn Machine.has_bound(self, bindings: Bindings) -> Bool {
+  every id in 0..=@plan.root { @is_bound(bindings, id) }
+}
+
+spec fn Machine.is_bound(self, bindings: Bindings, id: PartId) -> Bool {
+  if @head(id) is :variable(name, _) {
+    bindings.values.get(name) is some(value) and value.trees() == @value(id)
+  } else {
+    true
+  }
+}
+
 internal fn Machine.new(take plan: Frozen<CheckedPlan>, take catalog: Catalog) -> Machine {
   claim result.is_valid() and result.is_finished()
+  claim identical(result.plan, old plan) and identical(result.catalog, old catalog)
 
   Machine {
     captures: List.filled(plan.parts.size, :nothing),
@@ -79,7 +93,7 @@ internal fn Machine.new(take plan: Frozen<CheckedPlan>, take catalog: Catalog) -
 internal fn Machine.start(edit self, subject: Id) {
   require @is_finished()
   proved require @is_valid()
-  claim @is_valid()
+  claim @is_valid() and @value(@plan.root) == [@catalog.tree(subject)]
 
   @captures[@plan.root] = :one(subject)
   @trail.push(0)
@@ -92,6 +106,7 @@ internal fn Machine.is_finished(self) -> Bool { @trail.is_empty() }
 internal fn Machine.advance(edit self, edit budget: Budget) -> Bool fails OutOfBudget {
   proved require @is_valid()
   claim @is_valid() and if succeeds and result { @is_match() }
+  claim @value(@plan.root) == (old self).value(@plan.root)
   claim terminates
   claim if fails { budget.left == 0 and not @is_finished() }
   claim if succeeds and not result { @is_finished() }
@@ -100,7 +115,7 @@ internal fn Machine.advance(edit self, edit budget: Budget) -> Bool fails OutOfB
 
   while not @is_finished() {
     invariant budget.left < old budget.left or (budget == old budget and @trail == old @trail)
-    invariant @is_valid()
+    invariant @is_valid() and @captures.get(@plan.root) == (old @captures).get(@plan.root)
     decreases budget.left
 
     spec earlier = self
@@ -135,11 +150,16 @@ internal fn Machine.advance(edit self, edit budget: Budget) -> Bool fails OutOfB
 
 // Returns the bindings of the match that `advance` has just found.
 internal fn Machine.bindings(self, edit budget: Budget) -> Bindings {
+  claim if has_distinct_names(@plan.parts[..@plan.root + 1]) { @has_bound(result) }
   claim budget.has_paid(old budget, @plan.parts.size)
 
   budget.spend(@plan.parts.size)
   var bindings = Bindings {}
-  for id in 0..=@plan.root {
+  for id in 0..@plan.root + 1 {
+    invariant if has_distinct_names(@plan.parts[..@plan.root + 1]) {
+      every earlier in 0..id { @is_bound(bindings, earlier) }
+    }
+
     part = @plan.parts[id]
     if part.head is :variable(name, _) {
       bindings.values[name] = @captures[id].value(part, @catalog, edit budget)

@@ -1,10 +1,14 @@
 // A pattern as a list of its distinct subterms, which are its parts. A variable that's repeated is
 // one part, and so is any other subterm.
 
-import ./catalog { Catalog }
+part proofs/parts
+
+import ./catalog { Catalog, has_own_place }
+import ./equality { normal }
 import ./laws { Laws, is_flat_outline }
 import ./room { Room }
 import ./term { Head, Token }
+import ./tree { Tree, node, tree_at }
 
 // A position in the list of parts.
 internal type PartId = Size
@@ -26,15 +30,24 @@ internal spec fn follow_laws(parts: [Part], laws: Laws) -> Bool {
 // Returns the parts of a flat outline. The last is the whole pattern.
 internal fn parts_of(tokens: [Token], laws: Laws) -> List<Part> {
   proved require is_flat_outline(laws, tokens)
-  claim follow_laws(result, laws)
+  claim follow_laws(result, laws) and result.size > 0
+  claim part_tree(result, result.size - 1) == normal(laws, tree_at(tokens, 0))
+  claim if has_one_kind_per_name(tokens) { are_tidy(result) }
 
   (catalog, _) = Catalog.of(tokens, laws)
-  catalog.nodes.map(node => Part {
-    head: node.head,
-    arguments: node.arguments.map(id => PartId(Int(id))),
-    is_associative: laws.ignores_grouping(node.head),
-    is_commutative: laws.ignores_order(node.head),
+  parts = catalog.nodes.map(each => Part {
+    head: each.head,
+    arguments: each.arguments.map(id => PartId(Int(id))),
+    is_associative: laws.ignores_grouping(each.head),
+    is_commutative: laws.ignores_order(each.head),
   })
+
+  proof {
+    part_is_node(parts, catalog, parts.size - 1)
+    if has_one_kind_per_name(tokens) { nodes_are_tidy(parts, catalog, tokens) }
+  }
+
+  parts
 }
 
 // Lets a pattern match a group of its top operator's arguments, if that's associative. It adds

@@ -1,21 +1,38 @@
 // A pattern that's ready to be matched, and the search for its matches.
 
-import ./bindings { BadVariable, Bindings }
+part proofs/pattern
+
+import ./bindings { BadVariable, Bindings, are_equal, filling_obeys_laws }
 import ./budget { Budget, OutOfBudget, default_budget }
 import ./catalog { Catalog }
+import ./equality { flattening_keeps_normal, normal, normal_is_normal }
 import ./laws { Laws }
 import ./ledger { CheckedPlan }
-import ./machine { Machine }
-import ./parts { Part, PartId, follow_laws, parts_of, with_margins }
+import ./machine { Machine, fills_part }
+import ./parts {
+  Part, PartId, are_tidy, follow_laws, has_one_kind_per_name, part_tree, parts_of, with_margins,
+}
 import ./plan { Plan }
 import ./portions { Portions }
 import ./term { Kind, Term, Token }
+import ./tree { Tree, tree_of }
 
 // Make one once, and match it against any number of subjects.
-pub type Pattern { laws: Laws, plan: Frozen<CheckedPlan>, portion_plan: Frozen<CheckedPlan> }
+pub type Pattern {
+  internal readonly laws: Laws,
+  plan: Frozen<CheckedPlan>,
+  portion_plan: Frozen<CheckedPlan>,
+  internal readonly tree: ProofOnly<Tree>,
+}
+  claim identical(@plan.laws, @laws) and is_plan_of(@plan, @tree)
 
 // Fails if the whole pattern is a run, or if one name is used for two kinds of variable.
 pub fn Pattern.new(take laws: Laws, term: Term) -> Pattern fails BadVariable {
+  claim if succeeds {
+    identical(result.laws, old laws) and result.tree == tree_of(term)
+  }
+
+  proof flattening_keeps_normal(laws, tree_of(term))
   outline = laws.flat_outline(term.outline())
   _ = variable_kinds(outline)
   parts = parts_of(outline, laws)
@@ -24,6 +41,7 @@ pub fn Pattern.new(take laws: Laws, term: Term) -> Pattern fails BadVariable {
     plan: checked_plan(parts, root, laws),
     portion_plan: checked_plan(with_margins(parts), root, laws),
     laws,
+    tree: proof_only(tree_of(term)),
   }
 }
 
@@ -37,8 +55,14 @@ fn checked_plan(take parts: List<Part>, root: PartId, laws: Laws) -> Frozen<Chec
 }
 
 internal fn variable_kinds(outline: [Token]) -> Map<Text, Kind> fails BadVariable {
+  claim if succeeds { has_one_kind_per_name(outline) }
+
   var kinds = Map<Text, Kind>()
   for at, token in outline {
+    invariant every earlier in outline[..at] {
+      if earlier.head is :variable(name, kind) { kinds.get(name) == kind }
+    }
+
     :variable(name, kind) = token.head else continue
     if at == 0 and kind != :single { fail :run_at_top(name) }
     if kinds.get_or_insert(name, kind) != kind { fail :wrong_kind(name) }
@@ -51,11 +75,20 @@ internal fn variable_kinds(outline: [Token]) -> Map<Text, Kind> fails BadVariabl
 // asked for, and the budget is for all of them together.
 pub fn Pattern.matches(self, subject: Term, budget: Size = default_budget) -> Matches {
   claim result.budget_left() == budget
+  claim identical(result.laws(), @laws)
+    and result.pattern == @tree
+    and result.subject == tree_of(subject)
 
+  proof flattening_keeps_normal(@laws, tree_of(subject))
   (catalog, ids) = Catalog.of(@laws.flat_outline(subject.outline()), @laws)
   var machine = Machine(@plan, catalog)
   machine.start(ids[0])
-  Matches { machine, budget: Budget { left: budget } }
+  Matches {
+    machine,
+    budget: Budget { left: budget },
+    pattern: proof_only(@tree),
+    subject: proof_only(tree_of(subject)),
+  }
 }
 
 // Returns the portions of the subject that the pattern matches, from the outside in and from left
@@ -67,19 +100,35 @@ pub fn Pattern.portions(self, subject: Term, budget: Size = default_budget) -> P
 }
 
 // A search that's under way. Loop over it with `for`, or call `next`, `first` or `list`.
-pub type Matches { machine: Machine, budget: Budget }
-  claim @machine.is_valid()
+pub type Matches {
+  machine: Machine,
+  budget: Budget,
+  internal readonly pattern: ProofOnly<Tree>,
+  internal readonly subject: ProofOnly<Tree>,
+}
+  claim @machine.is_valid() and is_plan_of(@machine.plan, @pattern)
+  claim @machine.value(@machine.plan.root) == [normal(@machine.plan.laws, @subject)]
+
+internal spec fn Matches.laws(self) -> Laws { @machine.plan.laws }
 
 pub Matches is Iterator {
   // Returns the next match, or none if there are no more. If it runs out of budget, nothing is
   // lost: after `set_budget`, it goes on from where it stopped.
   fn next(edit self) -> Bindings? fails OutOfBudget {
+    // Putting the bindings into the pattern gives the subject, up to the laws.
+    claim if succeeds and result is some(bindings) {
+      are_equal(@laws(), bindings.filled(@pattern), [@subject])
+    }
+
+    // Running out of budget is told apart from having no more matches.
     claim if fails { @budget_left() == 0 and not @machine.is_finished() }
     claim if succeeds and result is none { @machine.is_finished() }
     claim if (old self).machine.is_finished() { succeeds and result is none }
 
     if not @machine.advance(edit @budget) { return none }
-    @machine.bindings(edit @budget)
+    bindings = @machine.bindings(edit @budget)
+    proof gives_subject(@machine, bindings, @pattern, @subject)
+    bindings
   }
 }
 

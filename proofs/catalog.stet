@@ -200,3 +200,69 @@ internal proof fn has_arguments(catalog: Catalog, id: Id) {
   claim catalog.tree(id).head == catalog.nodes[id].head
   claim catalog.tree(id).arguments == catalog.trees_of(catalog.nodes[id].arguments)
 }
+
+spec fn comes_from(laws: Laws, tokens: [Token], trees: [Tree]) -> Bool {
+  every tree in trees {
+    any at in 0..tokens.size { tree == normal_at(laws, tokens, at) }
+  }
+}
+
+proof fn root_is_tallest(tokens: [Token], at: Int) {
+  require is_outline(tokens, tree_at(tokens, 0)), 0 < at <= tokens.size
+  decreases at
+  claim every tree in trees_from(tokens, at) { height(tree) < height(tree_at(tokens, 0)) }
+
+  reads_token(tokens, at - 1)
+  if at > 1 { root_is_tallest(tokens, at - 1) }
+}
+
+proof fn root_is_last(laws: Laws, tokens: [Token], trees: [Tree], root: Int) {
+  require is_flat_outline(laws, tokens), is_rising(trees), comes_from(laws, tokens, trees)
+  require trees.get(root) == normal_at(laws, tokens, 0)
+  claim root == trees.size - 1
+
+  spec last = trees[trees.size - 1]
+  prove every at in 0..tokens.size { not is_before(trees[root], normal_at(laws, tokens, at)) } by {
+    subterms_are_flat(laws, tokens, at)
+    reads_token(tokens, at)
+    flat_keeps_shape(laws, tree_at(tokens, at))
+    flat_keeps_shape(laws, tree_at(tokens, 0))
+    order_is_total(trees[root], trees[root])
+    if at > 0 { root_is_tallest(tokens, at) }
+  }
+}
+
+proof fn heads_come_from(laws: Laws, tokens: [Token], trees: [Tree]) {
+  require is_flat_outline(laws, tokens), comes_from(laws, tokens, trees)
+  claim every tree in trees {
+    any token in tokens { token.head == tree.head }
+  }
+
+  prove every at, token in tokens { normal_at(laws, tokens, at).head == token.head } by {
+    reads_token(tokens, at)
+  }
+}
+
+// A node comes after its arguments, and differs from every other.
+internal proof fn has_own_place(catalog: Catalog, at: Int) {
+  require 0 <= at < catalog.nodes.size
+
+  spec own = catalog.nodes[at]
+
+  claim catalog.trees[at].head == own.head
+    and catalog.trees[at].arguments == catalog.trees_of(own.arguments)
+  claim every id in own.arguments { Int(id) < at }
+  claim every i, other in catalog.nodes {
+    i == at or other.head != own.head or own.head is :operator(_)
+  }
+
+  prove every id in own.arguments { Int(id) < at } by {
+    ids_follow_trees(catalog.trees, Int(id), at)
+  }
+
+  prove every i, other in catalog.nodes {
+    i == at or other.head != own.head or own.head is :operator(_)
+  } by {
+    ids_follow_trees(catalog.trees, i, at)
+  }
+}

@@ -459,3 +459,54 @@ proof fn part_is_matched(machine: Machine, id: PartId) {
 }
 
 spec fn Machine.bag_size(self, slot: Size) -> Int { @bags.get(slot)?.items().size else 0 }
+
+// Why the bindings then give each part its value.
+
+internal proof fn fills_parts(machine: Machine, bindings: Bindings, parts: [Part], ids: [PartId]) {
+  spec laws = machine.plan.laws
+
+  require every id in ids {
+    are_equal(laws, bindings.filled(part_tree(parts, id)), machine.value(id))
+  }
+
+  decreases ids.size
+
+  claim are_equal(
+    laws,
+    bindings.all_filled(ids.map(id => part_tree(parts, id))),
+    machine.values(ids),
+  )
+
+  if ids.last() is some(last) {
+    spec others = ids[..ids.size - 1]
+    fills_parts(machine, bindings, parts, others)
+    prove ids.map(id => part_tree(parts, id))
+      == others.map(id => part_tree(parts, id)) + [part_tree(parts, last)]
+  }
+}
+
+internal proof fn fills_part(machine: Machine, bindings: Bindings, parts: [Part], id: PartId) {
+  spec (plan, laws) = (machine.plan, machine.plan.laws)
+
+  require machine.is_match(), machine.has_bound(bindings), are_tidy(parts)
+  require id <= plan.root, id < parts.size, every i in 0..=id { plan.parts.get(i) == parts[i] }
+  decreases id
+
+  claim are_equal(laws, bindings.filled(part_tree(parts, id)), machine.value(id))
+
+  spec part = parts[id]
+  has_parts(parts, id)
+  if not part.is_variable() {
+    prove every each in part.arguments {
+      are_equal(laws, bindings.filled(part_tree(parts, each)), machine.value(each))
+    } by {
+      fills_part(machine, bindings, parts, each)
+    }
+
+    spec filled = bindings.all_filled(part.arguments.map(each => part_tree(parts, each)))
+    fills_parts(machine, bindings, parts, part.arguments)
+    equal_arguments_count_the_same(laws, part.head, filled, machine.values(part.arguments))
+    alike_is_equal(laws, node(part.head, filled), node(part.head, machine.values(part.arguments)))
+    prove machine.is_matched(id)
+  }
+}

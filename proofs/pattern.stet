@@ -1,0 +1,21 @@
+part of pattern
+
+proof fn gives_subject(machine: Machine, bindings: Bindings, pattern: Tree, subject: Tree) {
+  spec (plan, laws) = (machine.plan, machine.plan.laws)
+
+  require is_plan_of(plan, pattern), machine.is_match(), machine.has_bound(bindings)
+  require machine.value(plan.root) == [normal(laws, subject)]
+
+  claim are_equal(laws, bindings.filled(pattern), [subject])
+
+  fills_part(machine, bindings, plan.parts, plan.root)
+  filling_obeys_laws(laws, bindings, pattern)
+  normal_is_normal(laws, subject)
+}
+
+// Whether this is a plan for matching the whole of a subject with this pattern.
+spec fn is_plan_of(plan: CheckedPlan, pattern: Tree) -> Bool {
+  are_tidy(plan.parts)
+    and plan.root == plan.parts.size - 1
+    and part_tree(plan.parts, plan.root) == normal(plan.laws, pattern)
+}
