@@ -58,3 +58,44 @@ internal proof fn reads_token(tokens: [Token], at: Int) {
   claim trees[0].head == tokens[at].head and trees[0].arguments.size == tokens[at].arity
   claim trees_from(tokens, at + 1) == trees[0].arguments + trees[1..]
 }
+
+internal proof fn is_written(tokens: [Token], at: Int) {
+  require 0 <= at <= tokens.size, is_complete(tokens, 0)
+  decreases tokens.size - at
+  claim marks(tokens)[at..] == all_written(trees_from(tokens, at))
+
+  if at < tokens.size {
+    reads_token(tokens, at)
+    is_written(tokens, at + 1)
+    first_is_written(trees_from(tokens, at))
+  }
+}
+
+// Where the outline that starts at this token ends.
+internal spec fn end_of(tokens: [Token], at: Int) -> Int { at + written(tree_at(tokens, at)).size }
+
+internal proof fn reads_tree(tokens: [Token], at: Int) {
+  require 0 <= at < tokens.size, is_complete(tokens, 0)
+
+  spec end = end_of(tokens, at)
+
+  claim at < end <= tokens.size and marks(tokens[at..end]) == written(tree_at(tokens, at))
+  claim is_outline(tokens[at..end], tree_at(tokens, at))
+  claim trees_from(tokens, end) == trees_from(tokens, at)[1..]
+
+  spec trees = trees_from(tokens, at)
+  reads_token(tokens, at)
+  is_written(tokens, at)
+  prove trees == [trees[0]] + trees[1..]
+  prove marks(tokens)[at..] == written(trees[0]) + all_written(trees[1..])
+  prove marks(tokens[at..end]) == marks(tokens)[at..][..end - at]
+  reads_back(tokens[at..end], 0, [trees[0]])
+  reads_back(tokens, end, trees[1..])
+}
+
+internal proof fn outline_is_written(tokens: [Token], tree: Tree) {
+  require is_outline(tokens, tree)
+  claim marks(tokens) == written(tree)
+
+  is_written(tokens, 0)
+}
