@@ -78,6 +78,7 @@ internal fn Bag.remove(edit self, items: [T]) -> Bool {
   }
 
   claim if result { is_permutation((old self).items(), @items() + items) }
+  claim if not result and items.size == 1 { @items() == (old self).items() }
   claim if (old self).is_sorted() {
     @is_sorted() and (result or any item in items { items.count_of(item) > (old self).held(item) })
   }

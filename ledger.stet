@@ -18,7 +18,7 @@ internal type CheckedPlan {
   internal readonly laws: ProofOnly<Laws>,
 }
   claim follow_laws(@parts, @laws)
-  claim @ledger.covers(@parts, @root, @steps)
+  claim @ledger.covers(@parts, @root, @steps) and @ledger.stretches_margins(@parts, @root, @steps)
   claim every at, step in @steps { @ledger.allows(@parts, @steps, at, step) }
   claim every step in @steps {
     if step is :open_bag(open) { empties_bag(@parts, open, removals_from(@steps, open.slot)) }
@@ -36,7 +36,9 @@ internal fn CheckedPlan.of(take plan: Plan, laws: ProofOnly<Laws>) -> CheckedPla
 
   ledger = Ledger(plan)
   Plan { parts, root, steps, span_count, bag_count } = take plan
-  if not ledger.covers(parts, root, steps) { return none }
+  if not ledger.covers(parts, root, steps) or not ledger.stretches_margins(parts, root, steps) {
+    return none
+  }
 
   removals = removals_by_bag(steps, bag_count)
   for at, step in steps {
@@ -115,6 +117,16 @@ internal fn Ledger.covers(self, parts: [Part], root: PartId, steps: [Step]) -> B
       or (@checked_at.get(id) is some(at)
         and steps.get(at) is some(step)
         and step.checked_part() == id)
+  }
+}
+
+// Whether each margin is a span of the root's arguments, if their order matters.
+internal fn Ledger.stretches_margins(self, parts: [Part], root: PartId, steps: [Step]) -> Bool {
+  parts.get(root)?.is_commutative == true or every id in root + 1..parts.size {
+    @captured_at.get(id) is some(at)
+      and steps.get(at) is some(:stretch(cut))
+      and cut.part == id
+      and cut.parent == root
   }
 }
 

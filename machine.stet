@@ -60,7 +60,9 @@ internal spec fn Machine.is_matched(self, id: PartId) -> Bool {
 }
 
 internal spec fn Machine.is_match(self) -> Bool {
-  every id, part in @plan.parts { part.is_variable() or @is_matched(id) }
+  (every id, part in @plan.parts { part.is_variable() or @is_matched(id) })
+    and (@plan.parts[@plan.root].is_commutative
+      or every margin in @plan.root + 1..@plan.parts.size { @takes_span(margin, @plan.root) })
 }
 
 // Whether each of the pattern's variables has the value that it captured.
@@ -171,6 +173,14 @@ internal fn Machine.bindings(self, edit budget: Budget) -> Bindings {
 
 // Returns the arguments that each of the plan's margins took, in the match that was just found.
 internal fn Machine.margins(self) -> List<[Id]> {
+  proved require @is_valid()
+  claim result.size == @plan.parts.size - @plan.root - 1
+  claim every i, ids in result {
+    if @plan.parts[@plan.root + 1 + i].is_run() {
+      @catalog.trees_of(ids) == @value(@plan.root + 1 + i)
+    }
+  }
+
   @captures[@plan.root + 1..].map(capture => capture.arguments(@catalog))
 }
 

@@ -54,6 +54,7 @@ internal fn parts_of(tokens: [Token], laws: Laws) -> List<Part> {
 // runs, called margins, to take the others: one on each side, or just one if order doesn't matter.
 // They're the only parts that come after the root.
 internal fn with_margins(take parts: List<Part>) -> List<Part> {
+  claim has_margins(result, old parts)
   claim every laws: Laws {
     if follow_laws(old parts, laws) { follow_laws(result, laws) }
   }

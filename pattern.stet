@@ -5,7 +5,7 @@ part proofs/pattern
 import ./bindings { BadVariable, Bindings, are_equal, filling_obeys_laws }
 import ./budget { Budget, OutOfBudget, default_budget }
 import ./catalog { Catalog }
-import ./equality { flattening_keeps_normal, normal, normal_is_normal }
+import ./equality { flattened, flattening_keeps_normal, normal, normal_is_normal }
 import ./laws { Laws }
 import ./ledger { CheckedPlan }
 import ./machine { Machine, fills_part }
@@ -13,7 +13,7 @@ import ./parts {
   Part, PartId, are_tidy, follow_laws, has_one_kind_per_name, part_tree, parts_of, with_margins,
 }
 import ./plan { Plan }
-import ./portions { Portions }
+import ./portions { Portions, is_made_from, is_portion_plan_of }
 import ./term { Kind, Term, Token }
 import ./tree { Tree, tree_of }
 
@@ -25,6 +25,7 @@ pub type Pattern {
   internal readonly tree: ProofOnly<Tree>,
 }
   claim identical(@plan.laws, @laws) and is_plan_of(@plan, @tree)
+  claim identical(@portion_plan.laws, @laws) and is_portion_plan_of(@portion_plan, @tree)
 
 // Fails if the whole pattern is a run, or if one name is used for two kinds of variable.
 pub fn Pattern.new(take laws: Laws, term: Term) -> Pattern fails BadVariable {
@@ -37,9 +38,11 @@ pub fn Pattern.new(take laws: Laws, term: Term) -> Pattern fails BadVariable {
   _ = variable_kinds(outline)
   parts = parts_of(outline, laws)
   root = parts.size - 1
+  portion_plan = checked_plan(with_margins(parts), root, laws)
+  prove is_made_from(portion_plan, parts, tree_of(term))
   Pattern {
     plan: checked_plan(parts, root, laws),
-    portion_plan: checked_plan(with_margins(parts), root, laws),
+    portion_plan,
     laws,
     tree: proof_only(tree_of(term)),
   }
@@ -95,8 +98,10 @@ pub fn Pattern.matches(self, subject: Term, budget: Size = default_budget) -> Ma
 // to right. Like `matches`, it finds them on demand, and the budget is for all of them together.
 pub fn Pattern.portions(self, subject: Term, budget: Size = default_budget) -> Portions {
   claim result.budget_left() == budget
+  claim identical(result.subject.laws, @laws) and result.pattern == @tree
+  claim result.subject.tree(0) == flattened(@laws, tree_of(subject))
 
-  Portions(@laws, @portion_plan, subject, budget)
+  Portions(@laws, @portion_plan, proof_only(@tree), subject, budget)
 }
 
 // A search that's under way. Loop over it with `for`, or call `next`, `first` or `list`.

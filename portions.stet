@@ -1,29 +1,65 @@
 // Finds the portions of a subject that a pattern matches, so that one can be replaced.
 
+part proofs/portions
+
 import ./bag { Bag }
-import ./bindings { Bindings }
+import ./bindings { Bindings, are_equal, equal_arguments_count_the_same, filling_obeys_laws }
 import ./budget { Budget, OutOfBudget }
-import ./catalog { Catalog, Id }
+import ./catalog { Catalog, Id, has_arguments, subterms_are_flat }
+import ./equality {
+  alike_is_equal, are_alike, flat_keeps_shape, flattened, has_no_groups, is_flat, normal,
+  normal_arguments, normal_is_alike, normal_is_normal,
+}
 import ./laws { Laws }
 import ./ledger { CheckedPlan }
-import ./machine { Machine }
-import ./subject { Group, Place, Subject }
+import ./machine { Machine, fills_part, fills_parts, span_is_flat }
+import ./parts { Part, PartId, are_tidy, has_distinct_names, has_margins, has_parts, part_tree }
+import ./subject { Group, Place, Subject, equal_replacement_keeps_subject, group_tree, is_group_of }
 import ./term { Term }
+import ./tree { Tree, node, reads_token, tree_of }
 
 // A subterm that matched, or a group of an associative operator's arguments.
 pub type Portion {
   pub readonly bindings: Bindings,
-  subject: Frozen<Subject>,
+  internal readonly subject: Frozen<Subject>,
   place: Place,
   group: Group?,
 }
+  // A group is of an associative operator's arguments, and they're neighbors if their order
+  // matters.
+  claim @subject.has_portion(@place, @group)
+
+internal spec fn Portion.tree(self) -> Tree { @subject.portion(@place, @group) }
+
+internal spec fn Portion.replaced(self, replacement: Tree) -> Tree {
+  flattened(@subject.laws, @subject.replaced(@place, @group, replacement))
+}
 
 // Returns what was matched.
-pub fn Portion.term(self) -> Term { @subject.term(@place, @group) }
+pub fn Portion.term(self) -> Term {
+  claim tree_of(result) == @tree()
+
+  @subject.term(@place, @group)
+}
 
 // Returns the flattened subject with this portion replaced. The other arguments keep their order,
 // and the replacement goes where the first of a group was.
 pub fn Portion.replace(self, replacement: Term) -> Term {
+  spec laws = @subject.laws
+
+  claim tree_of(result) == @replaced(tree_of(replacement))
+
+  // Replacing it by something equal never changes what the subject means.
+  claim if normal(laws, tree_of(replacement)) == normal(laws, @tree()) {
+    normal(laws, tree_of(result)) == normal(laws, @subject.tree(0))
+  }
+
+  proof {
+    if normal(laws, tree_of(replacement)) == normal(laws, @tree()) {
+      equal_replacement_keeps_subject(@subject, @place, @group, tree_of(replacement))
+    }
+  }
+
   @subject.replace(@place, @group, replacement)
 }
 
@@ -31,25 +67,37 @@ pub fn Portion.replace(self, replacement: Term) -> Term {
 pub type Portions {
   machine: Machine,
   budget: Budget,
-  subject: Frozen<Subject>,
+  internal readonly subject: Frozen<Subject>,
+  internal readonly pattern: ProofOnly<Tree>,
   // Where the machine is working, and the places that are left, with the next at the end.
   place: Place,
   unvisited: List<Place>,
 }
-  claim @machine.is_valid()
+  claim @machine.is_valid() and is_portion_plan_of(@machine.plan, @pattern)
+  claim is_numbered(@subject, @machine)
+  claim @machine.is_finished() or @is_at_place()
+
+spec fn Portions.is_at_place(self) -> Bool {
+  @place < @subject.tokens.size
+    and @machine.value(@machine.plan.root) == [normal(@subject.laws, @subject.tree(@place))]
+}
 
 internal fn Portions.new(
   laws: Laws,
   take plan: Frozen<CheckedPlan>,
+  pattern: ProofOnly<Tree>,
   term: Term,
   budget: Size,
 ) -> Portions {
+  proved require identical(plan.laws, laws) and is_portion_plan_of(plan, pattern)
+
   tokens = laws.flat_outline(term.outline())
   (catalog, ids) = Catalog.of(tokens, laws)
   subject = Subject(laws, tokens, ids)
   Portions {
     machine: Machine(plan, catalog),
     budget: Budget { left: budget },
+    pattern,
     place: 0,
     unvisited: subject.distinct_places().reversed(),
     subject: Frozen.of(subject),
@@ -60,6 +108,13 @@ pub Portions is Iterator {
   // Returns the next portion, or none if there are no more. If it runs out of budget, nothing is
   // lost: after `set_budget`, it goes on from where it stopped.
   fn next(edit self) -> Portion? fails OutOfBudget {
+    // Putting the bindings into the pattern gives the portion, up to the laws.
+    claim if succeeds and result is some(portion) {
+      identical(portion.subject, @subject)
+        and are_equal(@subject.laws, portion.bindings.filled(@pattern), [portion.tree()])
+    }
+
+    // Running out of budget is told apart from having no more portions.
     claim if fails { @budget_left() == 0 and not @is_finished() }
     claim if succeeds and result is none { @is_finished() }
     claim if (old self).is_finished() { succeeds and result is none }
@@ -84,17 +139,16 @@ pub fn Portions.set_budget(edit self, steps: Size) { @budget.left = steps }
 
 // Returns the portion that the machine has just found, or none if it left every argument over.
 fn Portions.current(edit self) -> Portion? {
-  var group: Group? = none
-  margins = @machine.margins()
-  if margins.any(margin => not margin.is_empty()) {
-    arity = @machine.catalog.nodes[@subject.ids[@place]].arguments.size
-    positions = match margins {
-      [before, after] =>
-        List.filled_by(arity - before.size - after.size, i => Size(before.size + i))
-      [rest] => positions_outside(@subject.value, @place, rest)
-      else => panic("a pattern has at most two margins")
-    }
+  proved require @machine.is_match() and @is_at_place()
+  claim if result is some(portion) {
+    identical(portion.subject, @subject)
+      and are_equal(@subject.laws, portion.bindings.filled(@pattern), [portion.tree()])
+  }
 
+  claim @budget.left <= old @budget.left
+
+  var group: Group? = none
+  if @group_positions() is some(positions) {
     @budget.spend(positions.size)
     if positions.is_empty() { return none }
 
@@ -102,15 +156,61 @@ fn Portions.current(edit self) -> Portion? {
     group = Group(positions)
   }
 
-  Portion { bindings: @machine.bindings(edit @budget), subject: @subject, place: @place, group }
+  bindings = @machine.bindings(edit @budget)
+  proof gives_portion(@machine, @subject, @place, group, bindings, @pattern)
+  Portion { bindings, subject: @subject, place: @place, group }
+}
+
+// Returns the positions of the arguments that no margin took, or none if that's all of them.
+fn Portions.group_positions(self) -> List<Size>? {
+  proved require @machine.is_match() and @is_at_place()
+  claim if result is some(positions) {
+    is_left_by(@machine, @subject, @place, positions)
+  } else {
+    has_empty_margins(@machine)
+  }
+
+  proof margins_are_runs(@machine.plan, @pattern)
+  margins = @machine.margins()
+  prove every i, ids in margins { @machine.catalog.trees_of(ids) == margin(@machine, i + 1) }
+  if margins.all(ids => ids.is_empty()) { return none }
+
+  match margins {
+    [before, after] => {
+      proof has_arity(@machine, @subject, @place)
+      arity = @machine.catalog.nodes[@subject.ids[@place]].arguments.size
+      List.filled_by(arity - before.size - after.size, i => Size(before.size + i))
+    }
+    [rest] => {
+      places = @subject.arguments(@place)
+      outside = positions_outside(@subject.ids, places, rest)
+      proof outside_is_left(@machine, @subject, @place, places, outside, rest)
+      outside
+    }
+    else => panic("a pattern has at most two margins")
+  }
 }
 
 // Returns the positions of the arguments that aren't in `rest`. Of equal ones, it takes the first.
-fn positions_outside(subject: Subject, place: Place, rest: [Id]) -> List<Size> {
+fn positions_outside(ids: [Id], arguments: [Place], rest: [Id]) -> List<Size> {
+  proved require every place in arguments { place < ids.size }
+  claim is_outside(ids, arguments, result, rest)
+
+  spec all = ids_at(ids, arguments)
   var left_over = Bag<Id>(rest), positions = List<Size>()
-  for at, argument in reverse subject.arguments(place) {
-    if not left_over.remove([subject.ids[argument]]) { positions.push(at) }
+  for at, argument in reverse arguments {
+    invariant every each in positions { each < arguments.size }
+    invariant every id: Id {
+      all[at..].count_of(id) + left_over.items().count_of(id)
+        == ids_at(all, positions).count_of(id) + rest.count_of(id)
+    }
+
+    prove all[at] == ids[argument]
+      and ids_at(all, positions + [at]) == ids_at(all, positions) + [all[at]]
+    if not left_over.remove([ids[argument]]) { positions.push(at) }
   }
 
+  if left_over.size() > 0 { panic("a margin only takes its operator's arguments") }
+  prove ids_at(all, positions.reversed()) == ids_at(all, positions).reversed()
   positions.reversed()
 }

@@ -1,9 +1,11 @@
 // The spec's rules, stated through the calls that a user makes. Each function here tries a rule,
 // and its claim is a proof that the answer is true for all laws, patterns, subjects and budgets.
 
+import ./equality { flattening_keeps_normal }
 import ./laws { Laws }
 import ./pattern { Pattern }
 import ./term { Term }
+import ./tree { tree_of }
 
 pub fn each_match_gives_the_subject(
   laws: Laws,
@@ -16,6 +18,25 @@ pub fn each_match_gives_the_subject(
   var search = Pattern(laws, pattern).matches(subject, budget)
   while search.next() is some(bindings) {
     if not laws.are_equal(bindings.substitute(pattern), subject) { return false }
+  }
+
+  true
+}
+
+pub fn each_portion_can_be_put_back(
+  laws: Laws,
+  pattern: Term,
+  subject: Term,
+  budget: Size,
+) -> Bool {
+  claim if succeeds { result }
+
+  proof flattening_keeps_normal(laws, tree_of(subject))
+  var search = Pattern(laws, pattern).portions(subject, budget)
+  while search.next() is some(portion) {
+    instance = portion.bindings.substitute(pattern)
+    if not laws.are_equal(instance, portion.term()) { return false }
+    if not laws.are_equal(portion.replace(instance), subject) { return false }
   }
 
   true

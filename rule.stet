@@ -6,6 +6,7 @@ import ./laws { Laws }
 import ./pattern { Pattern, variable_kinds }
 import ./portions { Portions }
 import ./term { Kind, Term }
+import ./tree { tree_of }
 
 pub type Rule { pattern: Pattern, replacement: Term }
 
@@ -34,6 +35,14 @@ pub fn Rule.apply(self, subject: Term, budget: Size = default_budget) -> Term? f
   // It fails exactly when that search runs out, and returns none exactly when it has no portion.
   claim fails == Portions.next failed _
   claim (succeeds and result is none) == Portions.next returned none
+
+  // Otherwise it replaces that portion, and nothing else, by the replacement as its bindings fill
+  // it.
+  claim if succeeds and result is some(term) {
+    last Portions.next returned some(portion)
+      and portion.bindings.filled(tree_of(@replacement)) is [filled]
+      and tree_of(term) == portion.replaced(filled)
+  }
 
   portion = try @pattern.portions(subject, budget).first()
   filled = portion.bindings.substitute(@replacement) catch _ {

@@ -47,7 +47,7 @@ spec fn is_subterm(tokens: [Token], subterm: Subterm) -> Bool {
     and subterm.arguments.map(at => tree_at(tokens, at)) == tree_at(tokens, subterm.at).arguments
 }
 
-proof fn subterms_are_flat(laws: Laws, tokens: [Token], at: Int) {
+internal proof fn subterms_are_flat(laws: Laws, tokens: [Token], at: Int) {
   require is_flat_outline(laws, tokens), 0 <= at <= tokens.size
   decreases at
   claim every tree in trees_from(tokens, at) { is_flat(laws, tree) }

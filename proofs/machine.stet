@@ -2,7 +2,9 @@ part of machine
 
 // What the machine's state stands for.
 
-spec fn Machine.head(self, part: PartId) -> Head { @plan.parts.get(part)?.head else :atom("") }
+internal spec fn Machine.head(self, part: PartId) -> Head {
+  @plan.parts.get(part)?.head else :atom("")
+}
 
 spec fn Machine.span_trees(self, slot: Size) -> [Tree] {
   if @spans.get(slot) is some(some(span)) { @catalog.trees_of(span.ids(@catalog)) } else { [] }
@@ -41,7 +43,8 @@ spec fn Machine.holds(self, step: Step, was: [Bag<Id>], now: [Bag<Id>]) -> Bool 
       and @span_trees(open.slot) == tree.arguments
       and open.room.allows(tree.arguments.size)
     :look_up(part) => @is_matched(part)
-    :find(cut) | :take_one(cut) | :stretch(cut) => @is_cut(cut)
+    :find(cut) | :take_one(cut) => @is_cut(cut)
+    :stretch(cut) => @is_cut(cut) and @takes_span(cut.part, cut.parent)
     :open_bag(open) => @opened(open.part) is some(tree)
       and is_permutation(@bag_trees(now, open.slot), tree.arguments)
       and open.room.allows(tree.arguments.size)
@@ -327,6 +330,15 @@ proof fn steps_back(earlier: Machine, machine: Machine) {
   prove every i in 0..at { machine.is_done(i) } by { stays_done(earlier, machine, at, i) }
   if at > 0 { prove machine.is_done(at - 1) }
   prove machine.is_complete()
+  prove every id in machine.plan.root + 1..machine.plan.parts.size {
+    machine.plan.parts[machine.plan.root].is_commutative
+      or machine.takes_span(id, machine.plan.root)
+  } by {
+    if not machine.plan.parts[machine.plan.root].is_commutative {
+      prove machine.is_done(machine.plan.ledger.captured_at[id])
+    }
+  }
+
   prove every id, part in machine.plan.parts { part.is_variable() or machine.is_matched(id) } by {
     if not part.is_variable() { part_is_matched(machine, id) }
   }
@@ -509,4 +521,28 @@ internal proof fn fills_part(machine: Machine, bindings: Bindings, parts: [Part]
     alike_is_equal(laws, node(part.head, filled), node(part.head, machine.values(part.arguments)))
     prove machine.is_matched(id)
   }
+}
+
+internal proof fn span_is_flat(machine: Machine, part: PartId, parent: PartId) {
+  spec (laws, head) = (machine.plan.laws, machine.head(parent))
+
+  require machine.catalog.is_normal(laws),
+    machine.takes_span(part, parent),
+    machine.plan.parts.get(part)?.is_run() == true
+
+  claim every each in machine.value(part) {
+    not (each.head == head and laws.ignores_grouping(head))
+  }
+
+  if machine.captures[part] is :span(span) {
+    has_arguments(machine.catalog, span.owner)
+    prove machine.value(part) == machine.catalog.tree(span.owner).arguments[span.start..span.end]
+  }
+}
+
+// Whether the part has captured a span of the arguments of an operator like `parent`.
+internal spec fn Machine.takes_span(self, part: PartId, parent: PartId) -> Bool {
+  @captures.get(part) is some(:span(span))
+    and span.is_within(@catalog)
+    and @catalog.tree(span.owner).head == @head(parent)
 }

@@ -98,3 +98,20 @@ proof fn nodes_are_tidy(parts: [Part], catalog: Catalog, tokens: [Token]) {
     has_own_place(catalog, id)
   }
 }
+
+// Whether `all` is what `with_margins` makes of these parts.
+internal spec fn has_margins(all: [Part], parts: [Part]) -> Bool {
+  root = parts.size - 1
+  if root < 0 or all.size < parts.size { return false }
+  if not all[root].is_associative { return all == parts }
+  (was, now) = (parts[root], all[root])
+  count = if now.is_commutative { 1 } else { 2 }
+  all.size == parts.size + count
+    and all[..root] == parts[..root]
+    and now.head == was.head
+    and now.arguments.size == was.arguments.size + count
+    and now.arguments[1..1 + was.arguments.size] == was.arguments
+    and now.arguments[0] == root + 1
+    and (count == 1 or now.arguments[now.arguments.size - 1] == root + 2)
+    and every id in root + 1..all.size { all[id].is_run() }
+}
