@@ -7,8 +7,8 @@ import ./equality {
   reordering_pieces, stays_alike, ungrouped,
 }
 import ./laws { Laws }
-import ./term { Head, Kind, Term, pop_arguments }
-import ./tree { Tree, node, reads_token, tree_at, tree_of, trees_from, trees_of }
+import ./term { Head, Kind, Term, Token, pop_arguments }
+import ./tree { Tree, is_outline, node, reads_token, tree_at, tree_of, trees_from, trees_of }
 
 pub type Value = term(Term) | run(List<Term>)
 
@@ -62,6 +62,19 @@ internal spec fn Bindings.filled(self, template: Tree) -> [Tree] {
   [node(template.head, template.arguments.flat_map(each => @filled(each)))]
 }
 
+// Whether each of the template's variables has a value of its kind.
+internal spec fn Bindings.can_fill(self, template: Tree) -> Bool {
+  if template.head is :variable(name, kind) { return @values.get(name)?.suits(kind) == true }
+  every each in template.arguments { @can_fill(each) }
+}
+
+internal spec fn Value.suits(self, kind: Kind) -> Bool {
+  match self {
+    :term(_) => kind == :single
+    :run(terms) => kind == :run or (kind == :nonempty_run and terms.size > 0)
+  }
+}
+
 internal spec fn Value.trees(self) -> [Tree] {
   match self {
     :term(term) => [tree_of(term)]
@@ -73,6 +86,9 @@ internal spec fn Value.trees(self) -> [Tree] {
 // operator's other arguments. The result isn't flattened.
 pub fn Bindings.substitute(self, template: Term) -> Term fails BadVariable {
   claim if succeeds { [tree_of(result)] == @filled(tree_of(template)) }
+  claim if @can_fill(tree_of(template)) and template is not :variable(_, :run | :nonempty_run) {
+    succeeds
+  }
 
   if template is :variable(name, kind) and kind != :single { fail :run_at_top(name) }
 
@@ -87,6 +103,7 @@ pub fn Bindings.substitute(self, template: Term) -> Term fails BadVariable {
     }
 
     proof reads_token(tokens, at)
+    proof subterms_can_be_filled(self, tokens, at)
     spec templates = tree_at(tokens, at).arguments
     var arguments = List<Term>()
     pieces = pop_arguments(edit built, token.arity)
@@ -107,6 +124,7 @@ pub fn Bindings.substitute(self, template: Term) -> Term fails BadVariable {
 }
 
 fn Bindings.terms_for(self, name: Str, kind: Kind) -> List<Term> fails BadVariable {
+  claim succeeds == (@values.get(name)?.suits(kind) == true)
   claim if succeeds {
     trees_of(result) == @values[name].trees() and (kind != :single or result.size == 1)
   }

@@ -86,6 +86,10 @@ internal fn Capture.arguments_in(
 // Returns the value of the variable `part`, given that this is its capture.
 internal fn Capture.value(self, part: Part, catalog: Catalog, edit budget: Budget) -> Value {
   claim result.trees() == @trees(part, catalog)
+  claim every laws: Laws {
+    if part.head is :variable(_, kind) and @suits(part, catalog, laws) { result.suits(kind) }
+  }
+
   claim budget.has_paid(old budget, @ids(catalog).size)
 
   var terms = @arguments(catalog).map(id => {

@@ -71,8 +71,8 @@ internal spec fn Machine.has_bound(self, bindings: Bindings) -> Bool {
 }
 
 spec fn Machine.is_bound(self, bindings: Bindings, id: PartId) -> Bool {
-  if @head(id) is :variable(name, _) {
-    bindings.values.get(name) is some(value) and value.trees() == @value(id)
+  if @head(id) is :variable(name, kind) {
+    bindings.values.get(name) is some(value) and value.trees() == @value(id) and value.suits(kind)
   } else {
     true
   }
@@ -152,6 +152,7 @@ internal fn Machine.advance(edit self, edit budget: Budget) -> Bool fails OutOfB
 
 // Returns the bindings of the match that `advance` has just found.
 internal fn Machine.bindings(self, edit budget: Budget) -> Bindings {
+  proved require @is_valid()
   claim if has_distinct_names(@plan.parts[..@plan.root + 1]) { @has_bound(result) }
   claim budget.has_paid(old budget, @plan.parts.size)
 

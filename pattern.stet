@@ -2,13 +2,13 @@
 
 part proofs/pattern
 
-import ./bindings { BadVariable, Bindings, are_equal, filling_obeys_laws }
+import ./bindings { BadVariable, Bindings, are_equal, filling_obeys_laws, normal_keeps_variables }
 import ./budget { Budget, OutOfBudget, default_budget }
 import ./catalog { Catalog }
 import ./equality { flattened, flattening_keeps_normal, normal, normal_is_normal }
 import ./laws { Laws }
 import ./ledger { CheckedPlan }
-import ./machine { Machine, fills_part }
+import ./machine { Machine, fills_part, part_can_be_filled }
 import ./parts {
   Part, PartId, are_tidy, follow_laws, has_one_kind_per_name, part_tree, parts_of, with_margins,
 }
@@ -30,7 +30,9 @@ pub type Pattern {
 // Fails if the whole pattern is a run, or if one name is used for two kinds of variable.
 pub fn Pattern.new(take laws: Laws, term: Term) -> Pattern fails BadVariable {
   claim if succeeds {
-    identical(result.laws, old laws) and result.tree == tree_of(term)
+    identical(result.laws, old laws)
+      and result.tree == tree_of(term)
+      and term is not :variable(_, :run | :nonempty_run)
   }
 
   proof flattening_keeps_normal(laws, tree_of(term))
@@ -58,7 +60,10 @@ fn checked_plan(take parts: List<Part>, root: PartId, laws: Laws) -> Frozen<Chec
 }
 
 internal fn variable_kinds(outline: [Token]) -> Map<Text, Kind> fails BadVariable {
-  claim if succeeds { has_one_kind_per_name(outline) }
+  claim if succeeds {
+    has_one_kind_per_name(outline)
+      and outline.first()?.head is not some(:variable(_, :run | :nonempty_run))
+  }
 
   var kinds = Map<Text, Kind>()
   for at, token in outline {
@@ -122,7 +127,7 @@ pub Matches is Iterator {
   fn next(edit self) -> Bindings? fails OutOfBudget {
     // Putting the bindings into the pattern gives the subject, up to the laws.
     claim if succeeds and result is some(bindings) {
-      are_equal(@laws(), bindings.filled(@pattern), [@subject])
+      bindings.can_fill(@pattern) and are_equal(@laws(), bindings.filled(@pattern), [@subject])
     }
 
     // Running out of budget is told apart from having no more matches.

@@ -3,7 +3,9 @@
 part proofs/portions
 
 import ./bag { Bag }
-import ./bindings { Bindings, are_equal, equal_arguments_count_the_same, filling_obeys_laws }
+import ./bindings {
+  Bindings, are_equal, equal_arguments_count_the_same, filling_obeys_laws, normal_keeps_variables,
+}
 import ./budget { Budget, OutOfBudget }
 import ./catalog { Catalog, Id, has_arguments, subterms_are_flat }
 import ./equality {
@@ -12,7 +14,7 @@ import ./equality {
 }
 import ./laws { Laws }
 import ./ledger { CheckedPlan }
-import ./machine { Machine, fills_part, fills_parts, span_is_flat }
+import ./machine { Machine, fills_part, fills_parts, part_can_be_filled, span_is_flat }
 import ./parts { Part, PartId, are_tidy, has_distinct_names, has_margins, has_parts, part_tree }
 import ./subject { Group, Place, Subject, equal_replacement_keeps_subject, group_tree, is_group_of }
 import ./term { Term }
@@ -111,6 +113,7 @@ pub Portions is Iterator {
     // Putting the bindings into the pattern gives the portion, up to the laws.
     claim if succeeds and result is some(portion) {
       identical(portion.subject, @subject)
+        and portion.bindings.can_fill(@pattern)
         and are_equal(@subject.laws, portion.bindings.filled(@pattern), [portion.tree()])
     }
 
@@ -142,6 +145,7 @@ fn Portions.current(edit self) -> Portion? {
   proved require @machine.is_match() and @is_at_place()
   claim if result is some(portion) {
     identical(portion.subject, @subject)
+      and portion.bindings.can_fill(@pattern)
       and are_equal(@subject.laws, portion.bindings.filled(@pattern), [portion.tree()])
   }
 

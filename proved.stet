@@ -17,7 +17,8 @@ pub fn each_match_gives_the_subject(
 
   var search = Pattern(laws, pattern).matches(subject, budget)
   while search.next() is some(bindings) {
-    if not laws.are_equal(bindings.substitute(pattern), subject) { return false }
+    instance = bindings.substitute(pattern) catch _ { return false }
+    if not laws.are_equal(instance, subject) { return false }
   }
 
   true
@@ -34,7 +35,7 @@ pub fn each_portion_can_be_put_back(
   proof flattening_keeps_normal(laws, tree_of(subject))
   var search = Pattern(laws, pattern).portions(subject, budget)
   while search.next() is some(portion) {
-    instance = portion.bindings.substitute(pattern)
+    instance = portion.bindings.substitute(pattern) catch _ { return false }
     if not laws.are_equal(instance, portion.term()) { return false }
     if not laws.are_equal(portion.replace(instance), subject) { return false }
   }

@@ -89,3 +89,37 @@ internal proof fn filling_obeys_laws(laws: Laws, bindings: Bindings, template: T
     )
   }
 }
+
+proof fn subterms_can_be_filled(bindings: Bindings, tokens: [Token], at: Int) {
+  require is_outline(tokens, tree_at(tokens, 0)), 0 <= at <= tokens.size
+  decreases at
+  claim if bindings.can_fill(tree_at(tokens, 0)) {
+    every tree in trees_from(tokens, at) { bindings.can_fill(tree) }
+  }
+
+  if at > 0 {
+    subterms_can_be_filled(bindings, tokens, at - 1)
+    reads_token(tokens, at - 1)
+  }
+}
+
+internal proof fn normal_keeps_variables(laws: Laws, bindings: Bindings, template: Tree) {
+  require bindings.can_fill(normal(laws, template))
+  claim bindings.can_fill(template)
+
+  spec (head, unsorted) = (template.head, normal_arguments(laws, template.head, template.arguments))
+  normal_is_alike(laws, template)
+  permutation_all(unsorted, normal(laws, template).arguments, each => bindings.can_fill(each))
+  prove every i, each in template.arguments { bindings.can_fill(each) } by {
+    spec (before, after) = (template.arguments[..i], template.arguments[i + 1..])
+    spec own = ungrouped(laws, head, normal(laws, each))
+    prove template.arguments == before + [each] + after
+    prove unsorted
+      == normal_arguments(laws, head, before) + own + normal_arguments(laws, head, after)
+    prove every j, item in own {
+      unsorted[normal_arguments(laws, head, before).size + j] == item
+    }
+
+    normal_keeps_variables(laws, bindings, each)
+  }
+}

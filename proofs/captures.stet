@@ -32,12 +32,14 @@ internal spec fn Capture.trees(self, part: Part, catalog: Catalog) -> [Tree] {
   if part.is_run() or trees.size == 1 { trees } else { [node(@operator(catalog), trees)] }
 }
 
-// Only a variable captures several arguments, and a single one only does if they form a group.
+// Only a variable captures several arguments, and a single one only does if they form a group. Only
+// a plain run captures none.
 internal spec fn Capture.suits(self, part: Part, catalog: Catalog, laws: Laws) -> Bool {
   is_flexible = part.is_run() or (part.is_variable() and laws.ignores_grouping(@operator(catalog)))
+  is_enough = part.head is :variable(_, :run) or @ids(catalog).size > 0
   match self {
     :nothing | :one(_) => true
-    :span(_) => is_flexible or @ids(catalog).size == 1
-    :share(_, _) => is_flexible
+    :span(_) => is_enough and (is_flexible or @ids(catalog).size == 1)
+    :share(_, _) => is_enough and is_flexible
   }
 }

@@ -546,3 +546,20 @@ internal spec fn Machine.takes_span(self, part: PartId, parent: PartId) -> Bool 
     and span.is_within(@catalog)
     and @catalog.tree(span.owner).head == @head(parent)
 }
+
+internal proof fn part_can_be_filled(
+  machine: Machine,
+  bindings: Bindings,
+  parts: [Part],
+  id: PartId,
+) {
+  require machine.has_bound(bindings), are_tidy(parts), id <= machine.plan.root, id < parts.size
+  require every i in 0..=id { machine.head(i) == parts[i].head }
+  decreases id
+  claim bindings.can_fill(part_tree(parts, id))
+
+  has_parts(parts, id)
+  prove every each in parts[id].arguments { bindings.can_fill(part_tree(parts, each)) } by {
+    part_can_be_filled(machine, bindings, parts, each)
+  }
+}

@@ -237,6 +237,7 @@ proof fn gives_portion(
   }
 
   claim subject.has_portion(place, group)
+    and bindings.can_fill(pattern)
     and are_equal(laws, bindings.filled(pattern), [subject.portion(place, group)])
 
   subterms_are_flat(laws, subject.tokens, place)
@@ -245,11 +246,14 @@ proof fn gives_portion(
   prove every parts: List<Part> {
     if is_made_from(plan, parts, pattern) {
       subject.has_portion(place, group)
+        and bindings.can_fill(pattern)
         and are_equal(laws, bindings.filled(pattern), [subject.portion(place, group)])
     }
   } by {
     prove has_distinct_names(plan.parts[..plan.root + 1])
     fills_root(machine, bindings, parts, pattern)
+    part_can_be_filled(machine, bindings, parts, plan.root)
+    normal_keeps_variables(laws, bindings, pattern)
     if group is some(positions) {
       if plan.parts.size == plan.root + 3 {
         group_is_between(machine, parts, tree, positions)
