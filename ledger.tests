@@ -7,7 +7,7 @@ fn laws() -> Laws { Laws(associative: ["a", "ac"], commutative: ["c", "ac"]) }
 const patterns: List<Text> = [
   "f(?x*, ?y, p, g(?y), ?z+)",
   "ac(?r*, ?x, g(?x), p, p)",
-  "a(?x, c(?x, ?y), a2())",
+  "a(?x, c(?x, ?y), g())",
 ]
 
 fn plan_of(pattern: Str) -> Plan {

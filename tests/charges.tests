@@ -64,6 +64,8 @@ test steps_per_argument {
   :matches, "f(c(?r+), c(?r+, ?s*))", "f(c([p#]), c([q#]))"  => 5
   // Each subterm is a move.
   :portions, "g(?x)", "f([p#])"                              => 1
+  // Looking for `q`, and then `r`, is a move and a comparison. The group is listed and copied.
+  :portions, "a(q, ?r*, r)", "a(p, q, [p#], r)"              => 7
 }
 
 test "each variable of a match is paid for, even if it's empty" {

@@ -22,7 +22,13 @@ test are_equal {
   "ac(p, p, q)", "ac(p, q, q)"         => false
   "ac(p)", "p"                         => false
   "f()", "f"                           => false
+  "1", "1.0"                           => false
   "?x", "?x*"                          => false
+}
+
+test "arguments are sorted by height, and then by name, byte by byte" {
+  sum = parse("ac(f(g(a)), g(a), f(b), f(a, a), f(a), b, B, 9, 10)")
+  expect "{test_laws().normalize(sum)}" == "ac(10, 9, B, b, f(a), f(a, a), f(b), g(a), f(g(a)))"
 }
 
 test "with no laws, nothing changes" {

@@ -68,6 +68,17 @@ test "a variable in the subject is a leaf" {
   expect matches("f(?x, ?y)", "f(?y, p)") == `{x = ?y, y = p}`
 }
 
+test "an underscore is a name like any other" {
+  expect matches("f(?_, ?_)", "f(p, q)") == ""
+  expect matches("f(?_, ?_)", "f(p, p)") == `{_ = p}`
+}
+
+test "a group that isn't in the subject can't be part of a subterm that is" {
+  expect matches("f(a(?x, q), ?r*, g(?x), ?s*)", "f(a(p, p, q), g(p))") == ""
+  expect matches("f(a(?x, q), ?r*, g(?x), ?s*)", "f(a(p, p, q), g(a(p, p)))")
+    == `{r = [], s = [], x = a(p, p)}`
+}
+
 test "a pattern that has no meaning is refused" {
   expect search("?x*", "p") fails :run_at_top("x")
   expect search(each("f(?x, ?x*)", "f(?x+, g(?x*))"), "p") fails :wrong_kind("x")

@@ -2,10 +2,10 @@
 
 import anyorder { Bindings, Laws, Term, Value }
 
-// Each operator is named for its laws: `a` is associative, `c` is commutative, `ac` and `ac2` are
-// both, and `f` is neither.
+// Each operator is named for its laws: `a` and `a2` are associative, `c` and `c2` are commutative,
+// `ac` and `ac2` are both, and `f` and `g` are neither.
 pub fn test_laws() -> Laws {
-  Laws(associative: ["a", "ac", "ac2"], commutative: ["c", "ac", "ac2"])
+  Laws(associative: ["a", "a2", "ac", "ac2"], commutative: ["c", "c2", "ac", "ac2"])
 }
 
 pub fn is_associative(operator: Str) -> Bool { operator.starts_with("a") }

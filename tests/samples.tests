@@ -7,11 +7,18 @@ import ./model { flat, model_substitute, is_associative, is_commutative }
 pub fn one_of(edit rng: Rng, names: [Str]) -> Text { names[rng.below(names.size)] }
 
 pub fn random_operator(edit rng: Rng) -> Text {
+  if rng.below(8) == 0 { return one_of(edit rng, ["g", "a2", "c2"]) }
   one_of(edit rng, ["f", "a", "c", "ac", "ac", "ac2"])
 }
 
 pub fn random_term(edit rng: Rng, depth: Int) -> Term {
-  if depth == 0 or rng.below(3) == 0 { return :atom(one_of(edit rng, ["p", "q", "r"])) }
+  if depth == 0 or rng.below(3) == 0 {
+    // Now and then an atom has the name of an operator or a variable.
+    return :atom(
+      one_of(edit rng, if rng.below(10) == 0 { ["ac", "a", "x"] } else { ["p", "q", "r"] })
+    )
+  }
+
   operator = random_operator(edit rng)
   count = rng.below(4)
   :apply(operator, List.filled_by(count, _ => random_term(edit rng, depth - 1)))
@@ -72,7 +79,9 @@ pub fn disturbed(edit rng: Rng, term: Term) -> Term {
   var arguments = copy original
   at = rng.below(arguments.size + 1)
   if at == arguments.size {
-    arguments.push(random_term(edit rng, 1))
+    // A variable in a subject is just a leaf, even if the pattern has one like it.
+    leaf = if rng.below(2) == 0 { Term.variable("x", :single) } else { Term.variable("r", :run) }
+    arguments.push(if rng.below(4) == 0 { leaf } else { random_term(edit rng, 1) })
   } else {
     match rng.below(4) {
       0 => arguments.remove(at)
