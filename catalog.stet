@@ -75,9 +75,9 @@ internal fn Catalog.of(tokens: [Token], laws: Laws) -> (Catalog, List<Id>) {
   var catalog = Catalog { nodes: [], all_ids: [] }
   var ids = List<Id?>.filled(tokens.size, none)
   for height, level in levels(tokens) {
-    invariant is_numbered(laws, tokens, ids, catalog.trees) and catalog.is_normal(laws)
+    // Each level's nodes are taller than all so far, so adding them in order keeps the whole
+    // sorted.
     invariant every node in catalog.nodes { node.height < height }
-    invariant comes_from(laws, tokens, catalog.trees)
 
     var nodes = level.map(subterm => {
       head = tokens[subterm.at].head
@@ -105,7 +105,6 @@ internal fn Catalog.of(tokens: [Token], laws: Laws) -> (Catalog, List<Id>) {
     for done, (at, node) in take nodes {
       invariant is_numbered(laws, tokens, ids, catalog.trees) and catalog.is_normal(laws)
       invariant every each in catalog.nodes { each.height <= height }
-      invariant comes_from(laws, tokens, catalog.trees)
       invariant every each in sorted {
         stands_for(each.1, normal_at(laws, tokens, each.0), catalog.trees)
       }

@@ -220,9 +220,7 @@ fn removals_by_bag(steps: [Step], bag_count: Size) -> List<List<Remove>> {
   claim every bag, removals in result { removals == removals_from(steps, bag) }
 
   var by_bag = List<List<Remove>>.filled(bag_count, [])
-  for at, step in steps {
-    invariant every bag, removals in by_bag { removals == removals_from(steps[..at], bag) }
-
+  for step in steps {
     if step is :remove(remove) { by_bag[remove.bag].push(remove) }
   }
 

@@ -41,7 +41,6 @@ pub fn Pattern.new(take laws: Laws, term: Term) -> Pattern fails BadVariable {
   parts = parts_of(outline, laws)
   root = parts.size - 1
   portion_plan = checked_plan(with_margins(parts), root, laws)
-  prove is_made_from(portion_plan, parts, tree_of(term))
   Pattern {
     plan: checked_plan(parts, root, laws),
     portion_plan,

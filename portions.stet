@@ -176,7 +176,6 @@ fn Portions.group_positions(self) -> List<Size>? {
 
   proof margins_are_runs(@machine.plan, @pattern)
   margins = @machine.margins()
-  prove every i, ids in margins { @machine.catalog.trees_of(ids) == margin(@machine, i + 1) }
   if margins.all(ids => ids.is_empty()) { return none }
 
   match margins {
@@ -209,8 +208,6 @@ fn positions_outside(ids: [Id], arguments: [Place], rest: [Id]) -> List<Size> {
         == ids_at(all, positions).count_of(id) + rest.count_of(id)
     }
 
-    prove all[at] == ids[argument]
-      and ids_at(all, positions + [at]) == ids_at(all, positions) + [all[at]]
     if not left_over.remove([ids[argument]]) { positions.push(at) }
   }
 

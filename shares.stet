@@ -78,7 +78,7 @@ fn advance_in_size<T: Plain + Ordered>(edit share: List<T>, pool: [T]) -> Bool {
   }
 
   for at in reverse 0..share.size {
-    invariant share == old share
+    // No later item could be raised, so raising this one skips nothing.
     invariant if is_sorted(pool) {
       every later in at..share.size { is_at_top(share, pool, later) }
     }

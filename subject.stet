@@ -42,6 +42,7 @@ internal fn Subject.new(take laws: Laws, take tokens: List<Token>, take ids: Lis
     proof reads_token(tokens, place)
     var end = place + 1
     for count in 0..token.arity {
+      // `end` hops from each argument to the next.
       invariant is_past(tokens, place, count, end)
 
       proof passes_argument(tokens, place, count, end)
@@ -60,15 +61,10 @@ internal fn Subject.arguments(self, place: Place) -> List<Place> {
   claim every each in result { each < @tokens.size }
 
   var places = List<Place>(), next = place + 1
-  proof {
-    if place < @tokens.size { reads_token(@tokens, place) }
-  }
-
   while next < @ends[place] {
     invariant place >= @tokens.size
       or (is_past(@tokens, place, places.size, next)
         and places.map(each => @tree(each)) == @tree(place).arguments[..places.size])
-    invariant every each in places { each < @tokens.size }
 
     proof passes_argument(@tokens, place, places.size, next)
     places.push(next)
@@ -170,10 +166,6 @@ spec fn with_subtree(trees: [Tree], place: Int, new: Tree) -> [Tree] {
 // Returns the subterm at a place, or with a group, just those of its arguments.
 internal fn Subject.term(self, place: Place, group: Group?) -> Term {
   claim tree_of(result) == @portion(place, group)
-
-  proof {
-    if place < @tokens.size { reads_token(@tokens, place) }
-  }
 
   positions = group else return from_outline(@outline(place))
   arguments = @arguments(place)

@@ -13,9 +13,6 @@ internal proof fn equal_arguments_count_the_same(laws: Laws, operator: Head, a: 
   require are_equal(laws, a, b)
   claim normal_arguments(laws, operator, a) == normal_arguments(laws, operator, b)
 
-  prove a.size == b.size
-    and every i in 0..a.size { normal(laws, a[i]) == a.map(each => normal(laws, each))[i] }
-
   flat_map_same(
     a,
     each => ungrouped(laws, operator, normal(laws, each)),
@@ -73,7 +70,6 @@ internal proof fn filling_obeys_laws(laws: Laws, bindings: Bindings, template: T
   }
 
   spec (head, tidy) = (template.head, normal(laws, template))
-  normal_is_alike(laws, template)
   if head is :operator(_) {
     spec unsorted = normal_arguments(laws, head, template.arguments)
     arguments_fill_alike(laws, bindings, head, template.arguments)
@@ -97,10 +93,7 @@ proof fn subterms_can_be_filled(bindings: Bindings, tokens: [Token], at: Int) {
     every tree in trees_from(tokens, at) { bindings.can_fill(tree) }
   }
 
-  if at > 0 {
-    subterms_can_be_filled(bindings, tokens, at - 1)
-    reads_token(tokens, at - 1)
-  }
+  if at > 0 { subterms_can_be_filled(bindings, tokens, at - 1) }
 }
 
 internal proof fn normal_keeps_variables(laws: Laws, bindings: Bindings, template: Tree) {
@@ -112,13 +105,7 @@ internal proof fn normal_keeps_variables(laws: Laws, bindings: Bindings, templat
   permutation_all(unsorted, normal(laws, template).arguments, each => bindings.can_fill(each))
   prove every i, each in template.arguments { bindings.can_fill(each) } by {
     spec (before, after) = (template.arguments[..i], template.arguments[i + 1..])
-    spec own = ungrouped(laws, head, normal(laws, each))
     prove template.arguments == before + [each] + after
-    prove unsorted
-      == normal_arguments(laws, head, before) + own + normal_arguments(laws, head, after)
-    prove every j, item in own {
-      unsorted[normal_arguments(laws, head, before).size + j] == item
-    }
 
     normal_keeps_variables(laws, bindings, each)
   }

@@ -37,8 +37,6 @@ proof fn nodes_follow_trees(a: Node, first: Tree, b: Node, second: Tree, trees: 
 
   spec at = common_start(first.arguments, second.arguments)
   prove every i in 0..at { a.arguments[i] == b.arguments[i] }
-  prove (a.arguments[..] < b.arguments[..])
-    == (at < b.arguments.size and (at == a.arguments.size or a.arguments[at] < b.arguments[at]))
 }
 
 spec fn is_subterm(tokens: [Token], subterm: Subterm) -> Bool {
@@ -52,10 +50,7 @@ internal proof fn subterms_are_flat(laws: Laws, tokens: [Token], at: Int) {
   decreases at
   claim every tree in trees_from(tokens, at) { is_flat(laws, tree) }
 
-  if at > 0 {
-    subterms_are_flat(laws, tokens, at - 1)
-    reads_token(tokens, at - 1)
-  }
+  if at > 0 { subterms_are_flat(laws, tokens, at - 1) }
 }
 
 // The normal form of the subterm that starts at a token.
@@ -144,8 +139,6 @@ spec fn Catalog.tree_for(self, node: Node) -> Tree {
 proof fn node_has_tree(catalog: Catalog, node: Node, tree: Tree) {
   require stands_for(node, tree, catalog.trees)
   claim catalog.tree_for(node) == tree
-
-  prove catalog.trees_of(node.arguments) == tree.arguments
 }
 
 proof fn subterm_is_normal(laws: Laws, tokens: [Token], at: Int) {
@@ -156,7 +149,6 @@ proof fn subterm_is_normal(laws: Laws, tokens: [Token], at: Int) {
   claim is_flat(laws, tree) and normal(laws, tree) == tree
 
   subterms_are_flat(laws, tokens, at)
-  reads_token(tokens, at)
   flat_keeps_shape(laws, tree_at(tokens, at))
   normal_is_normal(laws, tree_at(tokens, at))
 }
@@ -212,7 +204,6 @@ proof fn root_is_tallest(tokens: [Token], at: Int) {
   decreases at
   claim every tree in trees_from(tokens, at) { height(tree) < height(tree_at(tokens, 0)) }
 
-  reads_token(tokens, at - 1)
   if at > 1 { root_is_tallest(tokens, at - 1) }
 }
 
@@ -227,7 +218,6 @@ proof fn root_is_last(laws: Laws, tokens: [Token], trees: [Tree], root: Int) {
     reads_token(tokens, at)
     flat_keeps_shape(laws, tree_at(tokens, at))
     flat_keeps_shape(laws, tree_at(tokens, 0))
-    order_is_total(trees[root], trees[root])
     if at > 0 { root_is_tallest(tokens, at) }
   }
 }
@@ -236,10 +226,6 @@ proof fn heads_come_from(laws: Laws, tokens: [Token], trees: [Tree]) {
   require is_flat_outline(laws, tokens), comes_from(laws, tokens, trees)
   claim every tree in trees {
     any token in tokens { token.head == tree.head }
-  }
-
-  prove every at, token in tokens { normal_at(laws, tokens, at).head == token.head } by {
-    reads_token(tokens, at)
   }
 }
 
@@ -258,11 +244,5 @@ internal proof fn has_own_place(catalog: Catalog, at: Int) {
 
   prove every id in own.arguments { Int(id) < at } by {
     ids_follow_trees(catalog.trees, Int(id), at)
-  }
-
-  prove every i, other in catalog.nodes {
-    i == at or other.head != own.head or own.head is :operator(_)
-  } by {
-    ids_follow_trees(catalog.trees, i, at)
   }
 }

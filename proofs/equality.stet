@@ -20,15 +20,6 @@ internal proof fn order_is_transitive(a: Tree, b: Tree, c: Tree) {
   spec at = min(first, second)
   if at < min(a.arguments.size, min(b.arguments.size, c.arguments.size)) {
     order_is_transitive(a.arguments[at], b.arguments[at], c.arguments[at])
-    order_is_total(a.arguments[at], b.arguments[at])
-  }
-
-  if is_before(a, b)
-      and is_before(b, c)
-      and height(a) == height(c)
-      and a.head == b.head
-      and b.head == c.head {
-    prove common_start(a.arguments, c.arguments) == at
   }
 }
 
@@ -108,8 +99,6 @@ internal proof fn reordering_pieces<T: Exact, U: Exact>(a: [T], b: [T], piece: f
     a.flat_map(piece).count_of(item) == b.flat_map(piece).count_of(item)
   } by {
     counts_by_pieces(a, piece, item)
-    counts_by_pieces(b, piece, item)
-    permutation_sum(a, b, each => piece(each).count_of(item))
   }
 }
 
@@ -139,8 +128,6 @@ internal proof fn group_is_alike(laws: Laws, operator: Head, tree: Tree) {
     normal_arguments(laws, operator, ungrouped(laws, operator, tree)),
     normal_arguments(laws, operator, [tree]),
   )
-
-  normal_is_alike(laws, tree)
 }
 
 // A tree may stand in for another with the same normal form, even if it's then ungrouped.
@@ -157,7 +144,6 @@ proof fn stand_ins_are_alike(laws: Laws, operator: Head, stand_ins: [Tree], tree
 
   if trees.size > 0 {
     stand_ins_are_alike(laws, operator, stand_ins[1..], trees[1..])
-    group_is_alike(laws, operator, stand_ins[0])
     prove trees == [trees[0]] + trees[1..] and stand_ins == [stand_ins[0]] + stand_ins[1..]
   }
 }
@@ -198,7 +184,6 @@ internal proof fn normal_is_normal(laws: Laws, tree: Tree) {
     tree.arguments,
     each => ungrouped(laws, tree.head, normal(laws, each)),
   )
-  normal_is_alike(laws, tree)
   stays_alike(laws, tree.head, normal(laws, tree).arguments, unsorted)
   alike_is_equal(laws, normal(laws, tree), tree)
 }
@@ -222,10 +207,6 @@ proof fn obeys_laws(laws: Laws, operator: Head, before: [Tree], group: [Tree], a
   prove every each in group { normal(laws, normal(laws, each)) == normal(laws, each) } by {
     normal_is_normal(laws, each)
   }
-
-  prove normal_arguments(laws, operator, group.map(each => normal(laws, each)))
-    == normal_arguments(laws, operator, group)
-  alike_is_equal(laws, inner, plain)
 }
 
 // Whether no associative operator has a group among its arguments, at any depth.
@@ -270,10 +251,7 @@ internal proof fn has_no_groups(laws: Laws, operator: Head, trees: [Tree]) {
   decreases trees.size
   claim normal_arguments(laws, operator, trees) == trees.map(each => normal(laws, each))
 
-  if trees.last() is some(last) {
-    has_no_groups(laws, operator, trees[..trees.size - 1])
-    normal_is_alike(laws, last)
-  }
+  if trees.last() is some(last) { has_no_groups(laws, operator, trees[..trees.size - 1]) }
 }
 
 // A flat tree only has to be sorted.
@@ -321,6 +299,4 @@ internal proof fn written_is_alike(laws: Laws, operator: Head, value: [Tree], ar
     normal_arguments(laws, operator, value),
     normal_arguments(laws, operator, arguments),
   )
-
-  group_is_alike(laws, operator, node(operator, arguments))
 }

@@ -42,7 +42,6 @@ proof fn opens_group(
   spec head = waiting[0].head
   prove waiting[..was.unread] == [waiting[0]] + waiting[1..was.unread]
   prove later[..now.unread] == waiting[0].arguments + waiting[1..was.unread]
-  prove later[now.unread..] == waiting[was.unread..]
   prove flat_arguments(laws, head, later[..now.unread])
     == flat_arguments(laws, head, waiting[..was.unread])
 }
@@ -67,7 +66,6 @@ proof fn starts_tree(
   spec added = flat_arguments(laws, head, waiting[0].arguments)
   spec later = waiting[0].arguments + waiting[1..]
   prove later[..new.unread] == waiting[0].arguments and later[new.unread..] == waiting[1..]
-  prove flattened(laws, waiting[0]).arguments == added
   prove (flat + [Mark { head, arity: 0 }]).with_item_at(new.at, Mark { head, arity: added.size })
       + all_written(added)
     == flat + written(flattened(laws, waiting[0]))
@@ -95,12 +93,7 @@ proof fn adds_argument(
 
   spec rest = flat_arguments(laws, mark.head, waiting[1..][..now.unread])
   spec all = flat_arguments(laws, mark.head, waiting[..was.unread])
-  prove waiting[..was.unread] == [waiting[0]] + waiting[1..][..now.unread]
-  prove waiting[1..][now.unread..] == waiting[was.unread..]
   prove all == [flattened(laws, waiting[0])] + rest
-  spec last = Mark { ..mark, arity: mark.arity + all.size }
-  prove longer.with_item_at(was.at, last) + all_written(rest)
-    == flat.with_item_at(was.at, last) + all_written(all)
 }
 
 proof fn nothing_is_unread(laws: Laws, flat: [Mark], unfinished: [Unfinished]) {
@@ -110,7 +103,6 @@ proof fn nothing_is_unread(laws: Laws, flat: [Mark], unfinished: [Unfinished]) {
 
   if unfinished.last() is some(last) {
     nothing_is_unread(laws, flat, unfinished[..unfinished.size - 1])
-    prove flat.with_item_at(last.at, flat[last.at]) == flat
   }
 }
 
@@ -118,9 +110,6 @@ proof fn drops_finished(laws: Laws, flat: [Mark], unfinished: [Unfinished], wait
   require unfinished.last() is some(last) and last.unread == 0 and last.at < flat.size
   claim finished(laws, flat, unfinished[..unfinished.size - 1], waiting)
     == finished(laws, flat, unfinished, waiting)
-
-  spec last = unfinished[unfinished.size - 1]
-  prove flat.with_item_at(last.at, flat[last.at]) == flat
 }
 
 // How far `flat_outline` has got with a tree.
@@ -156,7 +145,6 @@ proof fn skips_token(
 
   claim is_under_way(laws, flat, now, waiting[0].arguments + waiting[1..], whole)
 
-  prove was == was[..last] + [was[last]] and now == was[..last] + [now[last]]
   opens_group(laws, marks(flat), was[..last], was[last], now[last], waiting)
 }
 

@@ -164,8 +164,6 @@ proof fn keeps_values(earlier: Machine, machine: Machine, parts: [PartId]) {
   require identical(machine.plan, earlier.plan), identical(machine.catalog, earlier.catalog)
   require every part in parts { machine.captures.get(part) == earlier.captures.get(part) }
   claim machine.values(parts) == earlier.values(parts)
-
-  flat_map_same(parts, part => machine.value(part), parts, part => earlier.value(part))
 }
 
 proof fn cuts_span(machine: Machine, cut: Cut, whole: Span, place: Span) {
@@ -198,7 +196,6 @@ proof fn opens_bag(catalog: Catalog, bag: Bag<Id>, owner: Id) {
   claim is_permutation(catalog.trees_of(bag.items()), catalog.tree(owner).arguments)
 
   has_arguments(catalog, owner)
-  permutation_map(bag.items(), catalog.nodes[owner].arguments, id => catalog.tree(id))
 }
 
 proof fn removes(machine: Machine, remove: Remove, was: Bag<Id>, now: Bag<Id>, wanted: [Id]) {
@@ -297,14 +294,6 @@ proof fn moves_on(
   }
 
   prove every i in 0..at { machine.is_done(i) } by { stays_done(earlier, machine, at, i) }
-  prove machine.bags_follow(at, outcome != :no_more_choices, earlier.past_bags[at], machine.bags)
-  if outcome == :accepted {
-    if step is :look_up(id) { keeps_values(tried, machine, plan.parts[id].arguments) }
-    prove machine.holds(step, earlier.past_bags[at], machine.bags) by { cases step }
-    prove machine.is_done(at)
-  }
-
-  if outcome == :no_more_choices and at > 0 { prove machine.is_done(at - 1) }
 }
 
 proof fn gets_ready(earlier: Machine, ready: Machine) {
@@ -315,7 +304,7 @@ proof fn gets_ready(earlier: Machine, ready: Machine) {
 
   claim ready.is_at(earlier.plan.steps[at])
 
-  prove every i in 0..at { ready.is_done(i) } by { stays_done(earlier, ready, at, i) }
+  prove every i in 0..at { ready.is_done(i) }
 }
 
 proof fn steps_back(earlier: Machine, machine: Machine) {
@@ -328,15 +317,9 @@ proof fn steps_back(earlier: Machine, machine: Machine) {
   claim machine.is_valid() and machine.is_match()
 
   prove every i in 0..at { machine.is_done(i) } by { stays_done(earlier, machine, at, i) }
-  if at > 0 { prove machine.is_done(at - 1) }
-  prove machine.is_complete()
   prove every id in machine.plan.root + 1..machine.plan.parts.size {
     machine.plan.parts[machine.plan.root].is_commutative
       or machine.takes_span(id, machine.plan.root)
-  } by {
-    if not machine.plan.parts[machine.plan.root].is_commutative {
-      prove machine.is_done(machine.plan.ledger.captured_at[id])
-    }
   }
 
   prove every id, part in machine.plan.parts { part.is_variable() or machine.is_matched(id) } by {
@@ -373,8 +356,6 @@ proof fn span_is_filled(machine: Machine, slot: Size, segment: Segment, room: Ro
     span_is_filled(machine, cut.before.span, before, cut.before.room)
     span_is_filled(machine, cut.after.span, after, cut.after.room)
     spec arguments = plan.parts[segment.parent].arguments
-    prove arguments[segment.start..segment.end]
-      == arguments[before.start..before.end] + [cut.part] + arguments[after.start..after.end]
     prove machine.values(arguments[segment.start..segment.end])
       == machine.values(arguments[before.start..before.end])
         + machine.value(cut.part)
@@ -388,10 +369,7 @@ proof fn nothing_is_removed_yet(plan: CheckedPlan, bag: Size, end: Int) {
   decreases end
   claim removals_from(plan.steps[..end], bag).is_empty()
 
-  if end > 0 {
-    nothing_is_removed_yet(plan, bag, end - 1)
-    prove plan.ledger.allows(plan.parts, plan.steps, end - 1, plan.steps[end - 1])
-  }
+  if end > 0 { nothing_is_removed_yet(plan, bag, end - 1) }
 }
 
 proof fn bag_is_shared_out(machine: Machine, opened: Size, open: Open, tree: Tree, end: Int) {
@@ -518,8 +496,6 @@ internal proof fn fills_part(machine: Machine, bindings: Bindings, parts: [Part]
     spec filled = bindings.all_filled(part.arguments.map(each => part_tree(parts, each)))
     fills_parts(machine, bindings, parts, part.arguments)
     equal_arguments_count_the_same(laws, part.head, filled, machine.values(part.arguments))
-    alike_is_equal(laws, node(part.head, filled), node(part.head, machine.values(part.arguments)))
-    prove machine.is_matched(id)
   }
 }
 
@@ -532,11 +508,6 @@ internal proof fn span_is_flat(machine: Machine, part: PartId, parent: PartId) {
 
   claim every each in machine.value(part) {
     not (each.head == head and laws.ignores_grouping(head))
-  }
-
-  if machine.captures[part] is :span(span) {
-    has_arguments(machine.catalog, span.owner)
-    prove machine.value(part) == machine.catalog.tree(span.owner).arguments[span.start..span.end]
   }
 }
 

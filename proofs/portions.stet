@@ -47,18 +47,10 @@ proof fn fills_root(machine: Machine, bindings: Bindings, parts: [Part], pattern
   spec root = parts[plan.root]
   filling_obeys_laws(laws, bindings, pattern)
   if plan.parts[plan.root].is_associative {
-    prove every each in root.arguments {
-      are_equal(laws, bindings.filled(part_tree(parts, each)), machine.value(each))
-    } by {
-      fills_part(machine, bindings, parts, each)
-    }
-
     spec filled = bindings.all_filled(root.arguments.map(each => part_tree(parts, each)))
-    prove inner_values(machine) == machine.values(root.arguments)
     has_parts(parts, plan.root)
     fills_parts(machine, bindings, parts, root.arguments)
     equal_arguments_count_the_same(laws, root.head, filled, machine.values(root.arguments))
-    alike_is_equal(laws, node(root.head, filled), node(root.head, machine.values(root.arguments)))
   } else {
     fills_part(machine, bindings, parts, plan.root)
   }
@@ -133,7 +125,6 @@ proof fn margin_has_no_groups(machine: Machine, id: PartId) {
 
   claim normal_arguments(laws, head, machine.value(id)).size == machine.value(id).size
 
-  span_is_flat(machine, id, machine.plan.root)
   has_no_groups(laws, head, machine.value(id))
 }
 
@@ -172,13 +163,6 @@ proof fn group_is_between(machine: Machine, parts: [Part], tree: Tree, group: Gr
 
   shares_out(machine, parts, tree)
   margin_has_no_groups(machine, root + 1)
-  margin_has_no_groups(machine, root + 2)
-  spec (all, inner) = (
-    tree.arguments.map(each => normal(laws, each)),
-    normal_arguments(laws, tree.head, inner_values(machine)),
-  )
-  prove inner == all[group[0]..group[0] + group.size]
-  prove inner == group.map(at => normal(laws, tree.arguments.get(at) else tree))
   is_group(laws, tree, group, inner_values(machine))
 }
 
@@ -250,7 +234,6 @@ proof fn gives_portion(
         and are_equal(laws, bindings.filled(pattern), [subject.portion(place, group)])
     }
   } by {
-    prove has_distinct_names(plan.parts[..plan.root + 1])
     fills_root(machine, bindings, parts, pattern)
     part_can_be_filled(machine, bindings, parts, plan.root)
     normal_keeps_variables(laws, bindings, pattern)
@@ -314,7 +297,5 @@ proof fn has_arity(machine: Machine, subject: Subject, place: Place) {
     == subject.tree(place).arguments.size
 
   subterms_are_flat(subject.laws, subject.tokens, place)
-  reads_token(subject.tokens, place)
   flat_keeps_shape(subject.laws, subject.tree(place))
-  has_arguments(machine.catalog, subject.ids[place])
 }

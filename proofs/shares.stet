@@ -26,14 +26,11 @@ proof fn is_no_smaller<T: Exact + Ordered>(share: [T], pool: [T], at: Int, start
 
   spec (low, high) = (share[at], share[k])
   pool_has_as_many(share, pool, item => low <= item <= high)
-  prove share[at..k + 1].count(item => low <= item <= high) == k + 1 - at
   prove share.count(item => low <= item <= high) >= k + 1 - at
-  prove pool[..start].count(item => low <= item <= high) == 0
   spec end = min(start + k - at, pool.size)
   if end == pool.size or pool[end] > high {
     prove pool[end..].count(item => low <= item <= high) == 0
     prove pool[start..end].count(item => low <= item <= high) <= k - at
-    prove pool == pool[..start] + pool[start..end] + pool[end..]
   }
 }
 

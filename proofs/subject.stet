@@ -23,12 +23,8 @@ proof fn passes_argument(tokens: [Token], place: Int, count: Int, next: Int) {
       and is_past(tokens, place, count + 1, end_of(tokens, next))
   }
 
-  prove arguments == arguments[..count] + arguments[count..]
   prove end_of(tokens, place) == next + all_written(arguments[count..]).size
-  if count < arguments.size {
-    first_is_written(arguments[count..])
-    reads_tree(tokens, next)
-  }
+  if count < arguments.size { reads_tree(tokens, next) }
 }
 
 proof fn replaces_outline(tokens: [Token], place: Int, new: Tree, now: [Token], at: Int) {
@@ -47,13 +43,9 @@ proof fn replaces_outline(tokens: [Token], place: Int, new: Tree, now: [Token], 
   if at == place {
     reads_tree(tokens, place)
     is_written(tokens, end_of(tokens, place))
-    prove marks(tokens[end_of(tokens, place)..]) == marks(tokens)[end_of(tokens, place)..]
   } else {
     replaces_outline(tokens, place, new, now, at + 1)
     first_is_written(trees)
-    prove trees[0].arguments + trees[1..]
-      == with_subtree(trees_from(tokens, at + 1), place - at - 1, new)
-    prove marks(now)[at] == marks(tokens)[at]
   }
 }
 
@@ -138,10 +130,8 @@ proof fn finds_group(group: Group, end: Int, count: Int) {
   claim range_list(group[0], end).filter(at => is_in(group, at))
     == group[..count].map(at => Int(at))
 
-  group_rises(group)
   if end > group[0] {
     finds_group(group, end - 1, if group[count - 1] == end - 1 { count - 1 } else { count })
-    prove range_list(group[0], end) == range_list(group[0], end - 1) + [end - 1]
   }
 }
 
@@ -158,13 +148,10 @@ proof fn gathers(laws: Laws, tree: Tree, group: Group) {
     all,
   )
 
-  group_rises(group)
   spec rest = range_list(first, all.size)
   spec inside = group.map(at => Int(at))
   prove rest == [first] + range_list(first + 1, all.size)
-  prove outside == rest.filter(at => not is_in(group, at))
   finds_group(group, all.size, group.size)
-  prove rest.filter(at => is_in(group, at)) == inside
   if laws.ignores_order(tree.head) {
     prove is_permutation(inside + outside, rest)
     permutation_map(inside + outside, rest, at => all.get(at) else tree)
@@ -172,7 +159,6 @@ proof fn gathers(laws: Laws, tree: Tree, group: Group) {
     spec end = first + group.size
     prove inside == range_list(first, end)
     prove rest == range_list(first, end) + range_list(end, all.size)
-    prove every at in range_list(first, end) { group[at - first] == at }
     prove range_list(first, end).filter(at => not is_in(group, at)) == []
     prove range_list(end, all.size).filter(at => not is_in(group, at)) == range_list(end, all.size)
     prove inside + outside == rest
@@ -180,7 +166,6 @@ proof fn gathers(laws: Laws, tree: Tree, group: Group) {
 
   prove rest.map(at => all.get(at) else tree) == all[first..]
   prove inside.map(at => all.get(at) else tree) == group_tree(tree, group).arguments
-  prove all == all[..first] + all[first..]
 }
 
 // Replacing a portion by something equal to it gives something equal to the subject.

@@ -20,8 +20,6 @@ internal proof fn first_is_written(trees: [Tree]) {
   claim all_written(trees)
     == [Mark { head: trees[0].head, arity: trees[0].arguments.size }]
       + all_written(trees[0].arguments + trees[1..])
-
-  prove trees == [trees[0]] + trees[1..]
 }
 
 internal proof fn reads_back(tokens: [Token], at: Int, trees: [Tree]) {
@@ -41,12 +39,7 @@ internal proof fn outline_is_unique(a: [Token], b: [Token], at: Int) {
   decreases a.size - at
   claim a[at..] == b[at..]
 
-  if at < a.size {
-    prove at < b.size and a[at] == b[at]
-    prove trees_from(a, at + 1) == tree_at(a, at).arguments + trees_from(a, at)[1..]
-    prove trees_from(b, at + 1) == tree_at(b, at).arguments + trees_from(b, at)[1..]
-    outline_is_unique(a, b, at + 1)
-  }
+  if at < a.size { outline_is_unique(a, b, at + 1) }
 }
 
 internal proof fn reads_token(tokens: [Token], at: Int) {
@@ -67,7 +60,6 @@ internal proof fn is_written(tokens: [Token], at: Int) {
   if at < tokens.size {
     reads_token(tokens, at)
     is_written(tokens, at + 1)
-    first_is_written(trees_from(tokens, at))
   }
 }
 
@@ -84,11 +76,8 @@ internal proof fn reads_tree(tokens: [Token], at: Int) {
   claim trees_from(tokens, end) == trees_from(tokens, at)[1..]
 
   spec trees = trees_from(tokens, at)
-  reads_token(tokens, at)
   is_written(tokens, at)
   prove trees == [trees[0]] + trees[1..]
-  prove marks(tokens)[at..] == written(trees[0]) + all_written(trees[1..])
-  prove marks(tokens[at..end]) == marks(tokens)[at..][..end - at]
   reads_back(tokens[at..end], 0, [trees[0]])
   reads_back(tokens, end, trees[1..])
 }
