@@ -16,7 +16,17 @@ import ./tree {
 pub type Laws { associative: Set<Text>, commutative: Set<Text> }
 
 pub fn Laws.new(associative: [Str] = [], commutative: [Str] = []) -> Laws {
+  // The other claims go by these two questions, which are answered just as the user declared.
+  claim every head: Head {
+    result.ignores_grouping(head) == is_named(head, associative)
+      and result.ignores_order(head) == is_named(head, commutative)
+  }
+
   Laws { associative: name_set(associative), commutative: name_set(commutative) }
+}
+
+spec fn is_named(head: Head, operators: [Str]) -> Bool {
+  head is :operator(name) and any operator in operators { operator == name }
 }
 
 fn name_set(names: [Str]) -> Set<Text> {
@@ -72,44 +82,28 @@ data Unfinished { at: Size, unread: Size }
 internal fn Laws.flat_outline(self, tokens: [Token]) -> List<Token> {
   spec whole = tree_at(tokens, 0)
 
-  claim if is_outline(tokens, whole) {
-    is_outline(result, flattened(self, whole)) and is_flat_outline(self, result)
-  }
+  proved require is_outline(tokens, whole)
+  claim is_outline(result, flattened(self, whole)) and is_flat_outline(self, result)
 
   var flat = List<Token>(), unfinished = List<Unfinished>()
   for at, token in tokens {
-    invariant if is_outline(tokens, whole) {
-      is_under_way(self, flat, unfinished, trees_from(tokens, at), whole)
-    }
+    invariant is_under_way(self, flat, unfinished, trees_from(tokens, at), whole)
 
     spec waiting = trees_from(tokens, at)
     while unfinished.last()?.unread == 0 {
-      invariant if is_outline(tokens, whole) {
-        is_under_way(self, flat, unfinished, waiting, whole)
-      }
+      invariant is_under_way(self, flat, unfinished, waiting, whole)
 
-      proof {
-        if is_outline(tokens, whole) { drops_finished(self, marks(flat), unfinished, waiting) }
-      }
-
+      proof drops_finished(self, marks(flat), unfinished, waiting)
       unfinished.pop()
     }
 
     spec (flat_was, unfinished_was) = (flat, unfinished)
-    proof {
-      if is_outline(tokens, whole) { reads_token(tokens, at) }
-    }
-
+    proof reads_token(tokens, at)
     if edit unfinished.last() is some(parent) {
       parent.unread -= 1
       if token.head == flat[parent.at].head and @ignores_grouping(token.head) {
         parent.unread += token.arity
-        proof {
-          if is_outline(tokens, whole) {
-            skips_token(self, flat, unfinished_was, unfinished, waiting, whole)
-          }
-        }
-
+        proof skips_token(self, flat, unfinished_was, unfinished, waiting, whole)
         continue
       }
 
@@ -118,19 +112,13 @@ internal fn Laws.flat_outline(self, tokens: [Token]) -> List<Token> {
 
     unfinished.push(Unfinished { at: flat.size, unread: token.arity })
     flat.push(Token { head: token.head })
-    proof {
-      if is_outline(tokens, whole) {
-        writes_token(self, flat_was, flat, unfinished_was, unfinished, waiting, whole)
-      }
-    }
+    proof writes_token(self, flat_was, flat, unfinished_was, unfinished, waiting, whole)
   }
 
   proof {
-    if is_outline(tokens, whole) {
-      nothing_is_unread(self, marks(flat), unfinished)
-      flattened_is_flat(self, whole)
-      reads_back(flat, 0, [flattened(self, whole)])
-    }
+    nothing_is_unread(self, marks(flat), unfinished)
+    flattened_is_flat(self, whole)
+    reads_back(flat, 0, [flattened(self, whole)])
   }
 
   flat

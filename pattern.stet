@@ -129,6 +129,9 @@ pub Matches is Iterator {
       bindings.can_fill(@pattern) and are_equal(@laws(), bindings.filled(@pattern), [@subject])
     }
 
+    // It only ever uses budget up.
+    claim @budget_left() <= old @budget_left()
+
     // Running out of budget is told apart from having no more matches.
     claim if fails { @budget_left() == 0 and not @machine.is_finished() }
     claim if succeeds and result is none { @machine.is_finished() }

@@ -117,6 +117,9 @@ pub Portions is Iterator {
         and are_equal(@subject.laws, portion.bindings.filled(@pattern), [portion.tree()])
     }
 
+    // It only ever uses budget up.
+    claim @budget_left() <= old @budget_left()
+
     // Running out of budget is told apart from having no more portions.
     claim if fails { @budget_left() == 0 and not @is_finished() }
     claim if succeeds and result is none { @is_finished() }

@@ -12,6 +12,12 @@ pub type Rule { pattern: Pattern, replacement: Term }
 
 // Fails unless every match of the pattern can fill in the replacement.
 pub fn Rule.new(laws: Laws, pattern: Term, take replacement: Term) -> Rule fails BadVariable {
+  claim if succeeds {
+    identical(result.pattern.laws, laws)
+      and result.pattern.tree == tree_of(pattern)
+      and result.replacement == old replacement
+  }
+
   captured = variable_kinds(pattern.outline())
   for name, needed in variable_kinds(replacement.outline()) {
     kind = captured.get(name) else fail :unbound(name)
