@@ -23,7 +23,7 @@ internal spec fn Bag.held(self, item: T) -> Int {
 }
 
 // Whether items can be found. This is so if the bag was made from a sorted list.
-spec fn Bag.is_sorted(self) -> Bool {
+internal spec fn Bag.is_sorted(self) -> Bool {
   every j in 0..@entries.size {
     every i in 0..j { @entries[i].item < @entries[j].item }
   }
@@ -100,6 +100,8 @@ internal fn Bag.undo(edit self) {
   claim every earlier: Bag<T> {
     if (old self).undoes_to(earlier) { self == earlier }
   }
+
+  claim if (old self).is_sorted() { @is_sorted() }
 
   mark = @marks.pop() else panic("each undo follows a removal")
   for done, at in @removed[mark..] {

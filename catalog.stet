@@ -8,7 +8,7 @@ part proofs/catalog
 
 import ./equality {
   are_alike, common_start, flat_keeps_shape, has_one_order, height, is_before, is_flat, normal,
-  normal_is_normal, order_is_total, order_is_transitive,
+  normal_arguments, normal_is_normal, order_is_total, order_is_transitive, sorts,
 }
 import ./laws { Laws, is_flat_outline }
 import ./term { Head, Token, pop_arguments }

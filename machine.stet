@@ -10,7 +10,7 @@ import ./bag { Bag }
 import ./bindings { Bindings, are_equal, equal_arguments_count_the_same }
 import ./budget { Budget, OutOfBudget }
 import ./captures { Capture, Span }
-import ./catalog { Catalog, Id, has_arguments }
+import ./catalog { Catalog, Id, has_arguments, normal_is_sorted }
 import ./equality {
   alike_is_equal, are_alike, is_written_as, normal, normal_arguments, reordering_pieces,
   stays_alike, written_is_alike,
@@ -79,9 +79,11 @@ spec fn Machine.is_bound(self, bindings: Bindings, id: PartId) -> Bool {
 }
 
 internal fn Machine.new(take plan: Frozen<CheckedPlan>, take catalog: Catalog) -> Machine {
+  proved require catalog.is_normal(plan.laws)
   claim result.is_valid() and result.is_finished()
   claim identical(result.plan, old plan) and identical(result.catalog, old catalog)
 
+  proof normal_is_sorted(catalog, plan.laws)
   Machine {
     captures: List.filled(plan.parts.size, :nothing),
     spans: List.filled(plan.span_count, none),
@@ -385,7 +387,10 @@ fn Machine.first_share(edit self, share: Share, edit budget: Budget) -> Outcome 
   times = share.here.times
   budget.spend(bag.entries.size * (1 + share.elsewhere.size) + bag.size())
   var pool = List<Id>()
-  for entry in bag.entries {
+  for at, entry in bag.entries {
+    invariant pool.sorted((a, b) => a < b)
+    invariant every item in pool { at > 0 and item <= bag.entries[at - 1].item }
+
     var count = entry.count / times
     for use in share.elsewhere {
       count = min(count, @bags[use.bag].count(entry.item) / use.times)

@@ -8,9 +8,12 @@ internal type Shares<T: Plain + Ordered> {
   most: Size,
   internal readonly current: List<T>,
 }
+  // The share is always drawn from the pool.
+  claim is_sorted(@pool) and is_share(@current, @pool) and @current.size <= @most <= @pool.size
 
 // Starts at the first share of `least` to `most` items. Returns none if there's no such share.
 internal fn Shares.first(take pool: List<T>, least: Size, most: Int) -> Shares<T>? {
+  proved require is_sorted(pool)
   claim (result is none) == (least > most or least > (old pool).size)
   claim if result is some(shares) {
     shares.pool == old pool
@@ -18,9 +21,9 @@ internal fn Shares.first(take pool: List<T>, least: Size, most: Int) -> Shares<T
       and shares.current.size == least
   }
 
-  // It's drawn from the pool, and no share that's large enough comes before it.
-  claim if result is some(shares) and is_sorted(shares.pool) {
-    is_share(shares.current, shares.pool) and every other: List<T> {
+  // No share that's large enough comes before it.
+  claim if result is some(shares) {
+    every other: List<T> {
       if is_share(other, shares.pool) and other.size >= least {
         not is_before(other, shares.current)
       }
@@ -29,10 +32,7 @@ internal fn Shares.first(take pool: List<T>, least: Size, most: Int) -> Shares<T
 
   largest = min(most, pool.size)
   if least > largest { return none }
-  proof {
-    if is_sorted(pool) { start_comes_first(pool, least) }
-  }
-
+  proof start_comes_first(pool, least)
   Shares { current: copy pool[..least], pool, most: largest }
 }
 
@@ -42,21 +42,16 @@ internal fn Shares.advance(edit self) -> Bool {
   claim if result { is_before(old @current, @current) }
   claim @pool == old @pool and @most == old @most and (result or @current == old @current)
 
-  // It's drawn from the pool, and none is skipped, either on the way or at the end.
-  claim if (old self).is_valid() {
-    @is_valid() and every other: List<T> {
-      if is_share(other, @pool) and other.size <= @most and is_before(old @current, other) {
-        result and not is_before(other, @current)
-      }
+  // None is skipped, either on the way or at the end.
+  claim every other: List<T> {
+    if is_share(other, @pool) and other.size <= @most and is_before(old @current, other) {
+      result and not is_before(other, @current)
     }
   }
 
   if advance_in_size(edit @current, @pool) { return true }
   if @current.size >= @most { return false }
-  proof {
-    if @is_valid() { start_comes_first(@pool, @current.size + 1) }
-  }
-
+  proof start_comes_first(@pool, @current.size + 1)
   @current = copy @pool[..@current.size + 1]
   true
 }
@@ -97,10 +92,6 @@ fn advance_in_size<T: Plain + Ordered>(edit share: List<T>, pool: [T]) -> Bool {
   }
 
   false
-}
-
-spec fn Shares.is_valid(self) -> Bool {
-  is_sorted(@pool) and is_share(@current, @pool) and @current.size <= @most <= @pool.size
 }
 
 // A share is written in order, and has no item more often than the pool does.

@@ -246,3 +246,25 @@ internal proof fn has_own_place(catalog: Catalog, at: Int) {
     ids_follow_trees(catalog.trees, Int(id), at)
   }
 }
+
+internal spec fn Catalog.has_sorted_arguments(self, laws: Laws) -> Bool {
+  opaque
+  every node in @nodes {
+    if laws.ignores_order(node.head) { node.arguments.is_sorted() }
+  }
+}
+
+internal proof fn normal_is_sorted(catalog: Catalog, laws: Laws) {
+  require catalog.is_normal(laws)
+  claim catalog.has_sorted_arguments(laws)
+
+  prove every at, node in catalog.nodes {
+    if laws.ignores_order(node.head) { node.arguments.is_sorted() }
+  } by {
+    spec tree = catalog.trees[at]
+    sorts(normal_arguments(laws, tree.head, tree.arguments))
+    prove every i in 1..node.arguments.size { node.arguments[i - 1] <= node.arguments[i] } by {
+      ids_follow_trees(catalog.trees, Int(node.arguments[i]), Int(node.arguments[i - 1]))
+    }
+  }
+}

@@ -28,6 +28,8 @@ spec fn Machine.opened(self, part: PartId) -> Tree? {
 // What's true of every capture and span, even those left over from choices that were given up.
 spec fn Machine.is_tidy(self) -> Bool {
   @captures.size == @plan.parts.size
+    and @catalog.has_sorted_arguments(@plan.laws)
+    and (every bag in @bags { bag.is_sorted() })
     and (every id, capture in @captures { capture.suits(@plan.parts[id], @catalog, @plan.laws) })
     and every slot, known in @spans {
       if known is some(span) and @plan.ledger.segments.get(slot) is some(segment) {
