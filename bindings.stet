@@ -3,7 +3,7 @@
 part proofs/bindings
 
 import ./equality {
-  alike_is_equal, are_alike, group_is_alike, normal, normal_arguments, normal_is_alike,
+  alike_is_equal, are_alike, are_equal, group_is_alike, normal, normal_arguments, normal_is_alike,
   reordering_pieces, stays_alike, ungrouped,
 }
 import ./laws { Laws }

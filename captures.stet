@@ -7,10 +7,10 @@ import ./budget { Budget }
 import ./catalog { Catalog, Id, has_arguments }
 import ./equality { is_written_as }
 import ./laws { Laws }
-import ./parts { Part, PartId }
+import ./parts { Part }
 import ./shares { Shares }
-import ./term { Head, Term, from_outline }
-import ./tree { Tree, node, tree_of, trees_of }
+import ./term { Head, from_outline }
+import ./tree { Tree, node }
 
 // The arguments of the subterm `owner` from `start` up to `end`.
 internal data Span { owner: Id, start: Size, end: Size }

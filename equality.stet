@@ -31,6 +31,11 @@ internal spec fn normal(laws: Laws, tree: Tree) -> Tree {
   node(tree.head, if laws.ignores_order(tree.head) { in_order(arguments) } else { arguments })
 }
 
+// Whether two lists of trees are equal up to the laws, item by item.
+internal spec fn are_equal(laws: Laws, a: [Tree], b: [Tree]) -> Bool {
+  a.map(each => normal(laws, each)) == b.map(each => normal(laws, each))
+}
+
 // Neither grouping nor order matters where the laws say so, at any depth.
 pub proof fn laws_are_obeyed(
   laws: Laws,

@@ -3,10 +3,10 @@
 part proofs/laws
 
 import ./catalog { Catalog }
-import ./term { Head, Term, Token, from_outline }
 import ./equality {
   flattened, flattened_is_flat, flattening_keeps_normal, is_flat, normal, ungrouped,
 }
+import ./term { Head, Term, Token, from_outline }
 import ./tree {
   Mark, Tree, all_written, is_outline, marks, outline_is_unique, reads_back, reads_token, tree_at,
   tree_of, trees_from, written,

@@ -7,12 +7,12 @@
 part proofs/machine
 
 import ./bag { Bag }
-import ./bindings { Bindings, are_equal, equal_arguments_count_the_same }
+import ./bindings { Bindings, equal_arguments_count_the_same }
 import ./budget { Budget, OutOfBudget }
 import ./captures { Capture, Span }
 import ./catalog { Catalog, Id, has_arguments, normal_is_sorted }
 import ./equality {
-  alike_is_equal, are_alike, is_written_as, normal, normal_arguments, reordering_pieces,
+  alike_is_equal, are_alike, are_equal, is_written_as, normal, normal_arguments, reordering_pieces,
   stays_alike, written_is_alike,
 }
 import ./ledger { CheckedPlan, Segment, removals_from }

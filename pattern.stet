@@ -2,10 +2,10 @@
 
 part proofs/pattern
 
-import ./bindings { BadVariable, Bindings, are_equal, filling_obeys_laws, normal_keeps_variables }
+import ./bindings { BadVariable, Bindings, filling_obeys_laws, normal_keeps_variables }
 import ./budget { Budget, OutOfBudget, default_budget }
 import ./catalog { Catalog }
-import ./equality { flattened, flattening_keeps_normal, normal, normal_is_normal }
+import ./equality { are_equal, flattened, flattening_keeps_normal, normal, normal_is_normal }
 import ./laws { Laws }
 import ./ledger { CheckedPlan }
 import ./machine { Machine, fills_part, part_can_be_filled }
@@ -13,7 +13,7 @@ import ./parts {
   Part, PartId, are_tidy, follow_laws, has_one_kind_per_name, part_tree, parts_of, with_margins,
 }
 import ./plan { Plan }
-import ./portions { Portions, is_made_from, is_portion_plan_of }
+import ./portions { Portions, is_portion_plan_of }
 import ./term { Kind, Term, Token }
 import ./tree { Tree, tree_of }
 

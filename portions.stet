@@ -4,17 +4,17 @@ part proofs/portions
 
 import ./bag { Bag }
 import ./bindings {
-  Bindings, are_equal, equal_arguments_count_the_same, filling_obeys_laws, normal_keeps_variables,
+  Bindings, equal_arguments_count_the_same, filling_obeys_laws, normal_keeps_variables,
 }
 import ./budget { Budget, OutOfBudget }
-import ./catalog { Catalog, Id, has_arguments, subterms_are_flat }
+import ./catalog { Catalog, Id, subterms_are_flat }
 import ./equality {
-  alike_is_equal, are_alike, flat_keeps_shape, flattened, has_no_groups, is_flat, normal,
+  alike_is_equal, are_alike, are_equal, flat_keeps_shape, flattened, has_no_groups, is_flat, normal,
   normal_arguments, normal_is_alike, normal_is_normal,
 }
 import ./laws { Laws }
 import ./ledger { CheckedPlan }
-import ./machine { Machine, fills_part, fills_parts, part_can_be_filled, span_is_flat }
+import ./machine { Machine, fills_part, fills_parts, part_can_be_filled }
 import ./parts { Part, PartId, are_tidy, has_distinct_names, has_margins, has_parts, part_tree }
 import ./subject { Group, Place, Subject, equal_replacement_keeps_subject, group_tree, is_group_of }
 import ./term { Term }

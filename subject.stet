@@ -2,10 +2,10 @@
 
 part proofs/subject
 
-import ./bindings { are_equal, equal_arguments_count_the_same }
+import ./bindings { equal_arguments_count_the_same }
 import ./catalog { Id }
 import ./equality {
-  alike_is_equal, are_alike, flattened, flattening_keeps_normal, group_is_alike, normal,
+  alike_is_equal, are_alike, are_equal, flattened, flattening_keeps_normal, group_is_alike, normal,
   normal_arguments, stays_alike,
 }
 import ./laws { Laws, is_flat_outline }

@@ -1,10 +1,5 @@
 part of bindings
 
-// Whether two lists of trees are equal up to the laws, item by item.
-internal spec fn are_equal(laws: Laws, a: [Tree], b: [Tree]) -> Bool {
-  a.map(each => normal(laws, each)) == b.map(each => normal(laws, each))
-}
-
 internal spec fn Bindings.all_filled(self, templates: [Tree]) -> [Tree] {
   templates.flat_map(each => @filled(each))
 }
