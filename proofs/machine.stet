@@ -501,18 +501,6 @@ internal proof fn fills_part(machine: Machine, bindings: Bindings, parts: [Part]
   }
 }
 
-internal proof fn span_is_flat(machine: Machine, part: PartId, parent: PartId) {
-  spec (laws, head) = (machine.plan.laws, machine.head(parent))
-
-  require machine.catalog.is_normal(laws),
-    machine.takes_span(part, parent),
-    machine.plan.parts.get(part)?.is_run() == true
-
-  claim every each in machine.value(part) {
-    not (each.head == head and laws.ignores_grouping(head))
-  }
-}
-
 // Whether the part has captured a span of the arguments of an operator like `parent`.
 internal spec fn Machine.takes_span(self, part: PartId, parent: PartId) -> Bool {
   @captures.get(part) is some(:span(span))
