@@ -51,20 +51,36 @@ Loop over a search with `for`, or call its `first()` or `list()`. Those use it u
 ## The budget
 A search can take exponential time, so `matches`, `portions` and `apply` take a `budget` of steps. The default is 10 million, which takes under half a second. **No match is `none`, and running out is the failure `OutOfBudget`.** After that failure, `search.set_budget(steps)` lets `next()` go on from where it stopped. `search.budget_left()` says what remains.
 
-A step is about one term looked at or copied, and the move that uses up the budget is allowed to finish. Preparing isn't counted. That takes about half a second for a subject of a million nodes, at any depth. For a pattern it's quadratic at worst, and takes a few tenths of a second with thousands of variables.
+A step is about one term looked at or copied, and the move that uses up the budget is allowed to finish. Building a replacement isn't counted, and nor is preparing, which takes about half a second for a subject of a million nodes, at any depth. For a pattern it's quadratic at worst, and takes a few tenths of a second with thousands of variables.
 
 ## What's proved, and what's only tested
-Proved:
-- `next()` only fails when its budget is 0 and the search has work left, and only returns none when it has none left. A search that's over stays over. That the work covers every match is only tested.
-- The backtracking loop ends, and uses budget whenever it has work to do. That the steps it's charged are in proportion to its time is only measured.
-- When arguments are divided between two sides of a pattern, the range of sizes that's worked out has every size that suits both, and no other. Trying each size is only tested.
-- Each selection of a commutative operator's arguments comes strictly after the one before it, so a variable's list of choices has no repeats.
-- Replacing a group keeps each of the operator's other arguments, once and in order. Finding the group and rebuilding the term around it are only tested.
+The proofs are about calls that return or fail, and don't rule out a panic. Two terms count as equal up to the laws if flattening and sorting makes them the same. equality.stet defines that, and proves that regrouping or reordering as the laws allow makes no difference to it. proved.stet states the rules about matches and portions through the calls that you make.
 
-Only tested, against a brute-force model on random patterns and subjects:
-- Substituting a match into the pattern gives the subject, up to the laws, and a repeated variable has one value.
-- Every match and every portion is found, and none twice.
-- Rearranging the pattern or the subject changes neither the matches nor their order.
-- A search that keeps running out of budget gives the same results as one that doesn't.
+Proved, for all laws, patterns, subjects and budgets:
+- `flatten` removes the groups within associative operators, and changes nothing else. `normalize` also sorts each commutative operator's arguments. `are_equal` is true exactly when two terms are equal up to the laws.
+- `substitute` puts each variable's one value wherever that variable appears.
+- Each match gives every variable a value of its kind, and substituting it into the pattern gives the subject, up to the laws. For a portion, it gives that portion. This rests on the checks at run time below, and doesn't say that any match is found.
+- A group is only ever of an associative operator's arguments, and they're neighbors unless it's commutative too.
+- `replace` changes just the portion, and then flattens. The other arguments are each kept once, in order. If the replacement is equal to the portion, the result is equal to the subject, up to the laws.
+- `next()` only fails when its budget is 0 and the search has work left, and only returns none when it has none left. A search that's over stays over.
+- `Rule.apply` gives its whole budget to one search, and asks for one portion. It fails exactly when that search runs out, and returns none exactly when the search does. Otherwise it replaces that portion by the filled-in replacement.
+- A search starts with all of its budget, and only `set_budget` adds any. The backtracking loop ends, and uses budget whenever it has work to do. It pays at least a step for each of a commutative operator's arguments that it opens, shares or removes, and for each argument that it captures in a match's bindings.
 
-Parsing, printing and large subjects are also only tested. Indexes and sums that aren't proved safe are checked at run time.
+Proved of the search's parts. That they add up to every match, once, is only tested:
+- When arguments are divided between two sides of a pattern, the range of sizes that's worked out has every size that suits both, and no other.
+- A variable's choices are drawn from its pool of a commutative operator's arguments. Within the range of sizes that it's given, none is repeated or skipped. That the pool has the right arguments is only tested.
+- Removing arguments from a bag takes just those, and undoing a removal restores the bag exactly. In a sorted bag, as the backtracking loop's are, it's only refused if one of them is missing.
+
+Checked at run time, with a panic that would mean a bug in this package:
+- Whenever a `Pattern` or a `Rule` is made, its plan is checked to place every part of the pattern. The planner itself isn't proved.
+- For each group of a commutative operator's arguments, the arguments that are left over are checked to be that operator's.
+- Indexes and sums that aren't proved safe.
+
+Only tested:
+- Every match and every portion is found, and none twice, so none means that there's no match. Small random problems are compared with a brute-force model. In larger ones, matches and portions are counted against a formula, and a planted match has to turn up.
+- A repeated variable captures equal arguments of the flattened subject, which is stricter than giving the subject up to the laws.
+- Rearranging the pattern or the subject changes neither the matches nor their order, and portions come from the outside in.
+- A search that keeps running out of budget gives the same results as one that doesn't, and a rule's answer doesn't depend on its budget.
+- The other charges, such as for comparing a run or copying what's inside an argument. tests/charges.tests counts the steps for each kind of work. That steps are in proportion to time is only measured.
+- The planner's plans pass their check, and a rule that's accepted can fill its replacement.
+- Parsing, printing, and subjects of a million nodes.
