@@ -263,7 +263,7 @@ fn Machine.look_up(edit self, id: PartId, edit budget: Budget) -> Bool {
     )
 
     known = @known_arguments(argument, id, edit budget) else return false
-    proof written_is_alike(@plan.laws, part.head, @value(argument), @catalog.trees_of(known))
+    proof adds_known(self, id, at, arguments, known)
     budget.spend(1 + known.size)
     arguments.extend(known)
   }

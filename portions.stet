@@ -117,6 +117,8 @@ pub Portions is Iterator {
         and are_equal(@subject.laws, portion.bindings.filled(@pattern), [portion.tree()])
     }
 
+    claim identical(@subject, old @subject) and @pattern == old @pattern
+
     // It only ever uses budget up.
     claim @budget_left() <= old @budget_left()
 

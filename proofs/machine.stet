@@ -524,3 +524,40 @@ internal proof fn part_can_be_filled(
     part_can_be_filled(machine, bindings, parts, each)
   }
 }
+
+// One pass of the loop in `look_up`.
+proof fn adds_known(machine: Machine, id: PartId, at: Int, placed: [Id], known: [Id]) {
+  spec (laws, head, catalog) = (machine.plan.laws, machine.head(id), machine.catalog)
+
+  require id < machine.plan.parts.size, 0 <= at < machine.plan.parts[id].arguments.size
+
+  spec arguments = machine.plan.parts[id].arguments
+  spec (earlier, value) = (machine.values(arguments[..at]), machine.value(arguments[at]))
+
+  require are_alike(
+    laws,
+    head,
+    machine.under(id, earlier),
+    machine.under(id, catalog.trees_of(placed)),
+  )
+  require is_written_as(laws, head, value, catalog.trees_of(known))
+
+  claim are_alike(
+    laws,
+    head,
+    machine.under(id, machine.values(arguments[..at + 1])),
+    machine.under(id, catalog.trees_of(placed + known)),
+  )
+
+  written_is_alike(laws, head, value, catalog.trees_of(known))
+
+  // Both lists grow at the end. Without these steps, the search is slow.
+  prove machine.under(id, machine.values(arguments[..at + 1]))
+        == machine.under(id, earlier) + machine.under(id, value)
+      and machine.under(id, catalog.trees_of(placed + known))
+        == machine.under(id, catalog.trees_of(placed))
+          + machine.under(id, catalog.trees_of(known)) by {
+    prove machine.values(arguments[..at + 1]) == earlier + value
+    prove catalog.trees_of(placed + known) == catalog.trees_of(placed) + catalog.trees_of(known)
+  }
+}
