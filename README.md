@@ -64,7 +64,7 @@ Proved, for all laws, patterns, subjects and budgets:
 - `replace` changes just the portion, and then flattens. The other arguments are each kept once, in order. If the replacement is equal to the portion, the result is equal to the subject, up to the laws.
 - `next()` only fails when its budget is 0 and the search has work left, and only returns none when it has none left. A search that's over stays over.
 - `Rule.apply` gives its whole budget to one search, and asks for one portion. It fails exactly when that search runs out, and returns none exactly when the search does. Otherwise it replaces that portion by the filled-in replacement.
-- A search starts with all of its budget, and only `set_budget` adds any. The backtracking loop ends, and uses budget whenever it has work to do. It pays at least a step for each of a commutative operator's arguments that it opens, shares or removes, and for each argument that it captures in a match's bindings.
+- A search starts with all of its budget, and only `set_budget` adds any. The backtracking loop ends, and uses budget whenever it has work to do. The functions that open, share and remove a commutative operator's arguments, and the one that copies a variable's value, each charge at least a step per argument.
 
 Proved of the search's parts. That they add up to every match, once, is only tested:
 - When arguments are divided between two sides of a pattern, the range of sizes that's worked out has every size that suits both, and no other.
@@ -81,6 +81,6 @@ Only tested:
 - A repeated variable captures equal arguments of the flattened subject, which is stricter than giving the subject up to the laws.
 - Rearranging the pattern or the subject changes neither the matches nor their order, and portions come from the outside in.
 - A search that keeps running out of budget gives the same results as one that doesn't, and a rule's answer doesn't depend on its budget.
-- The other charges, such as for comparing a run or copying what's inside an argument. tests/charges.tests counts the steps for each kind of work. That steps are in proportion to time is only measured.
+- That those charges reach the search's budget, and the others, such as for comparing a run or copying what's inside an argument. tests/charges.tests counts the steps for each kind of work. That steps are in proportion to time is only measured.
 - The planner's plans pass their check, and a rule that's accepted can fill its replacement.
 - Parsing, printing, and subjects of a million nodes.

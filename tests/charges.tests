@@ -1,7 +1,10 @@
 // A budget only limits a search's time if the search is charged for all that it looks at or copies.
 
-import anyorder { OutOfBudget, Pattern, default_budget, parse }
+import anyorder { OutOfBudget, Pattern, parse }
 import ./model { test_laws }
+
+// Far more than any search here needs, but quick to use up if a test is given damaged input.
+const ample_budget = 200_000
 
 // Writes out each `[shape]` as many arguments, so "f([p#])" is "f(p0, p1, …)".
 fn expanded(text: Str, count: Size) -> Text {
@@ -19,14 +22,14 @@ fn cost(kind: Search, pattern: Str, subject: Str, count: Size) -> Int {
   term = parse(expanded(subject, count))
   match kind {
     :matches => {
-      var search = prepared.matches(term)
+      var search = prepared.matches(term, ample_budget)
       while search.next() is not none {}
-      default_budget - search.budget_left()
+      ample_budget - search.budget_left()
     }
     :portions => {
-      var search = prepared.portions(term)
+      var search = prepared.portions(term, ample_budget)
       while search.next() is not none {}
-      default_budget - search.budget_left()
+      ample_budget - search.budget_left()
     }
   }
 }
@@ -69,9 +72,10 @@ test steps_per_argument {
 }
 
 test "each variable of a match is paid for, even if it's empty" {
-  var search = Pattern(test_laws(), parse(expanded("f([?r#*])", 1000))).matches(parse("f()"))
+  var search =
+    Pattern(test_laws(), parse(expanded("f([?r#*])", 1000))).matches(parse("f()"), ample_budget)
   expect search.next() is not none
-  expect default_budget - search.budget_left() >= 2 * 1000
+  expect ample_budget - search.budget_left() >= 2 * 1000
 }
 
 test "a search gives no more than its budget pays for, however large each match is" {
