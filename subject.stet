@@ -39,7 +39,6 @@ internal fn Subject.new(take laws: Laws, take tokens: List<Token>, take ids: Lis
     invariant ends.size == tokens.size
       and every later in place..ends.size { ends[later] == end_of(tokens, later) }
 
-    proof reads_token(tokens, place)
     var end = place + 1
     for count in 0..token.arity {
       // `end` hops from each argument to the next.

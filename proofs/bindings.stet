@@ -7,13 +7,6 @@ internal spec fn Bindings.all_filled(self, templates: [Tree]) -> [Tree] {
 internal proof fn equal_arguments_count_the_same(laws: Laws, operator: Head, a: [Tree], b: [Tree]) {
   require are_equal(laws, a, b)
   claim normal_arguments(laws, operator, a) == normal_arguments(laws, operator, b)
-
-  flat_map_same(
-    a,
-    each => ungrouped(laws, operator, normal(laws, each)),
-    b,
-    each => ungrouped(laws, operator, normal(laws, each)),
-  )
 }
 
 proof fn arguments_fill_alike(laws: Laws, bindings: Bindings, operator: Head, templates: [Tree]) {
@@ -96,7 +89,6 @@ internal proof fn normal_keeps_variables(laws: Laws, bindings: Bindings, templat
   claim bindings.can_fill(template)
 
   spec (head, unsorted) = (template.head, normal_arguments(laws, template.head, template.arguments))
-  normal_is_alike(laws, template)
   permutation_all(unsorted, normal(laws, template).arguments, each => bindings.can_fill(each))
   prove every i, each in template.arguments { bindings.can_fill(each) } by {
     spec (before, after) = (template.arguments[..i], template.arguments[i + 1..])

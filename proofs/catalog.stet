@@ -263,8 +263,5 @@ internal proof fn normal_is_sorted(catalog: Catalog, laws: Laws) {
   } by {
     spec tree = catalog.trees[at]
     sorts(normal_arguments(laws, tree.head, tree.arguments))
-    prove every i in 1..node.arguments.size { node.arguments[i - 1] <= node.arguments[i] } by {
-      ids_follow_trees(catalog.trees, Int(node.arguments[i]), Int(node.arguments[i - 1]))
-    }
   }
 }

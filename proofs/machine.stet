@@ -319,10 +319,6 @@ proof fn steps_back(earlier: Machine, machine: Machine) {
   claim machine.is_valid() and machine.is_match()
 
   prove every i in 0..at { machine.is_done(i) } by { stays_done(earlier, machine, at, i) }
-  prove every id in machine.plan.root + 1..machine.plan.parts.size {
-    machine.plan.parts[machine.plan.root].is_commutative
-      or machine.takes_span(id, machine.plan.root)
-  }
 
   prove every id, part in machine.plan.parts { part.is_variable() or machine.is_matched(id) } by {
     if not part.is_variable() { part_is_matched(machine, id) }

@@ -190,8 +190,6 @@ proof fn group_is_the_rest(machine: Machine, parts: [Part], tree: Tree, group: G
   }
 
   prove every each in all { normal(laws, each) == each and each.head != tree.head }
-  permutation_all(inside + rest, all, each => normal(laws, each) == each and each.head != tree.head)
-  prove every i, each in rest { (inside + rest)[inside.size + i] == each }
   has_no_groups(laws, tree.head, rest)
   prove normal_arguments(laws, tree.head, rest) == rest
   prove is_permutation(inside, normal_arguments(laws, tree.head, inner_values(machine)))

@@ -77,7 +77,6 @@ internal proof fn reads_tree(tokens: [Token], at: Int) {
 
   spec trees = trees_from(tokens, at)
   is_written(tokens, at)
-  prove trees == [trees[0]] + trees[1..]
   reads_back(tokens[at..end], 0, [trees[0]])
   reads_back(tokens, end, trees[1..])
 }
