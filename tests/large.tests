@@ -2,9 +2,9 @@
 // match is a real one is proved, so it's enough to count them or to look for one that was planted.
 
 import anyorder { Bindings, OutOfBudget, Pattern, Term, parse }
-import random { Rng }
+import random
 import ./model { describe, flat, model_substitute, normal, test_laws }
-import ./samples { one_of, random_pattern, rearranged }
+import ./samples { plant, random_pattern, rearranged }
 
 // Returns the operator applied to `counts[i]` copies of each atom `pi`.
 fn subject(operator: Str, counts: [Int]) -> Term {
@@ -69,31 +69,6 @@ test "each of many arguments gets its turn" {
   expect match_count("a(?x, ?y, ?z)", subject("a", [40])) == 39 * 38 / 2
   expect portion_count("a(p0, p0)", subject("a", [300])) == 299
   expect portion_count("a(?x, ?x)", subject("a", [40])) == 20 * 20
-}
-
-// Returns a term that flattening leaves whole, whichever operator it's put under.
-fn random_argument(edit rng: Rng) -> Term {
-  atom = Term.atom("p{rng.below(6)}")
-  if rng.below(4) == 0 { :apply(one_of(edit rng, ["f", "c"]), [atom, :atom("q")]) } else { atom }
-}
-
-fn random_arguments(edit rng: Rng, least: Size) -> List<Term> {
-  count = least + rng.below(5)
-  List.filled_by(count, _ => random_argument(edit rng))
-}
-
-// Returns large values for the variables in a pattern.
-fn plant(edit rng: Rng, pattern: Term, edit bindings: Bindings) {
-  match pattern {
-    :atom(_) => {}
-    :apply(_, arguments) => for argument in arguments { plant(edit rng, argument, edit bindings) }
-    :variable(name, :run) => bindings.values[name] = :run(random_arguments(edit rng, 0))
-    :variable(name, :nonempty_run) => bindings.values[name] = :run(random_arguments(edit rng, 1))
-    :variable(name, :single) => {
-      operator = one_of(edit rng, ["f", "a", "c", "ac", "ac", "ac2"])
-      bindings.values[name] = :term(:apply(operator, random_arguments(edit rng, 2)))
-    }
-  }
 }
 
 test "a match that was planted in a large subject is found once" (seed: u64) {

@@ -1,9 +1,11 @@
 // A budget has to limit the work that's really done, whatever a search thinks that it has spent. A
 // test's CPU time is counted from calls, loops and copies, so it's the same on every machine.
 
-import anyorder { OutOfBudget, Pattern, Term, parse }
+import anyorder { Bindings, OutOfBudget, Pattern, Term, parse }
+import random { Rng }
 import tasks
-import ./model { test_laws }
+import ./model { model_substitute, test_laws }
+import ./samples { plant, random_pattern }
 
 // A search usually goes about five times as fast as this.
 const steps_per_ms = 2000
@@ -41,4 +43,38 @@ fn many(shape: Str, count: Size) -> Text {
 test "many portions of a long sum are found within the budget" {
   sum = parse("ac(q, c({many("q#", 12)}), {many("p#", 2000)})")
   check_pace(:portions, parse("ac(q, c(?r*, ?s*))"), sum, 50_000)
+}
+
+// Returns a subject that the pattern matches, often in many ways.
+fn instance(edit rng: Rng, pattern: Term) -> Term {
+  var bindings = Bindings {}
+  plant(edit rng, pattern, edit bindings)
+  model_substitute(pattern, bindings)[0]
+}
+
+// Returns the term with new arguments for one of its operators, which is often the top one.
+fn changed(edit rng: Rng, term: Term, change: fn([Term]) -> List<Term>) -> Term {
+  :apply(operator, original) = term else return term
+  var arguments = copy original
+  at = rng.below(arguments.size + 1)
+  if arguments.get(at) is not some(:apply(_, _)) { return :apply(operator, change(original)) }
+  arguments[at] = changed(edit rng, original[at], change)
+  :apply(operator, arguments)
+}
+
+// Gives one of the term's operators far more arguments.
+fn widened(edit rng: Rng, term: Term) -> Term {
+  changed(edit rng, term, arguments => arguments + List.filled_by(2000, i => Term.atom("w{i}")))
+}
+
+const problems_per_seed = 10
+
+test "a search keeps to its budget, however wide its subject is" (seed: u64) {
+  set_time_limit(120s)
+  var rng = random.new(seed)
+  for _ in 0..problems_per_seed {
+    pattern = random_pattern(edit rng, 2)
+    subject = widened(edit rng, instance(edit rng, pattern))
+    for kind in Search.all { check_pace(kind, pattern, subject, 20_000) }
+  }
 }

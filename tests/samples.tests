@@ -127,3 +127,28 @@ fn widest(term: Term) -> Int {
   :apply(_, arguments) = term else return 0
   max(arguments.size, arguments.map(widest).max() else 0)
 }
+
+// Returns a term that flattening leaves whole, whichever operator it's put under.
+fn random_argument(edit rng: Rng) -> Term {
+  atom = Term.atom("p{rng.below(6)}")
+  if rng.below(4) == 0 { :apply(one_of(edit rng, ["f", "c"]), [atom, :atom("q")]) } else { atom }
+}
+
+fn random_arguments(edit rng: Rng, least: Size) -> List<Term> {
+  count = least + rng.below(5)
+  List.filled_by(count, _ => random_argument(edit rng))
+}
+
+// Returns large values for the variables in a pattern.
+pub fn plant(edit rng: Rng, pattern: Term, edit bindings: Bindings) {
+  match pattern {
+    :atom(_) => {}
+    :apply(_, arguments) => for argument in arguments { plant(edit rng, argument, edit bindings) }
+    :variable(name, :run) => bindings.values[name] = :run(random_arguments(edit rng, 0))
+    :variable(name, :nonempty_run) => bindings.values[name] = :run(random_arguments(edit rng, 1))
+    :variable(name, :single) => {
+      operator = one_of(edit rng, ["f", "a", "c", "ac", "ac", "ac2"])
+      bindings.values[name] = :term(:apply(operator, random_arguments(edit rng, 2)))
+    }
+  }
+}
