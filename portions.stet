@@ -158,7 +158,9 @@ fn Portions.current(edit self) -> Portion? {
 
   var group: Group? = none
   if @group_positions() is some(positions) {
-    @budget.spend(positions.size)
+    // Where order doesn't matter, finding the group took a pass over all of the arguments.
+    is_commutative = @machine.plan.parts[@machine.plan.root].is_commutative
+    @budget.spend(if is_commutative { @subject.tokens[@place].arity } else { positions.size })
     if positions.is_empty() { return none }
 
     // allow(slow-guard): it costs no more than making the list did.
