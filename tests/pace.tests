@@ -30,9 +30,12 @@ fn check_pace(kind: Search, pattern: Term, subject: Term, budget: Size) {
   }
 }
 
+// The steps that it takes to go through a term once.
 fn size(term: Term) -> Int {
-  :apply(_, arguments) = term else return 1
-  1 + arguments.sum(size)
+  match term {
+    :atom(name) | :variable(name, _) => 1 + name.size / 256
+    :apply(name, arguments) => 1 + name.size / 256 + arguments.sum(size)
+  }
 }
 
 // Returns many arguments, such as "g(p0), g(p1), …" for "g(p#)".
@@ -43,6 +46,17 @@ fn many(shape: Str, count: Size) -> Text {
 test "many portions of a long sum are found within the budget" {
   sum = parse("ac(q, c({many("q#", 12)}), {many("p#", 2000)})")
   check_pace(:portions, parse("ac(q, c(?r*, ?s*))"), sum, 50_000)
+}
+
+test "a sum of long numbers is shared within the budget" {
+  numbers = List.filled_by(16, i => Term.atom("{i + 1}" + "0".repeat(20_000)))
+  check_pace(:matches, parse("ac(?x, ?y)"), :apply("ac", numbers), 50_000)
+}
+
+test "a long name is looked up within the budget" {
+  name = "k".repeat(20_000)
+  pattern = parse("ac(f(?x), f(?y), {name}(?x, ?y), ?r*)")
+  check_pace(:matches, pattern, parse("ac({many("f(p#)", 200)}, {name}(q, q))"), 50_000)
 }
 
 // Returns a subject that the pattern matches, often in many ways.
