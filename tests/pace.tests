@@ -1,10 +1,10 @@
 // A budget has to limit the work that's really done, whatever a search thinks that it has spent. A
 // test's CPU time is counted from calls, loops and copies, so it's the same on every machine.
 
-import anyorder { Bindings, OutOfBudget, Pattern, Term, parse }
+import anyorder { Bindings, Laws, OutOfBudget, Pattern, Term, parse }
 import random { Rng }
 import tasks
-import ./model { model_substitute, test_laws }
+import ./model { is_associative, is_commutative, model_substitute, test_laws }
 import ./samples { plant, random_pattern }
 
 // A search usually goes about five times as fast as this.
@@ -14,8 +14,8 @@ type Search = matches | portions
 
 // Fails the test unless the search ends in the time that its budget allows. The last move is
 // allowed to finish, so there's also time to go through the pattern and the subject.
-fn check_pace(kind: Search, pattern: Term, subject: Term, budget: Size) {
-  prepared = Pattern(test_laws(), pattern)
+fn check_pace(kind: Search, pattern: Term, subject: Term, budget: Size, laws: Laws = test_laws()) {
+  prepared = Pattern(laws, pattern)
   steps = budget + size(pattern) + size(subject)
   limits = tasks.Limits { cpu: :total(Duration.from_ms(steps.ceil_div(steps_per_ms))) }
   match kind {
@@ -90,5 +90,41 @@ test "a search keeps to its budget, however wide its subject is" (seed: u64) {
     pattern = random_pattern(edit rng, 2)
     subject = widened(edit rng, instance(edit rng, pattern))
     for kind in Search.all { check_pace(kind, pattern, subject, 20_000) }
+  }
+}
+
+fn names(term: Term) -> List<Text> {
+  match term {
+    :atom(name) | :variable(name, _) => [name]
+    :apply(name, arguments) => [name] + arguments.flat_map(names)
+  }
+}
+
+fn renamed(term: Term, rename: fn(Str) -> Text) -> Term {
+  match term {
+    :atom(name) => :atom(rename(name))
+    :variable(name, kind) => :variable(rename(name), kind)
+    :apply(name, arguments) => :apply(rename(name), arguments.map(each => renamed(each, rename)))
+  }
+}
+
+fn lengthened(name: Str, chosen: Str) -> Text {
+  if name == chosen { name + "_".repeat(100_000) } else { name }
+}
+
+test "a search keeps to its budget, however long a name is" (seed: u64) {
+  set_time_limit(120s)
+  var rng = random.new(seed)
+  for _ in 0..problems_per_seed {
+    pattern = random_pattern(edit rng, 2)
+    subject = instance(edit rng, pattern)
+    all = names(pattern) + names(subject)
+    chosen = all[rng.below(all.size)]
+    associative = all.filter(name => is_associative(name)).map(name => lengthened(name, chosen))
+    commutative = all.filter(name => is_commutative(name)).map(name => lengthened(name, chosen))
+    laws = Laws(associative, commutative)
+    long_pattern = renamed(pattern, name => lengthened(name, chosen))
+    long_subject = renamed(subject, name => lengthened(name, chosen))
+    for kind in Search.all { check_pace(kind, long_pattern, long_subject, 20_000, laws) }
   }
 }
