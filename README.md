@@ -51,7 +51,7 @@ Loop over a search with `for`, or call its `first()` or `list()`. Those use it u
 ## The budget
 A search can take exponential time, so `matches`, `portions` and `apply` take a `budget` of steps. The default is 10 million, which takes under half a second. **No match is `none`, and running out is the failure `OutOfBudget`.** After that failure, `search.set_budget(steps)` lets `next()` go on from where it stopped. `search.budget_left()` says what remains.
 
-A step is about one term looked at or copied, and the move that uses up the budget is allowed to finish. Building a replacement isn't counted, and nor is preparing, which takes about half a second for a subject of a million nodes, at any depth. For a pattern it's quadratic at worst, and takes a few tenths of a second with thousands of variables.
+A step is about one term looked at or copied, or 64 bytes of a long name, and the move that uses up the budget is allowed to finish. Building a replacement isn't counted, and nor is preparing, which takes about half a second for a subject of a million nodes, at any depth. For a pattern it's quadratic at worst, and takes a few tenths of a second with thousands of variables.
 
 ## What's proved, and what's only tested
 The proofs are about calls that return or fail, and don't rule out a panic. Two terms count as equal up to the laws if flattening and sorting makes them the same. equality.stet defines that, and proves that regrouping or reordering as the laws allow makes no difference to it. proved.stet states the rules about matches and portions through the calls that you make.

@@ -3,7 +3,7 @@
 part proofs/captures
 
 import ./bindings { Value }
-import ./budget { Budget }
+import ./budget { Budget, is_same_head }
 import ./catalog { Catalog, Id, has_arguments }
 import ./equality { is_written_as }
 import ./laws { Laws }
@@ -71,13 +71,16 @@ internal fn Capture.arguments_in(
   if captured is [id] {
     term = catalog.nodes[id]
     proof has_arguments(catalog, id)
-    is_group = parent.is_associative and term.head == parent.head and term.arguments.size > 1
+    is_group = parent.is_associative
+      and term.arguments.size > 1
+      and is_same_head(term.head, parent.head, edit budget)
     return if is_group { term.arguments[..] } else { captured }
   }
 
   operator = catalog.nodes[@owner()].head
-  if operator == parent.head { return captured }
+  if is_same_head(operator, parent.head, edit budget) { return captured }
   budget.spend(captured.size)
+  budget.spend_on_name(operator)
   group = try catalog.find(operator, copy captured)
   proof has_arguments(catalog, group)
   catalog.alone(group)
@@ -95,10 +98,13 @@ internal fn Capture.value(self, part: Part, catalog: Catalog, edit budget: Budge
   var terms = @arguments(catalog).map(id => {
     outline = catalog.outline(id)
     budget.spend(outline.size)
+    for token in outline { budget.spend_on_name(token.head) }
     from_outline(outline)
   })
 
   if part.is_run() { return :run(terms) }
   if terms.size == 1 { return :term(terms.remove(0)) }
-  :term(catalog.nodes[@owner()].head.with_arguments(terms))
+  operator = catalog.nodes[@owner()].head
+  budget.spend_on_name(operator)
+  :term(operator.with_arguments(terms))
 }

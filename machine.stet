@@ -8,7 +8,7 @@ part proofs/machine
 
 import ./bag { Bag }
 import ./bindings { Bindings, equal_arguments_count_the_same }
-import ./budget { Budget, OutOfBudget }
+import ./budget { Budget, OutOfBudget, is_same_head }
 import ./captures { Capture, Span }
 import ./catalog { Catalog, Id, has_arguments, normal_is_sorted }
 import ./equality {
@@ -167,6 +167,7 @@ internal fn Machine.bindings(self, edit budget: Budget) -> Bindings {
 
     part = @plan.parts[id]
     if part.head is :variable(name, _) {
+      budget.spend_on_name(part.head)
       bindings.values[name] = @captures[id].value(part, @catalog, edit budget)
     }
   }
@@ -198,13 +199,13 @@ fn Machine.try_choice(edit self, at: Size, choice: Size, edit budget: Budget) ->
 
   plan = copy @plan  // This only adds to its count, and saves copying the step.
   match plan.steps[at] {
-    :open_span(open) => accepted_if(choice == 0 and @open_span(open))
+    :open_span(open) => accepted_if(choice == 0 and @open_span(open, edit budget))
     :look_up(part) => accepted_if(choice == 0 and @look_up(part, edit budget))
     :find(cut) => @find(cut, choice, edit budget)
     :take_one(cut) => @take_one(cut, choice)
     :stretch(cut) => @stretch(cut, choice)
     :open_bag(open) => accepted_if(choice == 0 and @open_bag(open, edit budget))
-    :pick(pick) => @pick(pick, choice)
+    :pick(pick) => @pick(pick, choice, edit budget)
     :share(share) if choice == 0 => @first_share(share, edit budget)
     :share(share) => @next_share(share, edit budget)
     :remove(remove) => @remove(remove, choice, edit budget)
@@ -219,21 +220,18 @@ fn accepted_if(is_accepted: Bool) -> Outcome {
 fn Machine.captured_term(self, part: PartId) -> Id { @captures[part].arguments(@catalog)[0] }
 
 // Returns the term that the part captured, if it has the right head and number of arguments.
-fn Machine.term_to_open(self, open: Open) -> Id? {
+fn Machine.term_to_open(self, open: Open, edit budget: Budget) -> Id? {
   id = @captured_term(open.part)
   node = @catalog.nodes[id]
-  if node.head == @plan.parts[open.part].head and open.room.fits(node.arguments.size) {
-    id
-  } else {
-    none
-  }
+  if not is_same_head(node.head, @plan.parts[open.part].head, edit budget) { return none }
+  if open.room.fits(node.arguments.size) { id } else { none }
 }
 
-fn Machine.open_span(edit self, open: Open) -> Bool {
+fn Machine.open_span(edit self, open: Open, edit budget: Budget) -> Bool {
   proved require @is_at(:open_span(open))
   claim @has_tried(old self, :open_span(open), result)
 
-  owner = @term_to_open(open) else return false
+  owner = @term_to_open(open, edit budget) else return false
   proof has_arguments(@catalog, owner)
   @spans[open.slot] = Span { owner, start: 0, end: @catalog.nodes[owner].arguments.size }
   true
@@ -271,6 +269,7 @@ fn Machine.look_up(edit self, id: PartId, edit budget: Budget) -> Bool {
   spec unsorted = arguments
   if part.is_commutative { arguments.sort() }
   proof permutation_map(arguments, unsorted, each => @catalog.tree(each))
+  budget.spend_on_name(part.head)
   found = @catalog.find(part.head, arguments) else return false
   @captures[id] = :one(found)
   proof {
@@ -349,7 +348,7 @@ fn Machine.open_bag(edit self, open: Open, edit budget: Budget) -> Bool {
 
   claim if result { budget.has_paid(old budget, @bags[open.slot].size()) }
 
-  owner = @term_to_open(open) else return false
+  owner = @term_to_open(open, edit budget) else return false
   arguments = @catalog.nodes[owner].arguments
   budget.spend(arguments.size)
   @bags[open.slot] = Bag<Id>(arguments)
@@ -357,7 +356,7 @@ fn Machine.open_bag(edit self, open: Open, edit budget: Budget) -> Bool {
   true
 }
 
-fn Machine.pick(edit self, pick: Pick, choice: Size) -> Outcome {
+fn Machine.pick(edit self, pick: Pick, choice: Size, edit budget: Budget) -> Outcome {
   proved require @is_at(:pick(pick))
   claim @has_tried(old self, :pick(pick), result == :accepted)
 
@@ -365,7 +364,8 @@ fn Machine.pick(edit self, pick: Pick, choice: Size) -> Outcome {
   entry = own.get(choice) else {
     other = pick.groups_from else return :no_more_choices
     group = @bags[other].entries.get(choice - own.size) else return :no_more_choices
-    if @catalog.nodes[group.item].head != @plan.parts[pick.parent].head { return :rejected }
+    operator = @catalog.nodes[group.item].head
+    if not is_same_head(operator, @plan.parts[pick.parent].head, edit budget) { return :rejected }
     group
   }
 

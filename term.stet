@@ -26,6 +26,12 @@ Term is Shown {
 // A term's top node, without its arguments.
 internal type Head = atom(Text) | operator(Text) | variable(Text, Kind)
 
+internal fn Head.name(self) -> Str {
+  match self {
+    :atom(name) | :operator(name) | :variable(name, _) => name
+  }
+}
+
 // One node of an outline. The outlines of its `arity` arguments come straight after it.
 internal data Token { head: Head, arity: Size = 0 }
 

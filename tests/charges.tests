@@ -71,6 +71,23 @@ test steps_per_argument {
   :portions, "a(q, ?r*, r)", "a(p, q, [p#], r)"              => 7
 }
 
+// Returns how many times a search pays for the name `~`, if that's long.
+fn passes_over_name(pattern: Str, subject: Str) -> Int {
+  long = "_".repeat(64)
+  cost(:matches, pattern.replace("~", long), subject.replace("~", long), 0)
+    - cost(:matches, pattern, subject, 0)
+}
+
+test passes_over_name {
+  // A name that's never read is free, and so is one whose length rules it out.
+  "f(?x, g(?y))", "f(~, q)"    => 0
+  "~(?x)", "f(p)"              => 0
+  // It's compared, looked up, or copied into the bindings.
+  "~(?x)", "~(p)"              => 1
+  "f(~)", "f(~)"               => 1
+  "f(?x, ?~)", "f(g(~, ~), p)" => 3
+}
+
 test "each variable of a match is paid for, even if it's empty" {
   var search =
     Pattern(test_laws(), parse(expanded("f([?r#*])", 1000))).matches(parse("f()"), ample_budget)

@@ -30,7 +30,7 @@ fn check_pace(kind: Search, pattern: Term, subject: Term, budget: Size, laws: La
   }
 }
 
-// The steps that it takes to go through a term once.
+// How many steps' worth of time it takes to go through a term once.
 fn size(term: Term) -> Int {
   match term {
     :atom(name) | :variable(name, _) => 1 + name.size / 256
