@@ -59,6 +59,17 @@ test "a long name is looked up within the budget" {
   check_pace(:matches, pattern, parse("ac({many("f(p#)", 200)}, {name}(q, q))"), 50_000)
 }
 
+test "one move doesn't go through a long value once for each time that its variable appears" {
+  long = many("p#", 2000)
+  (pattern, subject) = each(
+    ("f(g(?r*), ?s*, h({many("?r*", 200)}), ?t*)", "f(g({long}), q)"),
+    ("f(a(?x), ?s*, h({many("?x", 200)}), ?t*)", "f(a({long}), q)"),
+    ("f({many("c(?r*, ?s#*)", 200)})", "f(c({long}), {many("c(q#)", 199)})"),
+  )
+
+  check_pace(:matches, parse(pattern), parse(subject), 4000)
+}
+
 // Returns a subject that the pattern matches, often in many ways.
 fn instance(edit rng: Rng, pattern: Term) -> Term {
   var bindings = Bindings {}
