@@ -89,8 +89,10 @@ fn changed(edit rng: Rng, term: Term, change: fn([Term]) -> List<Term>) -> Term 
 
 // Gives one of the term's operators far more arguments.
 fn widened(edit rng: Rng, term: Term) -> Term {
-  changed(edit rng, term, arguments => arguments + List.filled_by(2000, i => Term.atom("w{i}")))
+  changed(edit rng, term, arguments => arguments + filler(2000))
 }
+
+fn filler(count: Size) -> List<Term> { List.filled_by(count, i => Term.atom("w{i}")) }
 
 const problems_per_seed = 10
 
@@ -137,5 +139,32 @@ test "a search keeps to its budget, however long a name is" (seed: u64) {
     long_pattern = renamed(pattern, name => lengthened(name, chosen))
     long_subject = renamed(subject, name => lengthened(name, chosen))
     for kind in Search.all { check_pace(kind, long_pattern, long_subject, 20_000, laws) }
+  }
+}
+
+// Adds many copies of one of the pattern's arguments.
+fn repetitive(edit rng: Rng, pattern: Term) -> Term {
+  changed(edit rng, pattern, arguments => match arguments.last() {
+    some(last) => arguments + List.filled(2000, last)
+    none => []
+  })
+}
+
+test "a search keeps to its budget, however often its pattern repeats a long value" (seed: u64) {
+  set_time_limit(120s)
+  var rng = random.new(seed)
+  for _ in 0..problems_per_seed {
+    small = random_pattern(edit rng, 2)
+    var bindings = Bindings {}
+    plant(edit rng, small, edit bindings)
+    for _, edit value in bindings.values {
+      match edit value {
+        :run(terms) | :term(:apply(_, terms)) => terms.append(filler(500))
+        :term(_) => {}
+      }
+    }
+
+    (pattern, subject) = (repetitive(edit rng, small), model_substitute(small, bindings)[0])
+    for kind in Search.all { check_pace(kind, pattern, subject, 8000) }
   }
 }
