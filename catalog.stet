@@ -24,6 +24,8 @@ internal data Node { height: Size, head: Head, arguments: List<Id> }
 
 internal type Catalog {
   internal readonly nodes: List<Node>,
+  // How many subterms the whole term has, counting each of those that are equal.
+  internal readonly term_size: Size,
   // Each id at its own position, for `alone` to lend.
   all_ids: List<Id>,
   // What each id stands for.
@@ -72,7 +74,7 @@ internal fn Catalog.of(tokens: [Token], laws: Laws) -> (Catalog, List<Id>) {
     result.0.trees.get(Int(id)) == normal(laws, tree_at(tokens, at))
   }
 
-  var catalog = Catalog { nodes: [], all_ids: [] }
+  var catalog = Catalog { nodes: [], term_size: tokens.size, all_ids: [] }
   var ids = List<Id?>.filled(tokens.size, none)
   for height, level in levels(tokens) {
     // Each level's nodes are taller than all so far, so adding them in order keeps the whole

@@ -250,7 +250,7 @@ fn Machine.look_up(edit self, id: PartId, edit budget: Budget) -> Bool {
   claim if result { budget.has_paid(old budget, @plan.parts[id].arguments.size) }
 
   part = @plan.parts[id]
-  var arguments = List<Id>()
+  var arguments = List<Id>(), least_size = 0
   for at, argument in part.arguments {
     invariant budget.has_paid(old budget, at)
     invariant are_alike(
@@ -264,6 +264,10 @@ fn Machine.look_up(edit self, id: PartId, edit budget: Budget) -> Bool {
     proof adds_known(self, id, at, arguments, known)
     budget.spend(1 + known.size)
     arguments.extend(known)
+
+    // A long value may appear many times, so this stops once the term can't fit in the subject.
+    least_size += max(known.size, @captures[argument].arguments(@catalog).size)
+    if least_size > @catalog.term_size { return false }
   }
 
   spec unsorted = arguments
@@ -393,6 +397,8 @@ fn Machine.first_share(edit self, share: Share, edit budget: Budget) -> Outcome 
 
     var count = entry.count / times
     for use in share.elsewhere {
+      // Otherwise one move could take this bag's size times the number of other bags.
+      if count == 0 { break }
       count = min(count, @bags[use.bag].count(entry.item) / use.times)
     }
 

@@ -53,6 +53,13 @@ test "a factor is found among the terms of a sum" {
     == parse("ac2(q, r)")
 }
 
+test "a repeated value is found even if its copies are nearly all of the subject" {
+  expect first("f(g(?r*), ?s*, h({many("?r*")}), ?t*)", "f(g(p, q), h({many("p, q")}))") is not none
+  expect first("f(a(?x), ?s*, a({many("?x")}), ?t*)", "f(a(p, q), a({many("p, q")}))") is not none
+  expect first("f(a(?x), ?s*, h({many("?x")}), ?t*)", "f(a(p, q), h({many("a(p, q)")}))")
+    is not none
+}
+
 test "a search that would take ages stops at its budget" {
   expect first("ac(?x, ?x, ?y, ?y)", "ac({many("p#, p#")}, q, r)") fails OutOfBudget {}
 }
