@@ -79,7 +79,7 @@ Checked at run time, with a panic that would mean a bug in this package:
 Only tested:
 - Every match and every portion is found, and none twice, so none means that there's no match. Small random problems are compared with a brute-force model. In larger ones, matches and portions are counted against a formula, and a planted match has to turn up.
 - A repeated variable captures equal arguments of the flattened subject, which is stricter than giving the subject up to the laws.
-- Rearranging the pattern or the subject changes neither the matches nor their order, and portions come from the outside in.
+- Rearranging the pattern or the subject changes neither the matches nor their order, and subterms are tried from the outside in.
 - A search that keeps running out of budget gives the same results as one that doesn't, and a rule's answer doesn't depend on its budget.
 - That those charges reach the search's budget, and the others, such as for comparing a run or copying what's inside an argument. tests/charges.tests counts the steps for each kind of work. That steps are in proportion to time is only measured.
 - The planner's plans pass their check, and a rule that's accepted can fill its replacement.

@@ -98,8 +98,9 @@ pub fn Pattern.matches(self, subject: Term, budget: Size = default_budget) -> Ma
   }
 }
 
-// Returns the portions of the subject that the pattern matches, from the outside in and from left
-// to right. Like `matches`, it finds them on demand, and the budget is for all of them together.
+// Returns the portions of the subject that the pattern matches. Subterms are tried from the outside
+// in and from left to right, but one operator's groups aren't in order of size or position. Like
+// `matches`, it finds them on demand, and the budget is for all of them together.
 pub fn Pattern.portions(self, subject: Term, budget: Size = default_budget) -> Portions {
   claim result.budget_left() == budget
   claim identical(result.subject.laws, @laws) and result.pattern == @tree

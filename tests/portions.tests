@@ -37,6 +37,11 @@ test "a lone variable takes all that it can first" {
   expect holes("a(?r*, p, ?s*)", "a(q, p, r)") == "_ a(_, r) a(q, _) a(q, _, r)"
 }
 
+test "an operator's groups come as they're found, and not by size or position" {
+  expect holes("a(p, ?r*, q)", "a(p, q, q)") == "a(_, q) _"
+  expect holes("ac(?x, f(?x))", "ac(q, f(q), p, f(p))") == "ac(q, f(q), _) ac(_, p, f(p))"
+}
+
 test "a group is never empty" {
   expect holes("ac(?r*)", "ac(p)") == "_"
   expect holes("a()", "f(a(p), a())") == "f(a(p), _)"

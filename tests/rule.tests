@@ -24,6 +24,10 @@ test "a replacement that a match might not fill is refused" {
   expect rule("f(?x*)", "?x*") fails :run_at_top("x")
 }
 
+test "a replacement can't use one name for two kinds of variable" {
+  expect rule("f(?x+)", "f(?x+, ?x*)") fails :wrong_kind("x")
+}
+
 test "running out of budget isn't the same as not applying" {
   expect rule("r", "p").apply(parse("f(p, q)"), 1) fails OutOfBudget {}
 }
