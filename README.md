@@ -25,6 +25,8 @@ demo/main.stet is a small algebra simplifier, which also shows how to handle a b
 ## Terms and patterns
 A `Term` is `:atom(name)`, `:apply(name, arguments)` or `:variable(name, kind)`. Build one directly, or `parse` it. Printing a term gives text that parses. A name may be a word, a number or a sign, as in `+(x, 1.5)`, and any other goes in quotes, with `""` for a quote.
 
+The package's calls take terms of any depth. Stet's own `==` and a Map's keys recurse, and run out of stack at a few million levels, so compare such terms with `are_equal`.
+
 | Variable | What it captures |
 |-|-|
 | `?x` | One argument. Under an associative operator it may also take several, as a group such as `plus(a, b)`. |
@@ -49,9 +51,9 @@ Patterns and subjects are flattened before they're matched, and a repeated varia
 Loop over a search with `for`, or call its `first()` or `list()`. Those use it up, so to stop and go on later, keep it in a `var` and call `next()`.
 
 ## The budget
-A search can take exponential time, so `matches`, `portions` and `apply` take a `budget` of steps. The default is 10 million, which takes under half a second. **No match is `none`, and running out is the failure `OutOfBudget`.** After that failure, `search.set_budget(steps)` lets `next()` go on from where it stopped. `search.budget_left()` says what remains.
+A search can take exponential time, so `matches`, `portions` and `apply` take a `budget` of steps. The default is 10 million, which usually takes under half a second, and can take two on a subject of a million nodes. **No match is `none`, and running out is the failure `OutOfBudget`.** After that failure, `search.set_budget(steps)` lets `next()` go on from where it stopped. `search.budget_left()` says what remains.
 
-A step is about one term looked at or copied, or 64 bytes of a long name, and the move that uses up the budget is allowed to finish. Building a replacement isn't counted, and nor is preparing, which takes about half a second for a subject of a million nodes, at any depth. For a pattern it's quadratic at worst, and takes a few tenths of a second with thousands of variables.
+A step is about one term looked at or copied, or 64 bytes of a long name, and the move that uses up the budget is allowed to finish, which is about one pass over the subject and the pattern at most. Building a replacement isn't counted, and nor is preparing, which takes about half a second for a subject of a million nodes, at any depth. For a pattern it's quadratic at worst, and takes a few tenths of a second with thousands of variables.
 
 ## What's proved, and what's only tested
 The proofs are about calls that return or fail, and don't rule out a panic. Two terms count as equal up to the laws if flattening and sorting makes them the same. equality.stet defines that, and proves that regrouping or reordering as the laws allow makes no difference to it. proved.stet states the rules about matches and portions through the calls that you make.
@@ -62,13 +64,13 @@ Proved, for all laws, patterns, subjects and budgets:
 - Each match gives every variable a value of its kind, and substituting it into the pattern gives the subject, up to the laws. For a portion, it gives that portion. This rests on the checks at run time below, and doesn't say that any match is found.
 - A group is only ever of an associative operator's arguments, and they're neighbors unless it's commutative too.
 - `replace` changes just the portion, and then flattens. The other arguments are each kept once, in order. If the replacement is equal to the portion, the result is equal to the subject, up to the laws.
-- `next()` only fails when its budget is 0 and the search has work left, and only returns none when it has none left. A search that's over stays over.
+- `next()` only fails when its budget is 0 and the search isn't over, and only returns none when it's over. A search that's over stays over. That it skips nothing on the way, even as its budget runs out, is only tested.
 - `Rule.apply` gives its whole budget to one search, and asks for one portion. It fails exactly when that search runs out, and returns none exactly when the search does. Otherwise it replaces that portion by the filled-in replacement.
 - A search starts with all of its budget, and only `set_budget` adds any. The backtracking loop ends, and uses budget whenever it has work to do. The functions that open, share and remove a commutative operator's arguments, and the one that copies a variable's value, each charge at least a step per argument.
 
 Proved of the search's parts. That they add up to every match, once, is only tested:
 - When arguments are divided between two sides of a pattern, the range of sizes that's worked out has every size that suits both, and no other.
-- A variable's choices are drawn from its pool of a commutative operator's arguments. Within the range of sizes that it's given, none is repeated or skipped. That the pool has the right arguments is only tested.
+- Where a variable shares out a commutative operator's arguments, its shares are drawn from a pool. Within the range of sizes that it's given, none is repeated or skipped. That the pool has the right arguments is only tested, and so is picking one argument at a time, or finding a subterm that's looked up.
 - Removing arguments from a bag takes just those, and undoing a removal restores the bag exactly. In a sorted bag, as the backtracking loop's are, it's only refused if one of them is missing.
 
 Checked at run time, with a panic that would mean a bug in this package:
@@ -81,6 +83,7 @@ Only tested:
 - A repeated variable captures equal arguments of the flattened subject, which is stricter than giving the subject up to the laws.
 - Rearranging the pattern or the subject changes neither the matches nor their order, and subterms are tried from the outside in.
 - A search that keeps running out of budget gives the same results as one that doesn't, and a rule's answer doesn't depend on its budget.
-- That those charges reach the search's budget, and the others, such as for comparing a run or copying what's inside an argument. tests/charges.tests counts the steps for each kind of work. That steps are in proportion to time is only measured.
+- That those charges reach the search's budget, and the others, such as for comparing a run or copying what's inside an argument. tests/charges.tests counts the steps for each kind of work.
+- A search's work is in proportion to its budget. tests/pace.tests limits the CPU time of random searches with wide subjects, long names and patterns that repeat a long value.
 - The planner's plans pass their check, and a rule that's accepted can fill its replacement.
 - Parsing, printing, and subjects of a million nodes.

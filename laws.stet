@@ -43,7 +43,7 @@ pub fn Laws.flatten(self, term: Term) -> Term {
 }
 
 // Returns the term flattened and sorted. Two terms are equal up to the laws exactly when this makes
-// them the same, so the result also suits a Map's key.
+// them the same, so the result also suits a Map's key, unless it's millions of levels deep.
 pub fn Laws.normalize(self, term: Term) -> Term {
   claim tree_of(result) == normal(self, tree_of(term))
 

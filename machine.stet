@@ -397,7 +397,7 @@ fn Machine.first_share(edit self, share: Share, edit budget: Budget) -> Outcome 
 
     var count = entry.count / times
     for use in share.elsewhere {
-      // Otherwise one move could take this bag's size times the number of other bags.
+      // Without this, one move could take the bag's size times the number of other bags.
       if count == 0 { break }
       count = min(count, @bags[use.bag].count(entry.item) / use.times)
     }
