@@ -84,6 +84,7 @@ internal fn Bag.remove(edit self, items: [T]) -> Bool {
   }
 
   claim @undoes_to(old self)
+  claim @items().size >= (old self).items().size - items.size
 
   @marks.push(@removed.size)
   for item in items {
@@ -102,6 +103,7 @@ internal fn Bag.undo(edit self) {
   }
 
   claim if (old self).is_sorted() { @is_sorted() }
+  claim @items().size >= (old self).items().size
 
   mark = @marks.pop() else panic("each undo follows a removal")
   for done, at in @removed[mark..] {

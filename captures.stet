@@ -65,6 +65,8 @@ internal fn Capture.arguments_in(
     }
   }
 
+  claim budget.left <= old budget.left
+
   captured = @arguments(catalog)
   if part.is_run() { return captured }
 
