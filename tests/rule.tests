@@ -1,4 +1,4 @@
-import anyorder { OutOfBudget, Rule, parse }
+import anyorder { OutOfBudget, Pattern, Rule, Term, parse }
 import ./model { test_laws }
 
 fn rule(pattern: Str, replacement: Str) -> Rule {
@@ -30,4 +30,13 @@ test "a replacement can't use one name for two kinds of variable" {
 
 test "running out of budget isn't the same as not applying" {
   expect rule("r", "p").apply(parse("f(p, q)"), 1) fails OutOfBudget {}
+}
+
+test "the budget covers the search, and not the building of the replacement" {
+  subject = parse("f(g(p, q, r))")
+  var search = Pattern(test_laws(), parse("f(?x)")).portions(subject, 100)
+  expect search.next() is not none
+
+  large = rule("f(?x)", "g({"?x, ".repeat(999)}?x)").apply(subject, 100 - search.budget_left())
+  expect large == Term.apply("g", List.filled(1000, parse("g(p, q, r)")))
 }
