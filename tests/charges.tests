@@ -1,6 +1,6 @@
 // A budget only limits a search's time if the search is charged for all that it looks at or copies.
 
-import anyorder { OutOfBudget, Pattern, parse }
+import anyorder { Laws, OutOfBudget, Pattern, parse }
 import ./model { test_laws }
 
 // Far more than any search here needs, but quick to use up if a test is given damaged input.
@@ -86,6 +86,51 @@ test passes_over_name {
   "~(?x)", "~(p)"              => 1
   "f(~)", "f(~)"               => 1
   "f(?x, ?~)", "f(g(~, ~), p)" => 3
+}
+
+// Returns how many more steps a search takes when the associative operator `L` has a name of 64,000
+// bytes, which costs 1,000 each time that it's paid for.
+fn cost_of_long_operator(
+  pattern: Str,
+  subject: Str,
+  match_count: Size,
+  is_commutative: Bool = false,
+) -> Int {
+  costs = ["L", "L".repeat(64_000)].map(name => {
+    laws = Laws([name, "ac"], if is_commutative { [name, "ac"] } else { ["ac"] })
+    prepared = Pattern(laws, parse(pattern.replace("L", name)))
+    var search = prepared.matches(parse(subject.replace("L", name)), ample_budget), found = 0
+    while search.next() is not none { found += 1 }
+    expect found == match_count
+    ample_budget - search.budget_left()
+  })
+
+  costs[1] - costs[0]
+}
+
+test "a group pays for its operator's name when it's copied into the bindings" {
+  // The name is compared once, and the matches' values have six groups.
+  expect cost_of_long_operator("L(?x, ?y)", "L(a, b, c, d, e)", 4) == (1 + 6) * 1000
+}
+
+test "a group pays for its operator's name when it's looked up" {
+  // The name is compared once, and `?x` is a group in three of its four tries.
+  (pattern, subject) = ("pair(L(?x, ?y), f(?r*, ?x, ?s*))", "pair(L(a, b, c, d, e), f(z, z))")
+  expect cost_of_long_operator(pattern, subject, 0) == (1 + 3) * 1000
+}
+
+test "a known group pays to compare its operator with the one that it's put under" {
+  // That's once for the look-up, which also pays for the name, and `?x` is copied.
+  expect cost_of_long_operator("f(?x, L(?x, c))", "f(L(a, b), L(a, b, c))", 1) == (1 + 1 + 1) * 1000
+
+  // `L` is opened, `?x` is a group in three moves that look for it again, and then it's copied.
+  expect cost_of_long_operator("L(?x, ?x)", "L(a, b, a, b)", 1) == (1 + 3 + 1) * 1000
+}
+
+test "picking a group from another operator's bag pays to compare the two operators" {
+  // The name is compared to open `L`, to pick `L(d, e)`, and to try removing its arguments.
+  (pattern, subject) = ("f(L(?x, ?y), ac(?x, ?r*))", "f(L(a, b, c), ac(L(d, e)))")
+  expect cost_of_long_operator(pattern, subject, 0, is_commutative: true) == 3 * 1000
 }
 
 test "each variable of a match is paid for, even if it's empty" {
