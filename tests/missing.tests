@@ -2,6 +2,9 @@
 // application that the pattern needs.
 
 import anyorder { Bindings, Laws, Pattern, Rule, Term, default_budget, parse }
+import random { Rng }
+import ./model { is_commutative, test_laws }
+import ./samples { instance, one_of }
 
 fn laws() -> Laws { Laws(associative: ["plus", "dot"], commutative: ["plus"]) }
 
@@ -48,4 +51,70 @@ test "a rule goes on past a sum that lacks an application" {
   rule = Rule(laws(), parse("plus(f(?x), g(?y), h(?z))"), parse("t(?x, ?y, ?z)"))
   expect rule.apply(parse("pair({sum}, plus(h(c), g(b), d, f(a)))"))
     == parse("pair({sum}, plus(t(a, b, c), d))")
+}
+
+// These have every set of laws between them.
+const outer_names: List<Text> = ["f", "a", "c", "ac"]
+const inner_names: List<Text> = ["g", "a2", "c2", "ac2"]
+
+// Returns a few applications, which may be equal or have no variables, with runs around each.
+fn wanted_arguments(edit rng: Rng, operator: Str) -> List<Term> {
+  var arguments: List<Term> = [:variable("rest", :run)]
+  for at in 0..2 + rng.below(5) {
+    inside = one_of(edit rng, ["?x{at}", "?x{at}", "?x{at}", "?y", "p1", ""])
+    arguments.push(parse("{one_of(edit rng, inner_names)}({inside})"))
+    if not is_commutative(operator) { arguments.push(:variable("r{at}", :run)) }
+  }
+
+  arguments
+}
+
+// Returns plenty of each kind of application, except for one kind that's wanted more often. Atoms
+// of that name, and applications of it that are deeper, don't make up for that.
+fn too_few_for(edit rng: Rng, wanted: [Term]) -> List<Term> {
+  names = wanted.filter_map(each => if each is :apply(name, _) { copy name } else { none })
+  scarce = names[rng.below(names.size)]
+  var arguments: List<Term> = [:atom(scarce), parse("k({scarce}(p1), {scarce}())")]
+  for name in inner_names {
+    count = if name == scarce { names.count(each => each == scarce) - 1 } else { 30 }
+    for _ in 0..count { arguments.push(parse("{name}(p{rng.below(30)})")) }
+  }
+
+  rng.shuffle(edit arguments)
+  arguments
+}
+
+// Returns the first match, and the steps that it took to find.
+fn first_match(pattern: Pattern, subject: Term, budget: Size) -> (Bindings?, Int) {
+  var search = pattern.matches(subject, budget)
+  (search.next(), budget - search.budget_left())
+}
+
+// The same, for the first portion.
+fn first_portion(pattern: Pattern, subject: Term, budget: Size) -> (Bindings?, Int) {
+  var search = pattern.portions(subject, budget)
+  (search.next()?.bindings, budget - search.budget_left())
+}
+
+test "a place with too few applications costs about one pass, and the search goes on" (seed: u64) {
+  set_time_limit(120s)
+  var rng = random.new(seed)
+  operator = one_of(edit rng, outer_names)
+  wanted = wanted_arguments(edit rng, operator)
+  offered = too_few_for(edit rng, wanted)
+  (term, hopeless) = (Term.apply(operator, wanted), Term.apply(operator, offered))
+  (pattern, one_pass) = (Pattern(test_laws(), term), offered.size + 10)
+  expect first_match(pattern, hopeless, one_pass).0 is none
+
+  // A search for portions also visits each of the arguments, and what's inside it.
+  good = instance(edit rng, term)
+  (expected, cost) = first_portion(pattern, :apply("k", [good]), default_budget)
+  expect expected is not none
+  expect first_portion(pattern, :apply("k", [hopeless, good]), cost + 3 * one_pass).0 == expected
+
+  // The same goes for an operator that's deeper in the pattern.
+  deeper = Pattern(test_laws(), parse("k(?before*, {term}, ?after*)"))
+  (_, deeper_cost) = first_match(deeper, :apply("k", [good]), default_budget)
+  (found, _) = first_match(deeper, :apply("k", [hopeless, good]), deeper_cost + one_pass)
+  expect found?.run("before") == [test_laws().normalize(hopeless)]
 }

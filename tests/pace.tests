@@ -5,7 +5,7 @@ import anyorder { Bindings, Laws, OutOfBudget, Pattern, Term, parse }
 import random { Rng }
 import tasks
 import ./model { is_associative, is_commutative, model_substitute, test_laws }
-import ./samples { plant, random_pattern }
+import ./samples { instance, plant, random_pattern }
 
 // A search usually goes about five times as fast as this.
 const steps_per_ms = 2000
@@ -68,13 +68,6 @@ test "one move doesn't go through a long value once for each time that its varia
   )
 
   check_pace(:matches, parse(pattern), parse(subject), 4000)
-}
-
-// Returns a subject that the pattern matches, often in many ways.
-fn instance(edit rng: Rng, pattern: Term) -> Term {
-  var bindings = Bindings {}
-  plant(edit rng, pattern, edit bindings)
-  model_substitute(pattern, bindings)[0]
 }
 
 // Returns the term with new arguments for one of its operators, which is often the top one.

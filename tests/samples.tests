@@ -152,3 +152,10 @@ pub fn plant(edit rng: Rng, pattern: Term, edit bindings: Bindings) {
     }
   }
 }
+
+// Returns a subject that the pattern matches, often in many ways.
+pub fn instance(edit rng: Rng, pattern: Term) -> Term {
+  var bindings = Bindings {}
+  plant(edit rng, pattern, edit bindings)
+  model_substitute(pattern, bindings)[0]
+}
