@@ -8,8 +8,10 @@
 5. Running out of budget never looks like having no match, or no more matches.
 6. Replacing a portion leaves the other arguments alone: none is lost, repeated or moved past another.
 7. I only pay for the matches that I ask for, and no search runs on past its budget.
+8. Ending early never costs me a match: none still means that there is none.
 
 ## Other rules
+- When an operator of the flattened pattern is tried at some place, and has more applications of some name among its arguments than the flattened subject has there, that try ends after about one pass over those arguments at most. The search goes on elsewhere. Equal arguments each count, whether or not their order matters.
 - The only laws are those of grouping and order, so `plus(a)` isn't `a`, and `plus(?x, ?rest*)` doesn't match `a`. Inside another `plus`, both `plus(a)` and `plus()` are flattened away.
 - Each appearance of a variable captures arguments of the flattened subject, and those captures have to be equal. So `pair(?x, plus(?x, b))` doesn't match `pair(plus(a), plus(a, b))`, where one `?x` would capture `plus(a)` and the other `a`. Likewise, the run `plus(a, b), c` isn't the run `a, b, c`.
 - A variable's value is flattened and sorted, as by `normalize`: shallower terms first, and then by name, byte by byte. So arguments that a variable carries into a replacement may change order under a commutative operator.

@@ -2,6 +2,7 @@
 // what's checked here, so the planner can put the steps in any order that it likes, and needs no
 // proof.
 
+import ./census { Needs }
 import ./laws { Laws }
 import ./parts { Part, PartId, follow_laws }
 import ./plan { Cut, Open, Plan, Remove, Step }
@@ -14,6 +15,7 @@ internal type CheckedPlan {
   internal readonly steps: List<Step>,
   internal readonly span_count: Size,
   internal readonly bag_count: Size,
+  internal readonly needs: Needs,
   internal readonly ledger: ProofOnly<Ledger>,
   internal readonly laws: ProofOnly<Laws>,
 }
@@ -46,7 +48,8 @@ internal fn CheckedPlan.of(take plan: Plan, laws: ProofOnly<Laws>) -> CheckedPla
     if step is :open_bag(open) and not is_emptied(parts, open, removals[open.slot]) { return none }
   }
 
-  CheckedPlan { parts, root, steps, span_count, bag_count, ledger: proof_only(ledger), laws }
+  needs = Needs(parts)
+  CheckedPlan { parts, root, steps, span_count, bag_count, needs, ledger: proof_only(ledger), laws }
 }
 
 // Says which step does each job. The check takes none of it on trust.

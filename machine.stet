@@ -11,6 +11,7 @@ import ./bindings { Bindings, equal_arguments_count_the_same }
 import ./budget { Budget, OutOfBudget, is_same_head }
 import ./captures { Capture, Span }
 import ./catalog { Catalog, Id, has_arguments, normal_is_sorted }
+import ./census { Census }
 import ./equality {
   alike_is_equal, are_alike, are_equal, is_written_as, normal, normal_arguments, reordering_pieces,
   stays_alike, written_is_alike,
@@ -29,6 +30,7 @@ type Outcome = accepted | rejected | no_more_choices
 internal type Machine {
   internal readonly plan: Frozen<CheckedPlan>,
   internal readonly catalog: Catalog,
+  census: Census,
   captures: List<Capture>,
   spans: List<Span?>,
   bags: List<Bag<Id>>,
@@ -85,6 +87,7 @@ internal fn Machine.new(take plan: Frozen<CheckedPlan>, take catalog: Catalog) -
 
   proof normal_is_sorted(catalog, plan.laws)
   Machine {
+    census: Census(plan.needs, catalog),
     captures: List.filled(plan.parts.size, :nothing),
     spans: List.filled(plan.span_count, none),
     bags: List.filled(plan.bag_count, Bag<Id>([])),
@@ -219,12 +222,14 @@ fn accepted_if(is_accepted: Bool) -> Outcome {
 // Returns the one term that was captured by a part which isn't a variable.
 fn Machine.captured_term(self, part: PartId) -> Id { @captures[part].arguments(@catalog)[0] }
 
-// Returns the term that the part captured, if it has the right head and number of arguments.
-fn Machine.term_to_open(self, open: Open, edit budget: Budget) -> Id? {
+// Returns the term that the part captured, if it has the right head and number of arguments, and
+// enough of those are applications of each name.
+fn Machine.term_to_open(edit self, open: Open, edit budget: Budget) -> Id? {
   id = @captured_term(open.part)
   node = @catalog.nodes[id]
   if not is_same_head(node.head, @plan.parts[open.part].head, edit budget) { return none }
-  if open.room.fits(node.arguments.size) { id } else { none }
+  if not open.room.fits(node.arguments.size) { return none }
+  if @census.has_enough(@plan.needs, open.part, id, edit budget) { id } else { none }
 }
 
 fn Machine.open_span(edit self, open: Open, edit budget: Budget) -> Bool {

@@ -112,7 +112,13 @@ spec fn Machine.is_at(self, step: Step) -> Bool {
 
 // What trying a step does. It changes nothing but what it's there to make.
 spec fn Machine.has_tried(self, earlier: Machine, step: Step, is_accepted: Bool) -> Bool {
-  identical(self, Machine { ..earlier, captures: @captures, spans: @spans, bags: @bags })
+  identical(self, Machine {
+    ..earlier,
+    census: @census,
+    captures: @captures,
+    spans: @spans,
+    bags: @bags,
+  })
     and @is_tidy()
     and (every id, capture in @captures {
       step.captured_part() == id or earlier.captures.get(id) == capture

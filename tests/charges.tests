@@ -45,30 +45,33 @@ fn steps_per_argument(kind: Search, pattern: Str, subject: Str) -> Int {
 // argument.
 test steps_per_argument {
   // Arguments that are never looked at are free.
-  :matches, "f(?r*, g(?x))", "f([p#])"                       => 0
+  :matches, "f(?r*, g(?x))", "f([p#])"                        => 0
+  :matches, "f(g(?x), ?r*)", "f([p#], g(q))"                  => 0
+  // Each name that an operator's applications need is looked for.
+  :matches, "f(g(), [g#(?x)])", "f(q, [g#(p)])"               => 1
   // A value is copied, with all that's inside it.
-  :matches, "f(?r*)", "f([p#])"                              => 1
-  :matches, "f(?r*)", "f([g(p#)])"                           => 2
-  :matches, "?x", "f([p#])"                                  => 1
+  :matches, "f(?r*)", "f([p#])"                               => 1
+  :matches, "f(?r*)", "f([g(p#)])"                            => 2
+  :matches, "?x", "f([p#])"                                   => 1
   // A known run is compared, even if it differs at the end.
-  :matches, "f(g(?r*), ?r*, q)", "f(g([p#], p), [p#], r, q)" => 1
+  :matches, "f(g(?r*), ?r*, q)", "f(g([p#], p), [p#], r, q)"  => 1
   // The arguments of a subterm that's looked up are gathered.
-  :matches, "f(g(?r*), ?s*, h(?r*), ?t*)", "f(g([p#]), q)"   => 1
+  :matches, "f(g(?r*), ?s*, h(?r*), ?t*)", "f(g([p#]), h(q))" => 1
   // A group is looked up to see if it's one argument of another operator.
-  :matches, "f(a(?x, q), ?s*, ?x, ?t*)", "f(a([p#], q), r)"  => 1
+  :matches, "f(a(?x, q), ?s*, ?x, ?t*)", "f(a([p#], q), r)"   => 1
   // A bag is filled.
-  :matches, "f(q, c(q, ?r*))", "f(q, c([p#]))"               => 1
+  :matches, "f(q, c(q, ?r*))", "f(q, c([p#]))"                => 1
   // Its entries and its arguments are gone through, to make a pool.
-  :matches, "c(?r+, ?r+)", "c([p#])"                         => 3
-  :matches, "c(?r+, ?r+)", "c([p], q, r)"                    => 2
+  :matches, "c(?r+, ?r+)", "c([p#])"                          => 3
+  :matches, "c(?r+, ?r+)", "c([p], q, r)"                     => 2
   // A share is removed and copied, and then there's a look for the next one.
-  :matches, "c(?r*)", "c([p#])"                              => 6
+  :matches, "c(?r*)", "c([p#])"                               => 6
   // Each entry is looked for in a second bag, which is also filled.
-  :matches, "f(c(?r+), c(?r+, ?s*))", "f(c([p#]), c([q#]))"  => 5
+  :matches, "f(c(?r+), c(?r+, ?s*))", "f(c([p#]), c([q#]))"   => 5
   // Each subterm is a move.
-  :portions, "g(?x)", "f([p#])"                              => 1
+  :portions, "g(?x)", "f([p#])"                               => 1
   // Looking for `q`, and then `r`, is a move and a comparison. The group is listed and copied.
-  :portions, "a(q, ?r*, r)", "a(p, q, [p#], r)"              => 7
+  :portions, "a(q, ?r*, r)", "a(p, q, [p#], r)"               => 7
 }
 
 // Returns how many times a search pays for the name `~`, if that's long.
@@ -80,7 +83,7 @@ fn passes_over_name(pattern: Str, subject: Str) -> Int {
 
 test passes_over_name {
   // A name that's never read is free, and so is one whose length rules it out.
-  "f(?x, g(?y))", "f(~, q)"    => 0
+  "f(?x, g(?y))", "f(~, g())"  => 0
   "~(?x)", "f(p)"              => 0
   // It's compared, looked up, or copied into the bindings.
   "~(?x)", "~(p)"              => 1

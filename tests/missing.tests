@@ -26,6 +26,12 @@ test "a sum without an `h` doesn't match, even if there's one deeper in it" {
   check_no_match("plus(f(?x), g(?y), h(?z), ?rest*)", "plus({fs_and_gs(150)}, k(h(a)))")
 }
 
+test "a long sum without an `h` doesn't match, on the default budget" {
+  set_time_limit(120s)
+  sum = parse("plus({fs_and_gs(50_000)}, k(h(a)))")
+  expect Pattern(laws(), parse("plus(f(?x), g(?y), h(?z), ?rest*)")).matches(sum).first() is none
+}
+
 test "a rule about a sine and a cosine doesn't apply to a sum of just one of them" {
   sum = parse("plus({many(each("cos(a#)", "sin(a#)"), 3000)})")
   expect Rule(laws(), parse("plus(sin(?x), cos(?y))"), parse("1")).apply(sum) is none

@@ -62,8 +62,8 @@ test "a long name is looked up within the budget" {
 test "one move doesn't go through a long value once for each time that its variable appears" {
   long = many("p#", 2000)
   (pattern, subject) = each(
-    ("f(g(?r*), ?s*, h({many("?r*", 200)}), ?t*)", "f(g({long}), q)"),
-    ("f(a(?x), ?s*, h({many("?x", 200)}), ?t*)", "f(a({long}), q)"),
+    ("f(g(?r*), ?s*, h({many("?r*", 200)}), ?t*)", "f(g({long}), h(q))"),
+    ("f(a(?x), ?s*, h({many("?x", 200)}), ?t*)", "f(a({long}), h(q))"),
     ("f({many("c(?r*, ?s#*)", 200)})", "f(c({long}), {many("c(q#)", 199)})"),
   )
 

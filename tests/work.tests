@@ -23,6 +23,7 @@ test "the first of a vast number of matches comes at once" {
 test "a fixed part that's missing ends the search" {
   expect first("ac(?x, ?y, q)", "ac({many("p#")})") is none
   expect first("a(?x, ?y, ?z, f(?w), ?r*)", "a({many("p#")})") is none
+  expect first("a(?x, ?y, ?z, f(?w), ?r*)", "a({many("p#")}, f())") is none
   expect first("f(ac(?x, ?y), ac(?z, ?z))", "f(ac({many("p#")}), ac(p, q))") is none
 }
 
@@ -30,6 +31,16 @@ test "a pair is found without trying every pair" {
   expect first("ac(?x, f(?x), ?r*)", "ac({many("p#")}, {many("f(q#)")})") is none
   expect first("ac(f(?x), g(?x), ?r*)", "ac({many("f(p#)")}, {many("g(q#)")})") is none
   expect first("ac(?x, ?x, ?r*)", "ac({many("p#")})") is none
+}
+
+test "applications aren't counted again each time that backtracking tries a sequence" {
+  // There's a try for each `f`, which fails at the first argument.
+  (sequence, wanted) = each(
+    ("a({many("q#")}, g(q))", "a(?x, ?s*, g(?y), ?t*)"),
+    ("a(q, {many("g#(q)")})", "a(?x, {many("g#(?y)")})"),
+  )
+
+  expect first("f(c(f(?x), ?r*), c({wanted}))", "f(c({many("f(p#)")}), c({sequence}))") is none
 }
 
 test "two sums can only share what both of them have" {
