@@ -124,3 +124,8 @@ test "a place with too few applications costs about one pass, and the search goe
   (found, _) = first_match(deeper, :apply("k", [hopeless, good]), deeper_cost + one_pass)
   expect found?.run("before") == [test_laws().normalize(hopeless)]
 }
+
+test "a name that's applied nowhere ends the search, even if it's an atom's" {
+  sum = "plus({fs_and_gs(150)}, {each("h(a)", "h(a), k")})"
+  check_no_match("plus(f(?x), g(?y), h(k(?z)), ?rest*)", sum)
+}
