@@ -4,7 +4,7 @@
 import anyorder { Bindings, Laws, Pattern, Rule, Term, default_budget, parse }
 import random { Rng }
 import ./model { is_commutative, test_laws }
-import ./samples { instance, one_of }
+import ./samples { instance, one_of, random_pattern }
 
 fn laws() -> Laws { Laws(associative: ["plus", "dot"], commutative: ["plus"]) }
 
@@ -128,4 +128,33 @@ test "a place with too few applications costs about one pass, and the search goe
 test "a name that's applied nowhere ends the search, even if it's an atom's" {
   sum = "plus({fs_and_gs(150)}, {each("h(a)", "h(a), k")})"
   check_no_match("plus(f(?x), g(?y), h(k(?z)), ?rest*)", sum)
+}
+
+// Renames one of the term's applications, at any depth.
+fn with_one_renamed(edit rng: Rng, term: Term, name: Str) -> Term {
+  :apply(operator, original) = term else panic("only an application is chosen")
+  at = rng.below(original.size + 1)
+  if original.get(at) is not some(:apply(_, _)) { return :apply(name, original) }
+  var arguments = copy original
+  arguments[at] = with_one_renamed(edit rng, original[at], name)
+  :apply(operator, arguments)
+}
+
+fn node_count(term: Term) -> Int {
+  if term is :apply(_, arguments) { 1 + arguments.sum(node_count) } else { 1 }
+}
+
+test "a name that the subject never applies costs about one pass over it" (seed: u64) {
+  set_time_limit(120s)
+  var rng = random.new(seed)
+  original = random_pattern(edit rng, 2)
+  renamed = with_one_renamed(edit rng, original, "absent")
+
+  // Before it gets to that name, the pattern can pick two `g`s in hundreds of ways.
+  term = parse("c(g(?u), g(?v), k(k({renamed})), ?others*)")
+  near_match = "k(k({instance(edit rng, original)}))"
+  subject = parse("c({many("g(p#)", 30)}, {near_match}, absent, ?absent)")
+  (pattern, one_pass) = (Pattern(test_laws(), term), node_count(subject) + node_count(term))
+  expect first_match(pattern, subject, one_pass).0 is none
+  expect first_portion(pattern, subject, one_pass).0 is none
 }
