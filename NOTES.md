@@ -12,6 +12,7 @@
 
 ## Other rules
 - When an operator of the flattened pattern is tried at some place, and has more applications of some name among its arguments than the flattened subject has there, that try ends after about one pass over those arguments at most. The search goes on elsewhere. Equal arguments each count, whether or not their order matters.
+- When the flattened pattern, at any depth, applies a name that the flattened subject applies nowhere, the whole search ends with no match, after about one pass over the subject and the pattern at most. That's still a search, so it fails on a budget of 0. An atom doesn't apply its name.
 - The only laws are those of grouping and order, so `plus(a)` isn't `a`, and `plus(?x, ?rest*)` doesn't match `a`. Inside another `plus`, both `plus(a)` and `plus()` are flattened away.
 - Each appearance of a variable captures arguments of the flattened subject, and those captures have to be equal. So `pair(?x, plus(?x, b))` doesn't match `pair(plus(a), plus(a, b))`, where one `?x` would capture `plus(a)` and the other `a`. Likewise, the run `plus(a, b), c` isn't the run `a, b, c`.
 - A variable's value is flattened and sorted, as by `normalize`: shallower terms first, and then by name, byte by byte. So arguments that a variable carries into a replacement may change order under a commutative operator.

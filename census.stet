@@ -42,6 +42,8 @@ fn operator_of(head: Head, operators: Map<Text, Operator>) -> Operator? {
 // Where a subject applies a pattern's operators. It's counted once, as the search is prepared, so
 // trying a wide subterm doesn't take a pass over its arguments.
 internal type Census {
+  // Whether the pattern applies a name that the subject applies nowhere, so that nothing can match.
+  internal readonly lacks_an_operator: Bool,
   // For each operator, the subterms that have it among their arguments, in order, and once for each
   // such argument.
   parents: List<List<Id>>,
@@ -52,7 +54,9 @@ internal type Census {
 internal fn Census.new(needs: Needs, catalog: Catalog) -> Census {
   applied = catalog.nodes.map(node => operator_of(node.head, needs.operators))
   var parents = List<List<Id>>.filled(needs.operators.size, [])
+  var is_applied = List.filled(needs.operators.size, false)
   for at, node in catalog.nodes {
+    if applied[at] is some(operator) { is_applied[operator] = true }
     for argument in node.arguments {
       if applied[Int(argument)] is some(operator) {
         parents[operator].push(Id.at(catalog.nodes, at))
@@ -60,7 +64,7 @@ internal fn Census.new(needs: Needs, catalog: Catalog) -> Census {
     }
   }
 
-  Census { parents }
+  Census { lacks_an_operator: is_applied.has(false), parents }
 }
 
 // Whether the subterm's arguments have as many applications of each name as the part's do.

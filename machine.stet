@@ -30,7 +30,7 @@ type Outcome = accepted | rejected | no_more_choices
 internal type Machine {
   internal readonly plan: Frozen<CheckedPlan>,
   internal readonly catalog: Catalog,
-  census: Census,
+  internal readonly census: Census,
   captures: List<Capture>,
   spans: List<Span?>,
   bags: List<Bag<Id>>,
@@ -223,8 +223,9 @@ fn accepted_if(is_accepted: Bool) -> Outcome {
 fn Machine.captured_term(self, part: PartId) -> Id { @captures[part].arguments(@catalog)[0] }
 
 // Returns the term that the part captured, if it has the right head and number of arguments, and
-// enough of those are applications of each name.
+// the census doesn't rule it out. A plan opens its root first, so that can end a whole search.
 fn Machine.term_to_open(edit self, open: Open, edit budget: Budget) -> Id? {
+  if @census.lacks_an_operator { return none }
   id = @captured_term(open.part)
   node = @catalog.nodes[id]
   if not is_same_head(node.head, @plan.parts[open.part].head, edit budget) { return none }

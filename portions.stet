@@ -96,12 +96,21 @@ internal fn Portions.new(
   tokens = laws.flat_outline(term.outline())
   (catalog, ids) = Catalog.of(tokens, laws)
   subject = Subject(laws, tokens, ids)
+  machine = Machine(plan, catalog)
+
+  // If nothing can match, one move finds that out. Like any other answer, it needs some budget.
+  places: List<Place> = if machine.census.lacks_an_operator {
+    [0]
+  } else {
+    subject.distinct_places()
+  }
+
   Portions {
-    machine: Machine(plan, catalog),
+    machine,
     budget: Budget { left: budget },
     pattern,
     place: 0,
-    unvisited: subject.distinct_places().reversed(),
+    unvisited: places.reversed(),
     subject: Frozen.of(subject),
   }
 }

@@ -48,7 +48,7 @@ test steps_per_argument {
   :matches, "f(?r*, g(?x))", "f([p#])"                        => 0
   :matches, "f(g(?x), ?r*)", "f([p#], g(q))"                  => 0
   // Each name that an operator's applications need is looked for.
-  :matches, "f(g(), [g#(?x)])", "f(q, [g#(p)])"               => 1
+  :matches, "f(g(), [g#(?x)])", "f(k(g()), [g#(p)])"          => 1
   // A value is copied, with all that's inside it.
   :matches, "f(?r*)", "f([p#])"                               => 1
   :matches, "f(?r*)", "f([g(p#)])"                            => 2
@@ -69,7 +69,9 @@ test steps_per_argument {
   // Each entry is looked for in a second bag, which is also filled.
   :matches, "f(c(?r+), c(?r+, ?s*))", "f(c([p#]), c([q#]))"   => 5
   // Each subterm is a move.
-  :portions, "g(?x)", "f([p#])"                               => 1
+  :portions, "g(?x)", "f([p#], g())"                          => 1
+  // None is tried if the subject never applies one of the pattern's names.
+  :portions, "g(?x)", "f([p#])"                               => 0
   // Looking for `q`, and then `r`, is a move and a comparison. The group is listed and copied.
   :portions, "a(q, ?r*, r)", "a(p, q, [p#], r)"               => 7
 }
@@ -84,7 +86,7 @@ fn passes_over_name(pattern: Str, subject: Str) -> Int {
 test passes_over_name {
   // A name that's never read is free, and so is one whose length rules it out.
   "f(?x, g(?y))", "f(~, g())"  => 0
-  "~(?x)", "f(p)"              => 0
+  "~(?x)", "f(~(p))"           => 0
   // It's compared, looked up, or copied into the bindings.
   "~(?x)", "~(p)"              => 1
   "f(~)", "f(~)"               => 1

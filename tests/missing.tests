@@ -1,7 +1,7 @@
 // A search says that there's no match, and doesn't run out of budget, when the subject lacks an
 // application that the pattern needs.
 
-import anyorder { Bindings, Laws, Pattern, Rule, Term, default_budget, parse }
+import anyorder { Bindings, Laws, OutOfBudget, Pattern, Rule, Term, default_budget, parse }
 import random { Rng }
 import ./model { is_commutative, test_laws }
 import ./samples { instance, one_of, random_pattern }
@@ -46,6 +46,13 @@ test "equal arguments each count" {
   pattern = Pattern(laws(), parse("plus(f(?x), f(?y), ?rest*)"))
   [found] = pattern.matches(parse("plus(f(a), g(b), f(a))")).list() else panic("one match")
   expect "{found}" == `{rest = [g(b)], x = a, y = a}`
+}
+
+test "a subterm that has too few applications for one part may have enough for another" {
+  // In one of these, the first `t` of the pattern is refused by the one that the second needs.
+  subject = each("plus(t(f(a), g(a)), t(f(b), h(b)))", "plus(t(f(a), h(a)), t(f(b), g(b)))")
+  pattern = Pattern(laws(), parse("plus(t(f(?w), g(?x)), t(f(?y), h(?z)))"))
+  expect pattern.matches(parse(subject)).count() == 1
 }
 
 test "an application is missed at once where order matters, too" {
@@ -128,6 +135,18 @@ test "a place with too few applications costs about one pass, and the search goe
 test "a name that's applied nowhere ends the search, even if it's an atom's" {
   sum = "plus({fs_and_gs(150)}, {each("h(a)", "h(a), k")})"
   check_no_match("plus(f(?x), g(?y), h(k(?z)), ?rest*)", sum)
+}
+
+test "saying that there's no match takes a budget, and a search with none can go on later" {
+  (pattern, subject) = (Pattern(laws(), parse("f(g(h(?x)))")), parse("f(g(a))"))
+  var matches = pattern.matches(subject, 0), portions = pattern.portions(subject, 0)
+  expect matches.next() fails OutOfBudget {}
+  expect portions.next() fails OutOfBudget {}
+
+  matches.set_budget(1)
+  portions.set_budget(1)
+  expect matches.next() is none
+  expect portions.next() is none
 }
 
 // Renames one of the term's applications, at any depth.
