@@ -77,8 +77,9 @@ internal fn Census.has_enough(
 ) -> Bool {
   claim budget.left <= old budget.left
 
+  // Looking for one name is part of the move, and is quicker than keeping the answer.
   wanted = needs.of_part[part]
-  if wanted.is_empty() { return true }
+  if wanted.size <= 1 { return wanted.all(need => @meets(need, id)) }
   if @answers.get((part, id)) is some(answer) { return answer }
 
   budget.spend(wanted.size)

@@ -70,6 +70,8 @@ test steps_per_argument {
   :matches, "f(c(?r+), c(?r+, ?s*))", "f(c([p#]), c([q#]))"   => 5
   // Each subterm is a move.
   :portions, "g(?x)", "f([p#], g())"                          => 1
+  // So is one that lacks the only kind of application that it needs.
+  :portions, "g(f(?x))", "f([g(p#)])"                         => 2
   // None is tried if the subject never applies one of the pattern's names.
   :portions, "g(?x)", "f([p#])"                               => 0
   // Looking for `q`, and then `r`, is a move and a comparison. The group is listed and copied.
