@@ -26,6 +26,13 @@ fn main() {
   nested = cancel.apply(parse("plus(".repeat(count) + "neg(z), {many("p#)")}"), budget)
   check("a sum that's nested in pairs", nested is none)
 
+  // One sum has its `h` at the wrong depth, and the other has no `k` for it.
+  three = Rule(laws, parse("plus(f(?x), g(?y), h(k(?z)))"), parse("0"))
+  for last in ["k(h(a))", "h(a)"] {
+    sum = parse("plus({many("f(p#), g(p#)")}, {last})")
+    check("a sum that lacks an application", three.apply(sum) is none)
+  }
+
   around = "s(".repeat(2 * count)
   closing = ")".repeat(2 * count)
   deep = cancel.apply(parse("{around}plus(neg(z), z){closing}"), budget)
