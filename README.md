@@ -33,7 +33,7 @@ The package's calls take terms of any depth. Stet's own `==` and a Map's keys re
 | `?xs*` | A run of any number of arguments. |
 | `?xs+` | A run of at least one. |
 
-Patterns and subjects are flattened before they're matched, and a repeated variable has to capture equal values. A run that only appears under commutative operators has no order, so its orderings count as one match. There are no other laws, so `plus(a)` isn't `a`. To rewrite a sum without leaving a sum of one, use `?x` for the rest and not `?rest*`.
+Patterns and subjects are flattened before they're matched, and a repeated variable has to capture equal values. A run that only appears under commutative operators has no order, so its orderings count as one match. A variable never stands for something that flattening would take apart, so `pair(?x, plus(?x, b))` doesn't match `pair(plus(a), plus(a, b))`. There are no other laws, so `plus(a)` isn't `a`. To rewrite a sum without leaving a sum of one, use `?x` for the rest and not `?rest*`.
 
 ## Calls
 | Call | What it does |
@@ -54,6 +54,12 @@ Loop over a search with `for`, or call its `first()` or `list()`. Those use it u
 A search can take exponential time, so `matches`, `portions` and `apply` take a `budget` of steps. The default is 10 million, which usually takes under half a second, and can take two on a subject of a million nodes. **No match is `none`, and running out is the failure `OutOfBudget`.** After that failure, `search.set_budget(steps)` lets `next()` go on from where it stopped. `search.budget_left()` says what remains.
 
 A step is about one term looked at or copied, or 64 bytes of a long name, and the move that uses up the budget is allowed to finish, which is about one pass over the subject and the pattern at most. Building a replacement isn't counted, and nor is preparing, which takes about half a second for a subject of a million nodes, at any depth. For a pattern it's quadratic at worst, and takes a few tenths of a second with thousands of variables.
+
+A search gives up early in two cases where an application is missing, once the pattern and the subject are flattened:
+- An operator is tried at a place that has fewer applications of some name among its arguments than the pattern has there. That try takes a few steps, and at most one more for each name. The search goes on elsewhere.
+- The pattern, at any depth, applies a name that the subject applies nowhere. The whole search ends with no match, at its first step.
+
+It's no cleverer than that, so other hopeless searches may still run out. `plus(f(?x), g(?y), h(k(?z)), ?rest*)` does on a sum of 150 `f`s, 150 `g`s, `h(a)` and `k(a)`, which has every name, and enough of each.
 
 ## What's proved, and what's only tested
 The proofs are about calls that return or fail, and don't rule out a panic. Two terms count as equal up to the laws if flattening and sorting makes them the same. equality.stet defines that, and proves that regrouping or reordering as the laws allow makes no difference to it. proved.stet states the rules about matches and portions through the calls that you make.
@@ -80,6 +86,7 @@ Checked at run time, with a panic that would mean a bug in this package:
 
 Only tested:
 - Every match and every portion is found, and none twice, so none means that there's no match. Small random problems are compared with a brute-force model. In larger ones, matches and portions are counted against a formula, and a planted match has to turn up.
+- A missing application ends a try or a search early, and that never costs a match. The counting isn't proved. tests/missing.tests draws places that have one application too few or just enough, and patterns with a name that's never applied.
 - A repeated variable captures equal arguments of the flattened subject, which is stricter than giving the subject up to the laws.
 - Rearranging the pattern or the subject changes neither the matches nor their order, and subterms are tried from the outside in.
 - A search that keeps running out of budget gives the same results as one that doesn't, and a rule's answer doesn't depend on its budget.
