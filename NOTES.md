@@ -9,6 +9,9 @@
 6. Replacing a portion leaves the other arguments alone: none is lost, repeated or moved past another.
 7. I only pay for the matches that I ask for, and no search runs on past its budget.
 8. Ending early never costs me a match: none still means that there is none.
+9. When rewriting says that it has finished, no rule applies anywhere in the result, and the result came from my term by the reported steps alone.
+10. Running out of budget never looks like having finished, and never leaves half a step.
+11. A variable for numbers gives me exactly the matches that a plain one would, where its value is a number.
 
 ## Other rules
 - When an operator of the flattened pattern is tried at some place, and has more applications of some name among its arguments than the flattened subject has there, that try ends after about one pass over those arguments at most. The search goes on elsewhere. Equal arguments each count, whether or not their order matters.
@@ -28,3 +31,11 @@
 - Equal arguments of a commutative operator count as one place, and the first of them is the one that's replaced.
 - A group's replacement goes where its first argument was.
 - The budget of `Rule.apply` covers its search, and not the building of its replacement. So a match that's been found is never lost to it, and a replacement that has `?x` 100 times builds 100 copies on any budget.
+- A variable for numbers is a kind of its own. So one pattern, or one replacement, can't have both `?n?number` and `?n`, though the replacement may use either. `substitute` refuses to put anything but a number in `?n?number`.
+- The matches of a variable for numbers needn't come in the order that a plain one's would.
+- A step of rewriting is at the first place where a rule applies, from left to right and from the inside out. It takes the earliest rule that applies there, and the first of that rule's portions there that isn't passed over.
+- A portion is passed over if my function declines it, or if replacing it would leave the whole term equal up to the laws. That can depend on the operator around it: the rule from `a` to `plus(a)` applies in `f(a)`, and not in `plus(a, b)`.
+- A step's rule is counted from 0. Its portion is as it stood in the term, and its replacement is as it was filled in or returned, before flattening.
+- Rewriting pays for all of a replacement before it uses it, even one that's then passed over. What's been paid isn't lost when the budget runs out.
+- Rewriting on a budget of 0 fails, even with no rules. Once it has finished, it stays finished on any budget.
+- My function may be asked about the same bindings more than once, and isn't asked again at each copy of a subterm that it has left alone.
