@@ -32,6 +32,7 @@ The package's calls take terms of any depth. Stet's own `==` and a Map's keys re
 | `?x` | One argument. Under an associative operator it may also take several, as a group such as `plus(a, b)`. |
 | `?xs*` | A run of any number of arguments. |
 | `?xs+` | A run of at least one. |
+| `?n?number` | One atom that's a number, such as `7`, `007` or `-1.5`, but not `.5`, `3.` or `1e3`. It never tries groups. A replacement may write it as `?n`. |
 
 Patterns and subjects are flattened before they're matched, and a repeated variable has to capture equal values. A run that only appears under commutative operators has no order, so its orderings count as one match. A variable never stands for something that flattening would take apart, so `pair(?x, plus(?x, b))` doesn't match `pair(plus(a), plus(a, b))`. There are no other laws, so `plus(a)` isn't `a`. To rewrite a sum without leaving a sum of one, use `?x` for the rest and not `?rest*`.
 

@@ -7,12 +7,12 @@ import ./equality {
   reordering_pieces, stays_alike, ungrouped,
 }
 import ./laws { Laws }
-import ./term { Head, Kind, Term, Token, pop_arguments }
+import ./term { Head, Kind, Term, Token, is_numeral, pop_arguments }
 import ./tree { Tree, is_outline, node, reads_token, tree_at, tree_of, trees_from, trees_of }
 
 pub type Value = term(Term) | run(List<Term>)
 
-// The keys are the variables' names, without `?`, `*` or `+`.
+// The keys are the variables' names, without `?`, `*`, `+` or `?number`.
 pub data Bindings { values: Map<Text, Value> = Map() }
 
 // What's wrong with the way that a pattern or a template uses a variable, which the case names.
@@ -70,7 +70,7 @@ internal spec fn Bindings.can_fill(self, template: Tree) -> Bool {
 
 internal spec fn Value.suits(self, kind: Kind) -> Bool {
   match self {
-    :term(_) => kind == :single
+    :term(term) => kind == :single or (kind == :number and tree_of(term).head.is_number())
     :run(terms) => kind == :run or (kind == :nonempty_run and terms.size > 0)
   }
 }
@@ -90,7 +90,7 @@ pub fn Bindings.substitute(self, template: Term) -> Term fails BadVariable {
     succeeds
   }
 
-  if template is :variable(name, kind) and kind != :single { fail :run_at_top(name) }
+  if template is :variable(name, kind) and kind.is_run() { fail :run_at_top(name) }
 
   // Each entry is what one subterm of the template has become.
   var built = List<List<Term>>()
@@ -126,12 +126,13 @@ pub fn Bindings.substitute(self, template: Term) -> Term fails BadVariable {
 fn Bindings.terms_for(self, name: Str, kind: Kind) -> List<Term> fails BadVariable {
   claim succeeds == (@values.get(name)?.suits(kind) == true)
   claim if succeeds {
-    trees_of(result) == @values[name].trees() and (kind != :single or result.size == 1)
+    trees_of(result) == @values[name].trees() and (kind.is_run() or result.size == 1)
   }
 
   value = @values.get(name) else fail :unbound(name)
   match (kind, value) {
     (:single, :term(term)) => [term]
+    (:number, :term(:atom(digits))) if is_numeral(digits) => [:atom(digits)]
     (:run, :run(terms)) => terms
     (:nonempty_run, :run(terms)) if not terms.is_empty() => terms
     else => fail :wrong_kind(name)

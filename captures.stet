@@ -92,7 +92,9 @@ internal fn Capture.arguments_in(
 internal fn Capture.value(self, part: Part, catalog: Catalog, edit budget: Budget) -> Value {
   claim result.trees() == @trees(part, catalog)
   claim every laws: Laws {
-    if part.head is :variable(_, kind) and @suits(part, catalog, laws) { result.suits(kind) }
+    if part.head is :variable(_, kind) and @suits(part, catalog, laws) {
+      result.suits(if kind == :number { :single } else { kind })
+    }
   }
 
   claim budget.has_paid(old budget, @ids(catalog).size)

@@ -56,7 +56,7 @@ internal fn CheckedPlan.of(take plan: Plan, laws: ProofOnly<Laws>) -> CheckedPla
 internal data Ledger {
   // For each part, the step that gives it its value. The root has that from the start, at -1.
   captured_at: List<Int>,
-  // For each part that isn't a variable, the step that opens it or looks it up.
+  // For each part that isn't a plain variable, the step that opens it, looks it up or checks it.
   checked_at: List<Size>,
   // For each span.
   segments: List<Segment>,
@@ -113,13 +113,14 @@ fn Ledger.new(plan: Plan) -> Ledger {
   ledger
 }
 
-// Whether the root keeps its value, and some step checks each part that isn't a variable.
+// Whether the root keeps its value, and some step checks each part that isn't a plain variable.
 internal fn Ledger.covers(self, parts: [Part], root: PartId, steps: [Step]) -> Bool {
   root < parts.size and @captured_at.get(root) == -1 and every id, part in parts {
-    part.is_variable()
+    (part.is_variable() and not part.wants_number())
       or (@checked_at.get(id) is some(at)
         and steps.get(at) is some(step)
-        and step.checked_part() == id)
+        and step.checked_part() == id
+        and part.wants_number() == (step is :check_number(_)))
   }
 }
 
@@ -145,6 +146,7 @@ internal fn Ledger.allows(self, parts: [Part], steps: [Step], at: Size, step: St
       and all.start == 0
       and all.end == part.arguments.size
       and @makes_span(steps, at, open.slot, open.room)
+    :check_number(id) => @is_known(id, at) and @checked_at.get(id) == at
     :look_up(id) =>
       parts.get(id) is some(part) and part.arguments.all(argument => @is_known(argument, at))
     :find(cut) => @is_known(cut.part, at) and @allows_cut(parts, steps, at, cut)

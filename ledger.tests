@@ -8,6 +8,7 @@ const patterns: List<Text> = [
   "f(?x*, ?y, p, g(?y), ?z+)",
   "ac(?r*, ?x, g(?x), p, p)",
   "a(?x, c(?x, ?y), g())",
+  "a(?n?number, c(?m?number, ?n?number))",
 ]
 
 fn plan_of(pattern: Str) -> Plan {
@@ -17,10 +18,10 @@ fn plan_of(pattern: Str) -> Plan {
 
 fn passes(take plan: Plan) -> Bool { CheckedPlan.of(plan, proof_only(laws())) is not none }
 
-test "the planner's plans pass" { expect passes(plan_of(patterns[each(0..3)])) }
+test "the planner's plans pass" { expect passes(plan_of(patterns[each(0..4)])) }
 
 test "a plan that leaves out a step, or takes one twice, is refused" {
-  plan = plan_of(patterns[each(0..3)])
+  plan = plan_of(patterns[each(0..4)])
   for at, step in plan.steps {
     var shorter = copy plan, longer = copy plan
     shorter.steps.remove(at)

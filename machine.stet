@@ -61,8 +61,13 @@ internal spec fn Machine.is_matched(self, id: PartId) -> Bool {
     and normal(@plan.laws, tree) == normal(@plan.laws, node(part.head, @values(part.arguments)))
 }
 
+spec fn Machine.has_number(self, id: PartId) -> Bool {
+  @value(id) is [tree] and tree.head.is_number()
+}
+
 internal spec fn Machine.is_match(self) -> Bool {
   (every id, part in @plan.parts { part.is_variable() or @is_matched(id) })
+    and (every id, part in @plan.parts { not part.wants_number() or @has_number(id) })
     and (@plan.parts[@plan.root].is_commutative
       or every margin in @plan.root + 1..@plan.parts.size { @takes_span(margin, @plan.root) })
 }
@@ -157,7 +162,7 @@ internal fn Machine.advance(edit self, edit budget: Budget) -> Bool fails OutOfB
 
 // Returns the bindings of the match that `advance` has just found.
 internal fn Machine.bindings(self, edit budget: Budget) -> Bindings {
-  proved require @is_valid()
+  proved require @is_valid() and @is_match()
   claim if has_distinct_names(@plan.parts[..@plan.root + 1]) { @has_bound(result) }
   claim budget.has_paid(old budget, @plan.parts.size)
 
@@ -204,6 +209,7 @@ fn Machine.try_choice(edit self, at: Size, choice: Size, edit budget: Budget) ->
   match plan.steps[at] {
     :open_span(open) => accepted_if(choice == 0 and @open_span(open, edit budget))
     :look_up(part) => accepted_if(choice == 0 and @look_up(part, edit budget))
+    :check_number(part) => accepted_if(choice == 0 and @check_number(part, edit budget))
     :find(cut) => @find(cut, choice, edit budget)
     :take_one(cut) => @take_one(cut, choice)
     :stretch(cut) => @stretch(cut, choice)
@@ -241,6 +247,13 @@ fn Machine.open_span(edit self, open: Open, edit budget: Budget) -> Bool {
   proof has_arguments(@catalog, owner)
   @spans[open.slot] = Span { owner, start: 0, end: @catalog.nodes[owner].arguments.size }
   true
+}
+
+fn Machine.check_number(self, part: PartId, edit budget: Budget) -> Bool {
+  [id] = @captures[part].arguments(@catalog) else panic("a variable for numbers takes no group")
+  head = @catalog.nodes[id].head
+  budget.spend_on_name(head)
+  head.is_number()
 }
 
 fn Machine.known_arguments(self, part: PartId, parent: PartId, edit budget: Budget) -> [Id]? {

@@ -73,6 +73,7 @@ internal fn with_margins(take parts: List<Part>) -> List<Part> {
 
 internal fn Part.is_variable(self) -> Bool { @head is :variable(_, _) }
 internal fn Part.is_run(self) -> Bool { @head is :variable(_, :run | :nonempty_run) }
+internal fn Part.wants_number(self) -> Bool { @head is :variable(_, :number) }
 
 // How many of `parent`'s arguments this part can take. Under an associative operator, a single
 // variable can take several as a group.
@@ -81,6 +82,6 @@ internal fn Part.room_in(self, parent: Part) -> Room {
     :variable(_, :run) => Room { least: 0, flexible: 1 }
     :variable(_, :nonempty_run) => Room { least: 1, flexible: 1 }
     :variable(_, :single) if parent.is_associative => Room { least: 1, flexible: 1 }
-    :variable(_, :single) | :atom(_) | :operator(_) => Room { least: 1 }
+    :variable(_, :single | :number) | :atom(_) | :operator(_) => Room { least: 1 }
   }
 }

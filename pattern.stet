@@ -71,7 +71,7 @@ internal fn variable_kinds(outline: [Token]) -> Map<Text, Kind> fails BadVariabl
     }
 
     :variable(name, kind) = token.head else continue
-    if at == 0 and kind != :single { fail :run_at_top(name) }
+    if at == 0 and kind.is_run() { fail :run_at_top(name) }
     if kinds.get_or_insert(name, kind) != kind { fail :wrong_kind(name) }
   }
 

@@ -14,6 +14,8 @@ internal type Step =
   | open_span(Open)
   // Finds the subterm that a part has to equal, now that all of its arguments are known.
   | look_up(PartId)
+  // Checks what a variable for numbers captured.
+  | check_number(PartId)
   // Finds a part whose value is known.
   | find(Cut)
   // Gives a part one argument.
@@ -55,14 +57,14 @@ internal fn Step.captured_part(self) -> PartId? {
     :take_one(cut) | :stretch(cut) => cut.part
     :pick(pick) => pick.part
     :share(share) => share.part
-    :open_span(_) | :find(_) | :open_bag(_) | :remove(_) => none
+    :open_span(_) | :check_number(_) | :find(_) | :open_bag(_) | :remove(_) => none
   }
 }
 
 // Returns the part whose head the step checks.
 internal fn Step.checked_part(self) -> PartId? {
   match self {
-    :look_up(part) => part
+    :look_up(part) | :check_number(part) => part
     :open_span(open) | :open_bag(open) => open.part
     else => none
   }
@@ -109,12 +111,13 @@ fn Surroundings.new(parents: [PartId], parts: [Part]) -> Surroundings {
   }
 }
 
-// The kinds of choice, in the order that they're made. A variable that appears only once accepts
-// anything, so it waits until all that could fail has passed.
+// The kinds of choice, in the order that they're made. A plain variable that appears only once
+// accepts anything, so it waits until all that could fail has passed.
 type Priority =
   | last_in_place
   | known_value
   | application
+  | number
   | repeated_variable
   | repeated_share
   | lone_variable
@@ -174,9 +177,10 @@ fn Planner.add_pending(edit self, take pending: Pending) {
   if not pending.parts.is_empty() { @pending.push(pending) }
 }
 
-// Follows a step that gave a part its value. Unless it's a variable, the value has to be checked.
+// Follows a step that gave a part its value. Only a plain variable's needs no check.
 fn Planner.capture(edit self, part: PartId) {
   if not @plan.parts[part].is_variable() { @open(part) }
+  if @plan.parts[part].wants_number() { @plan.steps.push(:check_number(part)) }
   @learn(part)
 }
 
@@ -302,6 +306,7 @@ fn Planner.best_choice(self) -> Choice {
 fn Planner.bag_priority(self, id: PartId, parent: PartId, is_last: Bool) -> Priority? {
   part = @plan.parts[id]
   if not part.is_variable() { return :application }
+  if part.wants_number() { return :number }
   if part.is_run() and @surroundings[id].is_in_span { return none }
 
   is_one = @has_known_width(id, parent)
@@ -330,6 +335,10 @@ fn Planner.span_choice(self, list: Size) -> Choice {
 
   if parts.find_where(part => not @plan.parts[part].is_variable()) is some(at) {
     return Choice { priority: :application, list, at }
+  }
+
+  if parts.find_where(part => @plan.parts[part].wants_number()) is some(at) {
+    return Choice { priority: :number, list, at }
   }
 
   if parts.any(part => @is_repeated(part)) {

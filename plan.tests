@@ -13,6 +13,7 @@ fn steps(pattern: Str) -> Text {
       (verb, part) = match step {
         :open_span(open) => ("open", open.part)
         :look_up(part) => ("look up", part)
+        :check_number(part) => ("check", part)
         :find(cut) => ("find", cut.part)
         :take_one(cut) => ("take", cut.part)
         :stretch(cut) => ("stretch", cut.part)
@@ -46,4 +47,10 @@ test "a part whose variables are known is looked up" {
 test "a bag loses its fixed parts before its variables share the rest" {
   expect steps("ac(?r*, ?x, g(?x), p)")
     == "open ac, look up p, remove p, pick g, open g, remove g, take x, remove x, share r, remove r"
+}
+
+test "a number is placed and checked before the variables that accept anything" {
+  expect steps("ac(?a, ?a, ?n?number)")
+    == "open ac, pick n, check n, remove n, share a, remove a, remove a"
+  expect steps("a(?a, ?n?number, ?r*)") == "open a, take n, check n, stretch a, stretch r"
 }

@@ -28,7 +28,7 @@ pub fn Rule.new(laws: Laws, pattern: Term, take replacement: Term) -> Rule fails
 }
 
 fn can_fill(captured: Kind, needed: Kind) -> Bool {
-  captured == needed or (captured == :nonempty_run and needed == :run)
+  captured == needed or (captured, needed) is (:nonempty_run, :run) | (:number, :single)
 }
 
 // Returns the flattened subject with its first matching portion replaced, or none if no portion

@@ -42,6 +42,8 @@ fn parse_head(edit input: scan.Scanner) -> Head {
       :run
     } else if input.eat("+") {
       :nonempty_run
+    } else if input.eat("?number") {
+      :number
     } else {
       :single
     }

@@ -17,7 +17,10 @@ pub table Kind | suffix: Str {
   single       | ""
   run          | "*"
   nonempty_run | "+"
+  number       | "?number"
 }
+
+internal fn Kind.is_run(self) -> Bool { self is :run | :nonempty_run }
 
 Term is Shown {
   fn text(self) -> Text { syntax.write(@outline()) }
@@ -30,6 +33,19 @@ internal fn Head.name(self) -> Str {
   match self {
     :atom(name) | :operator(name) | :variable(name, _) => name
   }
+}
+
+// Whether this is an atom of digits, perhaps with a `-` in front, and perhaps followed by a `.` and
+// more digits.
+internal fn Head.is_number(self) -> Bool { self is :atom(name) and is_numeral(name) }
+
+internal fn is_numeral(name: Str) -> Bool {
+  (whole, fraction) = name.trim_prefix("-").cut('.')
+  are_digits(whole) and (fraction is not some(digits) or are_digits(digits))
+}
+
+fn are_digits(text: Str) -> Bool {
+  not text.is_empty() and text.bytes.all(byte => byte.is_digit())
 }
 
 // One node of an outline. The outlines of its `arity` arguments come straight after it.

@@ -45,6 +45,7 @@ spec fn Machine.holds(self, step: Step, was: [Bag<Id>], now: [Bag<Id>]) -> Bool 
       and @span_trees(open.slot) == tree.arguments
       and open.room.allows(tree.arguments.size)
     :look_up(part) => @is_matched(part)
+    :check_number(part) => @has_number(part)
     :find(cut) | :take_one(cut) => @is_cut(cut)
     :stretch(cut) => @is_cut(cut) and @takes_span(cut.part, cut.parent)
     :open_bag(open) => @opened(open.part) is some(tree)

@@ -93,6 +93,8 @@ test passes_over_name {
   "~(?x)", "~(p)"              => 1
   "f(~)", "f(~)"               => 1
   "f(?x, ?~)", "f(g(~, ~), p)" => 3
+  // It's read to see if it's a number.
+  "f(?n?number)", "f(1~)"      => 1
 }
 
 // Returns how many more steps a search takes when the associative operator `L` has a name of 64,000

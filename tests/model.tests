@@ -60,8 +60,21 @@ fn has_order(pattern: Term, run: Str) -> Bool {
   })
 }
 
+pub fn is_number(term: Term) -> Bool {
+  :atom(name) = term else return false
+
+  // Each stretch of digits becomes one 9.
+  var shape = name.bytes.map(byte => if byte is '0'..='9' { u8('9') } else { byte })
+  for at in reverse 1..shape.size {
+    if shape[at] == '9' and shape[at - 1] == '9' { shape.remove(at) }
+  }
+
+  shape.utf8_lossy() is "9" | "-9" | "9.9" | "-9.9"
+}
+
 fn match_term(pattern: Term, subject: Term, so_far: Bindings) -> List<Bindings> {
   match (pattern, subject) {
+    (:variable(_, :number), _) if not is_number(subject) => []
     (:variable(name, _), _) => bind(name, :term(normal(subject)), so_far)
     (:apply(operator, parts), :apply(other, arguments)) if operator == other => {
       orders = if is_commutative(operator) { permutations(arguments) } else { [arguments] }

@@ -73,6 +73,17 @@ pub fn random_problem(edit rng: Rng) -> (Term, Term) {
   }
 }
 
+// Turns some atoms into numbers, and `?x` and `?y` into variables for numbers.
+pub fn with_numbers(term: Term) -> Term {
+  match term {
+    :atom("p") => :atom("1")
+    :atom("q") => :atom("-2.5")
+    :variable(name, :single) if name != "z" => :variable(name, :number)
+    :apply(operator, arguments) => :apply(operator, arguments.map(with_numbers))
+    else => term
+  }
+}
+
 // Adds, drops or swaps an argument somewhere in the term.
 pub fn disturbed(edit rng: Rng, term: Term) -> Term {
   :apply(operator, original) = term else return random_term(edit rng, 1)
@@ -146,6 +157,7 @@ pub fn plant(edit rng: Rng, pattern: Term, edit bindings: Bindings) {
     :apply(_, arguments) => for argument in arguments { plant(edit rng, argument, edit bindings) }
     :variable(name, :run) => bindings.values[name] = :run(random_arguments(edit rng, 0))
     :variable(name, :nonempty_run) => bindings.values[name] = :run(random_arguments(edit rng, 1))
+    :variable(name, :number) => bindings.values[name] = :term(:atom("{rng.below(6)}"))
     :variable(name, :single) => {
       operator = one_of(edit rng, ["f", "a", "c", "ac", "ac", "ac2"])
       bindings.values[name] = :term(:apply(operator, random_arguments(edit rng, 2)))

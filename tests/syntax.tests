@@ -1,13 +1,14 @@
 import anyorder { ParseError, Term, parse }
 
 test "each kind of term is read" {
-  expect parse(" + ( 1.5,π , f(), ?x, ?xs*, ?ys+ )\n") == :apply("+", [
+  expect parse(" + ( 1.5,π , f(), ?x, ?xs*, ?ys+, ?n?number )\n") == :apply("+", [
     :atom("1.5"),
     :atom("π"),
     :apply("f", []),
     :variable("x", :single),
     :variable("xs", :run),
     :variable("ys", :nonempty_run),
+    :variable("n", :number),
   ])
 }
 
