@@ -9,7 +9,7 @@ import ./equality { is_written_as }
 import ./laws { Laws }
 import ./parts { Part }
 import ./shares { Shares }
-import ./term { Head, from_outline }
+import ./term { Head, Term, from_outline }
 import ./tree { Tree, node }
 
 // The arguments of the subterm `owner` from `start` up to `end`.
@@ -99,13 +99,24 @@ internal fn Capture.value(self, part: Part, catalog: Catalog, edit budget: Budge
 
   claim budget.has_paid(old budget, @ids(catalog).size)
 
-  var terms = @arguments(catalog).map(id => {
+  terms = @arguments(catalog).map(id => {
     outline = catalog.outline(id)
     budget.spend(outline.size)
     for token in outline { budget.spend_on_name(token.head) }
     from_outline(outline)
   })
 
+  @value_of(part, terms, catalog, edit budget)
+}
+
+// Returns the value of the variable `part`, given copies of the arguments that it captured.
+internal fn Capture.value_of(
+  self,
+  part: Part,
+  take terms: List<Term>,
+  catalog: Catalog,
+  edit budget: Budget,
+) -> Value {
   if part.is_run() { return :run(terms) }
   if terms.size == 1 { return :term(terms.remove(0)) }
   operator = catalog.nodes[@owner()].head

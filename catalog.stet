@@ -3,6 +3,8 @@
 //
 // Ids follow one order on all terms: by height, then by head, then by arguments. So the order of
 // two ids doesn't depend on how the term was arranged, or on what else is in it.
+//
+// A catalog may also be an excerpt, in which some of the applications are cut off (excerpt.stet).
 
 part proofs/catalog
 
@@ -28,14 +30,20 @@ internal type Catalog {
   internal readonly term_size: Size,
   // Each id at its own position, for `alone` to lend.
   all_ids: List<Id>,
+  // The ids that `find` looks through, which leaves out what an excerpt has cut off.
+  whole_ids: List<Id> = [],
   // What each id stands for.
   internal readonly trees: ProofOnly<List<Tree>> = proof_only([]),
 }
   claim @trees.size == @nodes.size and @all_ids.size == @nodes.size
   claim every at, id in @all_ids { Int(id) == at }
-  claim every at, node in @nodes { stands_for(node, @trees[at], @trees) }
-  // So no two ids stand for the same tree.
-  claim is_rising(@trees)
+  claim every at, node in @nodes { has_shape(node, @trees[at], @trees) }
+
+// Whether the ids follow the order of their trees, so that no two stand for the same one. An
+// excerpt's follow the order of the terms that it was cut from instead.
+internal spec fn Catalog.is_ordered(self) -> Bool {
+  is_rising(@trees) and every at, node in @nodes { node.height == height(@trees[at]) }
+}
 
 internal spec fn Catalog.tree(self, id: Id) -> Tree {
   @trees.get(Int(id)) else Tree { head: :atom(""), arguments: [] }
@@ -65,6 +73,7 @@ internal fn head_key(head: Head) -> (Int, Str, Int) {
 internal fn Catalog.of(tokens: [Token], laws: Laws) -> (Catalog, List<Id>) {
   proved require is_flat_outline(laws, tokens)
   claim result.0.is_normal(laws) and result.1.size == tokens.size
+  claim result.0.is_ordered() and result.0.has_sorted_arguments(laws)
   claim result.1.first() is some(root) and Int(root) == result.0.nodes.size - 1
   claim every tree in result.0.trees {
     any token in tokens { token.head == tree.head }
@@ -79,7 +88,7 @@ internal fn Catalog.of(tokens: [Token], laws: Laws) -> (Catalog, List<Id>) {
   for height, level in levels(tokens) {
     // Each level's nodes are taller than all so far, so adding them in order keeps the whole
     // sorted.
-    invariant every node in catalog.nodes { node.height < height }
+    invariant catalog.is_ordered() and every node in catalog.nodes { node.height < height }
 
     var nodes = level.map(subterm => {
       head = tokens[subterm.at].head
@@ -106,7 +115,7 @@ internal fn Catalog.of(tokens: [Token], laws: Laws) -> (Catalog, List<Id>) {
     spec sorted = nodes
     for done, (at, node) in take nodes {
       invariant is_numbered(laws, tokens, ids, catalog.trees) and catalog.is_normal(laws)
-      invariant every each in catalog.nodes { each.height <= height }
+      invariant catalog.is_ordered() and every each in catalog.nodes { each.height <= height }
       invariant every each in sorted {
         stands_for(each.1, normal_at(laws, tokens, each.0), catalog.trees)
       }
@@ -127,6 +136,7 @@ internal fn Catalog.of(tokens: [Token], laws: Laws) -> (Catalog, List<Id>) {
   }
 
   proof {
+    normal_is_sorted(catalog, laws)
     heads_come_from(laws, tokens, catalog.trees)
     if ids[0] is some(root) { root_is_last(laws, tokens, catalog.trees, Int(root)) }
   }
@@ -138,9 +148,9 @@ internal fn Catalog.of(tokens: [Token], laws: Laws) -> (Catalog, List<Id>) {
 fn Catalog.add(edit self, take node: Node) {
   spec tree = (old self).tree_for(old node)
 
-  proved require stands_for(node, @tree_for(node), @trees)
+  proved require @is_ordered() and stands_for(node, @tree_for(node), @trees)
   proved require if @nodes.last() is some(last) { not node.is_before(last) }
-  claim @nodes.last() == old node and @trees.last() == tree
+  claim @is_ordered() and @nodes.last() == old node and @trees.last() == tree
   claim (@nodes == old @nodes and @trees == old @trees)
     or (@nodes == old @nodes + [old node] and @trees == old @trees + [tree])
 
@@ -153,9 +163,43 @@ fn Catalog.add(edit self, take node: Node) {
 
   if @nodes.last() == node { return }
   proof keeps_rising(@trees, tree)
-  @trees = proof_only(@trees + [tree])
+  id = @number(node)
+  @whole_ids.push(id)
+}
+
+fn Catalog.number(edit self, take node: Node) -> Id {
+  proved require has_shape(node, @tree_for(node), @trees)
+  claim @nodes == old @nodes + [old node]
+  claim @trees == old @trees + [(old self).tree_for(old node)]
+
+  @trees = proof_only(@trees + [@tree_for(node)])
   @nodes.push(node)
-  @all_ids.push(Id.at(@nodes, @nodes.size - 1))
+  id = Id.at(@nodes, @nodes.size - 1)
+  @all_ids.push(id)
+  id
+}
+
+// Begins an excerpt of a term of this size. Its subterms have to be pushed in order.
+internal fn Catalog.excerpt(term_size: Size) -> Catalog {
+  Catalog { nodes: [], term_size, all_ids: [] }
+}
+
+// Adds a subterm to an excerpt, given its arguments' positions there.
+internal fn Catalog.push(edit self, head: Head, positions: [Size]) {
+  require head is :operator(_) or positions.is_empty()
+
+  arguments = positions.map(at => @all_ids[at])
+  id = @number(Node { height: @height_over(arguments), head, arguments })
+  @whole_ids.push(id)
+}
+
+// Adds an application that's cut off. It becomes a variable, which only a variable can match.
+internal fn Catalog.push_leaf(edit self, height: Size) {
+  _ = @number(Node { height, head: :variable("", :single), arguments: [] })
+}
+
+fn Catalog.height_over(self, arguments: [Id]) -> Size {
+  arguments.map(id => @nodes[id].height + 1).max() else 0
 }
 
 // Where a subterm and its arguments start in an outline.
@@ -205,9 +249,8 @@ internal fn Catalog.find(self, head: Head, take arguments: List<Id>) -> Id? {
     Int(id) < @nodes.size and @nodes[id].head == head and @nodes[id].arguments == old arguments
   }
 
-  height = arguments.map(id => @nodes[id].height + 1).max() else 0
-  wanted = Node { height, head, arguments }
-  id = try @all_ids.get(@nodes.partition_point(node => node.is_before(wanted)))
+  wanted = Node { height: @height_over(arguments), head, arguments }
+  id = try @whole_ids.get(@whole_ids.partition_point(each => @nodes[each].is_before(wanted)))
   if @nodes[id] == wanted { id } else { none }
 }
 

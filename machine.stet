@@ -10,7 +10,7 @@ import ./bag { Bag }
 import ./bindings { Bindings, equal_arguments_count_the_same }
 import ./budget { Budget, OutOfBudget, is_same_head }
 import ./captures { Capture, Span }
-import ./catalog { Catalog, Id, has_arguments, normal_is_sorted }
+import ./catalog { Catalog, Id, has_arguments }
 import ./census { Census }
 import ./equality {
   alike_is_equal, are_alike, are_equal, is_written_as, normal, normal_arguments, reordering_pieces,
@@ -31,7 +31,7 @@ internal type Machine {
   internal readonly plan: Frozen<CheckedPlan>,
   internal readonly catalog: Catalog,
   internal readonly census: Census,
-  captures: List<Capture>,
+  internal readonly captures: List<Capture>,
   spans: List<Span?>,
   bags: List<Bag<Id>>,
   // For each step that has been reached, the number of the choice to try next. It's one longer than
@@ -86,11 +86,10 @@ spec fn Machine.is_bound(self, bindings: Bindings, id: PartId) -> Bool {
 }
 
 internal fn Machine.new(take plan: Frozen<CheckedPlan>, take catalog: Catalog) -> Machine {
-  proved require catalog.is_normal(plan.laws)
+  proved require catalog.has_sorted_arguments(plan.laws)
   claim result.is_valid() and result.is_finished()
   claim identical(result.plan, old plan) and identical(result.catalog, old catalog)
 
-  proof normal_is_sorted(catalog, plan.laws)
   Machine {
     census: Census(plan.needs, catalog),
     captures: List.filled(plan.parts.size, :nothing),

@@ -21,7 +21,7 @@ import ./tree { Tree, tree_of }
 pub type Pattern {
   internal readonly laws: Laws,
   plan: Frozen<CheckedPlan>,
-  portion_plan: Frozen<CheckedPlan>,
+  internal readonly portion_plan: Frozen<CheckedPlan>,
   internal readonly tree: ProofOnly<Tree>,
 }
   claim identical(@plan.laws, @laws) and is_plan_of(@plan, @tree)

@@ -2,8 +2,11 @@ part of catalog
 
 // Whether the node stands for the tree, if each id stands for that one of `trees`.
 internal spec fn stands_for(node: Node, tree: Tree, trees: [Tree]) -> Bool {
+  has_shape(node, tree, trees) and node.height == height(tree)
+}
+
+internal spec fn has_shape(node: Node, tree: Tree, trees: [Tree]) -> Bool {
   node.head == tree.head
-    and node.height == height(tree)
     and node.arguments.size == tree.arguments.size
     and every i, id in node.arguments {
       Int(id) < trees.size and trees[Int(id)] == tree.arguments[i]
@@ -231,7 +234,7 @@ proof fn heads_come_from(laws: Laws, tokens: [Token], trees: [Tree]) {
 
 // A node comes after its arguments, and differs from every other.
 internal proof fn has_own_place(catalog: Catalog, at: Int) {
-  require 0 <= at < catalog.nodes.size
+  require catalog.is_ordered(), 0 <= at < catalog.nodes.size
 
   spec own = catalog.nodes[at]
 
@@ -254,8 +257,8 @@ internal spec fn Catalog.has_sorted_arguments(self, laws: Laws) -> Bool {
   }
 }
 
-internal proof fn normal_is_sorted(catalog: Catalog, laws: Laws) {
-  require catalog.is_normal(laws)
+proof fn normal_is_sorted(catalog: Catalog, laws: Laws) {
+  require catalog.is_ordered(), catalog.is_normal(laws)
   claim catalog.has_sorted_arguments(laws)
 
   prove every at, node in catalog.nodes {

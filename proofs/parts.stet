@@ -59,7 +59,7 @@ internal proof fn has_parts(parts: [Part], id: Int) {
 }
 
 spec fn copies(parts: [Part], catalog: Catalog) -> Bool {
-  parts.size == catalog.nodes.size and every id, part in parts {
+  catalog.is_ordered() and parts.size == catalog.nodes.size and every id, part in parts {
     part.head == catalog.nodes[id].head
       and part.arguments.size == catalog.nodes[id].arguments.size
       and every i, argument in part.arguments { argument == Int(catalog.nodes[id].arguments[i]) }

@@ -1,0 +1,77 @@
+import random
+import ./budget { default_budget }
+import ./catalog { Catalog }
+import ./syntax
+import ./term { Term, from_outline }
+import ./tests/model { flat, test_laws }
+import ./tests/samples { random_portion_problem, random_problem, with_numbers }
+
+// Describes each portion at the top of the subject, and returns what they all cost.
+fn portions_at_top(term: Term, subject: Term) -> (List<Text>, Int) {
+  (laws, pattern) = (test_laws(), Pattern(test_laws(), term))
+  var store = Store(laws, Catalog.of(syntax.parse("q"), laws).0)
+  var budget = Budget { left: default_budget }, found = List<Text>()
+  place = store.add_outline(flat(subject).outline(), edit budget)
+  reach = Reach(pattern.portion_plan.parts, pattern.portion_plan.root)
+  var trial = Trial(pattern, reach, store, place, edit budget)
+  while trial.next(store, edit budget) is some(bindings) {
+    var portion = flat(subject)
+    if trial.group(store, edit budget) is some(positions) and portion is :apply(name, arguments) {
+      portion = :apply(name, positions.map(at => arguments[at]))
+    }
+
+    found.push("{bindings} for {portion}")
+  }
+
+  (found, default_budget - budget.left)
+}
+
+// The portions at the top come first, and replacing one further down leaves something around it.
+fn expected_at_top(pattern: Term, subject: Term) -> List<Text> {
+  Pattern(test_laws(), pattern)
+    .portions(subject)
+    .filter(portion => match portion.replace(:atom("_")) {
+      :apply(_, rest) => portion.term() is :apply(_, group)
+        and flat(subject) is :apply(_, all)
+        and rest.has(:atom("_"))
+        and not all.has(portion.term())
+        and rest.size + group.size == all.size + 1
+      else => true
+    })
+    .map(portion => "{portion.bindings} for {portion.term()}")
+}
+
+test "a trial finds the portions that a search does, in the same order" (seed: u64) {
+  set_time_limit(120s)
+  var rng = random.new(seed)
+  for round in 0..20 {
+    var problem = if round % 2 == 0 {
+      random_problem(edit rng)
+    } else {
+      random_portion_problem(edit rng)
+    }
+
+    if round % 5 == 0 { problem = (with_numbers(problem.0), with_numbers(problem.1)) }
+    (pattern, subject) = problem
+    about = "{pattern} in {subject}"  // A failure prints this.
+    expect (about, portions_at_top(pattern, subject).0)
+      == (about, expected_at_top(pattern, subject))
+  }
+}
+
+fn parse(text: Str) -> Term { from_outline(syntax.parse(text)) }
+
+test "a group is compared with an application that the pattern doesn't name there" {
+  subject = parse("f(ac(p, g(q), r), ac(g(q), p))")
+  expect portions_at_top(parse("f(ac(?x, r), ?x)"), subject).0
+    == [`{x = ac(p, g(q))} for ` + "{subject}"]
+}
+
+test "what's out of the pattern's reach costs nothing" {
+  costs = [1, 1000].map(depth => {
+    subject = parse("f({"g(f(".repeat(depth)}p{"))".repeat(depth)})")
+    portions_at_top(parse("f(g(g(?x)))"), subject).1
+  })
+
+  expect costs[0] == costs[1]
+}
