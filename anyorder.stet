@@ -1,7 +1,7 @@
 // Matches patterns against terms whose operators may ignore order or grouping.
 //
-// Declare `Laws`, and make a `Pattern` or a `Rule` from terms that you build or `parse`. README.md
-// has an example.
+// Declare `Laws`, and make a `Pattern`, a `Rule` or a `Rewriter` from terms that you build or
+// `parse`. README.md has an example.
 
 pub module
 
@@ -11,6 +11,8 @@ import ./budget
 import ./laws
 import ./pattern
 import ./portions
+import ./rewriter
+import ./rewriting
 import ./rule
 import ./syntax
 import ./term
@@ -26,6 +28,10 @@ pub type Matches = pattern.Matches
 pub type Portions = portions.Portions
 pub type Portion = portions.Portion
 pub type Rule = rule.Rule
+pub type RewriteRule = rewriter.RewriteRule
+pub type Rewriter = rewriter.Rewriter
+pub type Rewriting = rewriting.Rewriting
+pub type RewriteStep = rewriting.RewriteStep
 pub type OutOfBudget = budget.OutOfBudget
 pub type ParseError = scan.ParseError
 

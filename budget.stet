@@ -1,6 +1,7 @@
 // Limits how much work a search does.
 
-import ./term { Head }
+import ./bindings { Bindings }
+import ./term { Head, Term }
 
 // This many steps usually take well under a second.
 pub const default_budget = 10_000_000
@@ -36,6 +37,18 @@ internal fn Budget.spend(edit self, steps: Size) {
   @left = max(@left - steps, 0)
 }
 
+// Pays as much of a debt as it can, and fails unless that's all of it. This is for work that could
+// be far more than a pass over what's there already, and so has to be paid for before it's done.
+internal fn Budget.pay_off(edit self, edit owed: Size) fails OutOfBudget {
+  claim fails == (old owed > old @left)
+  claim @left == max(old @left - old owed, 0) and owed == max(old owed - old @left, 0)
+
+  paid = min(owed, @left)
+  @left -= paid
+  owed -= paid
+  if owed > 0 { fail OutOfBudget {} }
+}
+
 // Pays for copying a name or looking it up, which is only worth counting if it's long.
 internal fn Budget.spend_on_name(edit self, head: Head) {
   claim @left <= old @left
@@ -54,4 +67,40 @@ internal fn is_same_head(a: Head, b: Head, edit budget: Budget) -> Bool {
 // Whether at least this many steps have been taken from `before`, or else all that it had.
 internal spec fn Budget.has_paid(self, before: Budget, steps: Int) -> Bool {
   @left <= max(before.left - steps, 0)
+}
+
+// A step for each node, and more for a long name.
+internal fn cost_of_copying(term: Term) -> Size { sum_over_nodes(term, cost_of_node) }
+
+// What it would cost to fill in a template. That's worked out without doing it, from one pass over
+// the template and one over the values.
+internal fn cost_of_filling(template: Term, bindings: Bindings) -> Size {
+  costs = Map.of_pairs(bindings.values.map((name, value) => match value {
+    :term(term) => (copy name, cost_of_copying(term))
+    :run(terms) => (copy name, Size(terms.sum(cost_of_copying)))
+  }))
+
+  // A variable has to be looked up, even if its run is empty.
+  sum_over_nodes(template, node => match node {
+    :variable(name, _) => max(cost_of_node(node), costs[name])
+    :atom(_) | :apply(_, _) => cost_of_node(node)
+  })
+}
+
+fn cost_of_node(node: Term) -> Size {
+  match node {
+    :atom(name) | :apply(name, _) | :variable(name, _) => 1 + name.size / name_bytes_per_step
+  }
+}
+
+fn sum_over_nodes(term: Term, cost: fn(Term) -> Size) -> Size {
+  var total = 0, waiting = List<read Term>()
+  waiting.push(term)
+  while waiting.pop() is some(node) {
+    total += cost(node)
+    :apply(_, arguments) = node else continue
+    for argument in arguments { waiting.push(argument) }
+  }
+
+  total
 }

@@ -8,7 +8,7 @@ import ./portions { Portions }
 import ./term { Kind, Term }
 import ./tree { tree_of }
 
-pub type Rule { pattern: Pattern, replacement: Term }
+pub type Rule { internal readonly pattern: Pattern, replacement: Term }
 
 // Fails unless every match of the pattern can fill in the replacement.
 pub fn Rule.new(laws: Laws, pattern: Term, take replacement: Term) -> Rule fails BadVariable {

@@ -4,6 +4,7 @@
 import ./budget { Budget }
 import ./catalog { Catalog, head_key }
 import ./laws { Laws }
+import ./subject { Group, replace_group }
 import ./term { Head, Term, Token, from_outline, pop_arguments }
 
 // Positions in the store's two maps.
@@ -39,6 +40,10 @@ internal fn Store.head(self, head: HeadId) -> read Head { @heads.key_at(head) }
 
 internal fn Store.is_associative(self, head: HeadId) -> Bool {
   @heads.value_at(head).is_associative
+}
+
+internal fn Store.is_commutative(self, head: HeadId) -> Bool {
+  @heads.value_at(head).is_commutative
 }
 
 internal fn Store.head_of(self, term: TermId) -> HeadId { @terms.key_at(term).head }
@@ -85,7 +90,7 @@ internal fn Store.add(
   if @terms.position(shape) is some(known) { return known }
 
   var sorted = shape.arguments.map(argument => @normal(argument))
-  if @heads.value_at(head).is_commutative { @sort(edit sorted, edit budget) }
+  if @is_commutative(head) { @sort(edit sorted, edit budget) }
   if sorted == shape.arguments { return @insert(shape, none) }
   @insert(shape, @insert(Shape { head, arguments: sorted }, none))
 }
@@ -143,4 +148,28 @@ internal fn Store.term(self, term: TermId, edit budget: Budget) -> Term {
   budget.spend(tokens.size)
   for token in tokens { budget.spend_on_name(token.head) }
   from_outline(tokens)
+}
+
+// Returns a copy of a term, or with a group, of just those of its arguments.
+internal fn Store.portion(self, term: TermId, group: List<Size>?, edit budget: Budget) -> Term {
+  positions = group else return @term(term, edit budget)
+  head = @head(@head_of(term))
+  budget.spend_on_name(head)
+  head.with_arguments(positions.map(at => @term(@arguments(term)[at], edit budget)))
+}
+
+// Returns what a term becomes, with a replacement for what `portion` returns.
+internal fn Store.replaced(
+  edit self,
+  term: TermId,
+  group: List<Size>?,
+  replacement: TermId,
+  edit budget: Budget,
+) -> TermId {
+  positions = group else return replacement
+  head = @head_of(term)
+  budget.spend(@arguments(term).size)
+  arguments = replace_group(@arguments(term), Group(positions))
+    .flat_map(kept => @ungrouped(head, kept else replacement))
+  @add(head, arguments, edit budget)
 }

@@ -214,7 +214,7 @@ internal fn Subject.replace(self, place: Place, group: Group?, replacement: Term
 }
 
 // Returns the arguments without those in the group, and with a none where the first of those was.
-fn replace_group(arguments: [Place], group: Group) -> List<Place?> {
+internal fn replace_group(arguments: [Place], group: Group) -> List<Place?> {
   claim result
     == range_list(0, arguments.size)
       .filter(at => at == group[0] or not is_in(group, at))

@@ -1,0 +1,124 @@
+// Rewrites one term by a list of rules. All of its state is data, so it can stop after a step or
+// when its budget runs out, and go on later.
+
+import ./bindings { Bindings }
+import ./budget { Budget, OutOfBudget, cost_of_filling }
+import ./catalog { Catalog }
+import ./laws { Laws }
+import ./rewriter { PreparedRule }
+import ./store { Store, TermId }
+import ./term { Term }
+import ./trial { Trial }
+import ./walk { Walk }
+
+// `rule` is a position in the list, from 0. The replacement is as it was before flattening.
+pub data RewriteStep { rule: Size, bindings: Bindings, portion: Term, replacement: Term }
+
+// A portion's bindings, and how much of its replacement is still to be paid for.
+data Offer { bindings: Bindings, owed: Size }
+
+// A rule that's being tried at the walk's place.
+data Attempt { rule: Size, trial: Trial, offer: Offer? = none }
+
+// A rewriting that's under way. Call `next` for a step, or `finish` for all that are left.
+pub type Rewriting {
+  rules: Frozen<List<PreparedRule>>,
+  store: Store,
+  walk: Walk,
+  attempt: Attempt? = none,
+  budget: Budget,
+}
+
+internal fn Rewriting.new(
+  laws: Laws,
+  take rules: Frozen<List<PreparedRule>>,
+  term: Term,
+  budget: Size,
+) -> Rewriting {
+  tokens = laws.flat_outline(term.outline())
+  (catalog, _) = Catalog.of(tokens, laws)
+  var store = Store(laws, catalog), uncounted = Budget { left: 0 }
+  root = store.add_outline(tokens, edit uncounted)
+  Rewriting { rules, store, walk: Walk(root), budget: Budget { left: budget } }
+}
+
+pub Rewriting is Iterator {
+  // Takes the next step, or returns none if no rule applies anywhere. If it runs out of budget, it
+  // has taken no step and nothing is lost: after `set_budget`, it goes on from where it stopped.
+  fn next(edit self) -> RewriteStep? fails OutOfBudget {
+    while not @is_finished() {
+      edit attempt = @attempt else {
+        @budget.begin_move()
+        if @walk.advance(edit @store, edit @budget) is some(place) { @try_rules(place, 0) }
+        continue
+      }
+
+      if edit attempt.offer is some(offer) {
+        @budget.pay_off(edit offer.owed)
+        if @take_offer() is some(step) { return step }
+      } else if attempt.trial.next(@store, edit @budget) is some(bindings) {
+        owed = cost_of_filling(@rules[attempt.rule].replacement, bindings)
+        attempt.offer = Offer { bindings, owed }
+      } else {
+        @try_rules(attempt.trial.place, attempt.rule + 1)
+      }
+    }
+
+    none
+  }
+}
+
+fn Rewriting.is_finished(self) -> Bool { @attempt is none and @walk.is_finished() }
+
+// Takes the steps that are left, and returns the finished term. It can go on after running out of
+// budget, just as `next` can.
+pub fn Rewriting.finish(edit self) -> Term fails OutOfBudget {
+  while @next() is not none {}
+  @term()
+}
+
+// Returns the flattened term after the steps so far. This takes a pass over it, and no budget.
+pub fn Rewriting.term(self) -> Term { @walk.term(@store) }
+
+pub fn Rewriting.budget_left(self) -> Size { @budget.left }
+pub fn Rewriting.set_budget(edit self, steps: Size) { @budget.left = steps }
+
+// Begins on the earliest rule from `first` on, or settles the place if there are no more.
+fn Rewriting.try_rules(edit self, place: TermId, first: Size) {
+  @attempt = none
+  prepared = @rules.get(first) else return @walk.settle(@store)
+  trial = Trial(prepared.pattern, prepared.reach, @store, place, edit @budget)
+  @attempt = Attempt { rule: first, trial }
+}
+
+// Replaces the portion that has been paid for, unless that would leave the whole term equal.
+fn Rewriting.take_offer(edit self) -> RewriteStep? {
+  edit attempt = @attempt else panic("an offer belongs to an attempt")
+  Offer { bindings, .. } = attempt.offer.take() else panic("the offer was just paid for")
+  (rule, place) = (attempt.rule, attempt.trial.place)
+  group = attempt.trial.group(@store, edit @budget)
+  replacement = bindings.substitute(@rules[rule].replacement) catch _ {
+    panic("`Rule.new` checked the variables")
+  }
+
+  new = @store.add_outline(@store.laws.flat_outline(replacement.outline()), edit @budget)
+  if @changes_nothing(place, group, new) { return none }
+
+  portion = @store.portion(place, group, edit @budget)
+  rewritten = @store.replaced(place, group, new, edit @budget)
+  @walk.replace(@store, rewritten)
+  @attempt = none
+  RewriteStep { rule, bindings, portion, replacement }
+}
+
+// Whether a replacement would give the operator that holds the portion the same arguments. Any
+// other difference there shows in the whole term too.
+fn Rewriting.changes_nothing(self, place: TermId, group: List<Size>?, replacement: TermId) -> Bool {
+  (normal, head) = (@store.normal(replacement), @store.head_of(place))
+  positions =
+    group else return @store.ungrouped(@walk.grouping(@store), normal) == [@store.normal(place)]
+
+  was = positions.map(at => @store.normal(@store.arguments(place)[at]))
+  now = @store.ungrouped(head, normal)
+  if @store.is_commutative(head) { was.sorted() == now.sorted() } else { was == now }
+}

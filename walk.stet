@@ -1,0 +1,83 @@
+// Goes through a term's places from left to right and from the inside out, while they're replaced.
+//
+// The term is held open at the current place, so a replacement doesn't have to rebuild the
+// operators above it. Each of those is put together once, when the walk comes back up to it.
+
+import ./budget { Budget }
+import ./store { HeadId, Store, TermId }
+import ./term { Term, Token, from_outline }
+
+// An operator above the current place. Its arguments begin at `start` in `Walk.passed`, and the
+// rest of them are still waiting.
+data Open { head: HeadId, arity: Size, start: Size }
+
+internal type Walk {
+  open: List<Open> = [],
+  // The subterms to the left of the current place, and then that place's own.
+  passed: List<TermId> = [],
+  // The subterms to its right, with the next at the end.
+  waiting: List<TermId>,
+  // The normal forms in which no rule applies, and the `grouping` that each was found under. That
+  // matters, since a replacement which flattening undoes is passed over.
+  settled: Set<(TermId, HeadId?)> = Set(),
+}
+
+internal fn Walk.new(root: TermId) -> Walk { Walk { waiting: [root] } }
+
+internal fn Walk.is_finished(self) -> Bool { @open.is_empty() and @waiting.is_empty() }
+
+// Returns the operator just above the current place, if it's associative.
+internal fn Walk.grouping(self, store: Store) -> HeadId? {
+  head = (try @open.last()).head
+  if store.is_associative(head) { head } else { none }
+}
+
+// Moves on to the next place that isn't known to be settled, and returns its subterm. Every subterm
+// on the way is either skipped, which is paid for here, or is returned by a later move.
+internal fn Walk.advance(edit self, edit store: Store, edit budget: Budget) -> TermId? {
+  loop {
+    if @open.last() is some(open) and @passed.size == open.start + open.arity {
+      place = store.add(open.head, @passed.split_off(open.start), edit budget)
+      @open.pop()
+      @passed.push(place)
+      return place
+    }
+
+    term = try @waiting.pop()
+    if @settled.has((store.normal(term), @grouping(store))) {
+      budget.spend(1)
+      @passed.push(term)
+      continue
+    }
+
+    arguments = store.arguments(term)
+    @open.push(Open { head: store.head_of(term), arity: arguments.size, start: @passed.size })
+    for argument in reverse arguments { @waiting.push(argument) }
+  }
+}
+
+// Records that no rule applies at the current place. None does inside it, since those came first.
+internal fn Walk.settle(edit self, store: Store) {
+  @settled.add((store.normal(@passed[@passed.size - 1]), @grouping(store)))
+}
+
+// Replaces the current place, and goes back to just before it. Nothing earlier has changed.
+internal fn Walk.replace(edit self, store: Store, replacement: TermId) {
+  arguments = store.ungrouped(@grouping(store), replacement)
+  @passed.pop()
+  if edit @open.last() is some(parent) { parent.arity = parent.arity - 1 + arguments.size }
+  for argument in reverse arguments { @waiting.push(argument) }
+}
+
+// Returns the whole term.
+internal fn Walk.term(self, store: Store) -> Term {
+  var tokens = List<Token>(), written = 0
+  for open in @open {
+    for term in @passed[written..open.start] { store.write(term, edit tokens) }
+    tokens.push(Token { head: store.head(open.head), arity: open.arity })
+    written = open.start
+  }
+
+  for term in @passed[written..] + @waiting.reversed() { store.write(term, edit tokens) }
+  from_outline(tokens)
+}
