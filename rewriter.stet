@@ -1,6 +1,6 @@
 // A list of rules that's ready to rewrite terms by.
 
-import ./bindings { BadVariable }
+import ./bindings { BadVariable, Bindings }
 import ./budget { OutOfBudget, default_budget }
 import ./excerpt { Reach }
 import ./laws { Laws }
@@ -9,22 +9,31 @@ import ./rewriting { Rewriting }
 import ./rule { Rule }
 import ./term { Term }
 
-// A pattern, and a replacement for its bindings to fill in.
-pub type RewriteRule = replace(Term, Term)
+pub type RewriteRule =
+  // A pattern, and a replacement for its bindings to fill in.
+  | replace(Term, Term)
+  // A pattern, and a function that returns its replacement, or none to decline. The function has to
+  // give the same answer for the same bindings.
+  | compute(Term, fn(Bindings) -> Term?)
 
-internal data PreparedRule { pattern: Pattern, reach: Reach, replacement: Term }
+internal type Replacement = template(Term) | function(fn(Bindings) -> Term?)
+
+internal data PreparedRule { pattern: Pattern, reach: Reach, replacement: Replacement }
 
 // Make one once, and rewrite any number of terms by it.
 pub type Rewriter { laws: Laws, rules: Frozen<List<PreparedRule>> }
 
-// Fails if a `Rule` would, for one of the rules.
+// Fails if one of the rules wouldn't make a `Rule`, or with a function, a `Pattern`.
 pub fn Rewriter.new(take laws: Laws, rules: [RewriteRule]) -> Rewriter fails BadVariable {
   Rewriter { rules: Frozen.of(rules.map(rule => rule.prepared(laws))), laws }
 }
 
 fn RewriteRule.prepared(self, laws: Laws) -> PreparedRule fails BadVariable {
-  :replace(term, replacement) = self
-  pattern = Rule(laws, term, replacement).pattern
+  (pattern, replacement) = match self {
+    :replace(term, template) => (Rule(laws, term, template).pattern, Replacement.template(template))
+    :compute(term, function) => (Pattern(laws, term), Replacement.function(function))
+  }
+
   plan = pattern.portion_plan
   PreparedRule { reach: Reach(plan.parts, plan.root), pattern, replacement }
 }

@@ -2,10 +2,10 @@
 // when its budget runs out, and go on later.
 
 import ./bindings { Bindings }
-import ./budget { Budget, OutOfBudget, cost_of_filling }
+import ./budget { Budget, OutOfBudget, cost_of_copying, cost_of_filling }
 import ./catalog { Catalog }
 import ./laws { Laws }
-import ./rewriter { PreparedRule }
+import ./rewriter { PreparedRule, Replacement }
 import ./store { Store, TermId }
 import ./term { Term }
 import ./trial { Trial }
@@ -15,7 +15,28 @@ import ./walk { Walk }
 pub data RewriteStep { rule: Size, bindings: Bindings, portion: Term, replacement: Term }
 
 // A portion's bindings, and how much of its replacement is still to be paid for.
-data Offer { bindings: Bindings, owed: Size }
+data Offer {
+  bindings: Bindings,
+  // What the rule's function returned. A template isn't filled in until it's been paid for.
+  returned: Term? = none,
+  owed: Size,
+}
+
+// Returns none if the rule's function declines.
+fn Offer.of(replacement: Replacement, take bindings: Bindings) -> Offer? {
+  match replacement {
+    :template(template) => Offer { owed: cost_of_filling(template, bindings), bindings }
+    :function(function) => {
+      returned = try function(bindings)
+      Offer { owed: cost_of_copying(returned), returned, bindings }
+    }
+  }
+}
+
+fn fill(replacement: Replacement, bindings: Bindings) -> Term {
+  :template(template) = replacement else panic("a function's offer has its term already")
+  bindings.substitute(template) catch _ { panic("`Rule.new` checked the variables") }
+}
 
 // A rule that's being tried at the walk's place.
 data Attempt { rule: Size, trial: Trial, offer: Offer? = none }
@@ -57,8 +78,7 @@ pub Rewriting is Iterator {
         @budget.pay_off(edit offer.owed)
         if @take_offer() is some(step) { return step }
       } else if attempt.trial.next(@store, edit @budget) is some(bindings) {
-        owed = cost_of_filling(@rules[attempt.rule].replacement, bindings)
-        attempt.offer = Offer { bindings, owed }
+        attempt.offer = Offer.of(@rules[attempt.rule].replacement, bindings)
       } else {
         @try_rules(attempt.trial.place, attempt.rule + 1)
       }
@@ -94,13 +114,10 @@ fn Rewriting.try_rules(edit self, place: TermId, first: Size) {
 // Replaces the portion that has been paid for, unless that would leave the whole term equal.
 fn Rewriting.take_offer(edit self) -> RewriteStep? {
   edit attempt = @attempt else panic("an offer belongs to an attempt")
-  Offer { bindings, .. } = attempt.offer.take() else panic("the offer was just paid for")
+  Offer { bindings, returned, .. } = attempt.offer.take() else panic("the offer was just paid for")
   (rule, place) = (attempt.rule, attempt.trial.place)
   group = attempt.trial.group(@store, edit @budget)
-  replacement = bindings.substitute(@rules[rule].replacement) catch _ {
-    panic("`Rule.new` checked the variables")
-  }
-
+  replacement = returned else fill(@rules[rule].replacement, bindings)
   new = @store.add_outline(@store.laws.flat_outline(replacement.outline()), edit @budget)
   if @changes_nothing(place, group, new) { return none }
 

@@ -1,4 +1,4 @@
-import anyorder { Laws, OutOfBudget, RewriteRule, Rewriter, Term, default_budget, parse }
+import anyorder { Bindings, Laws, OutOfBudget, RewriteRule, Rewriter, Term, default_budget, parse }
 
 pub fn laws() -> Laws {
   Laws(associative: ["plus", "times", "dot"], commutative: ["plus", "times"])
@@ -13,6 +13,19 @@ pub fn rules(text: Str) -> List<RewriteRule> {
 }
 
 pub fn rewriter(text: Str) -> Rewriter { Rewriter(laws(), rules(text)) }
+
+fn number(bindings: Bindings, name: Str) -> Int? { "{try bindings.term(name)}".to_int() }
+
+fn add(bindings: Bindings) -> Term? {
+  :atom("{try (try number(bindings, "a")).checked_add(try number(bindings, "b"))}")
+}
+
+pub fn algebra_rules() -> List<RewriteRule> {
+  rules("plus(?x, neg(?x)) -> 0; plus(0, ?x) -> ?x; times(1, ?x) -> ?x")
+    + [RewriteRule.compute(parse("plus(?a?number, ?b?number)"), add)]
+}
+
+pub fn algebra() -> Rewriter { Rewriter(laws(), algebra_rules()) }
 
 // Returns each step's rule and the term after it.
 fn steps(text: Str, term: Str) -> Text {
@@ -91,4 +104,59 @@ test "running out of budget isn't the same as having finished" {
 
   rewriting.set_budget(0)
   expect rewriting.next() is none
+}
+
+const algebra_terms: List<Text> = [
+  "f(plus(2, times(1, plus(y, 3)), neg(y)), plus(neg(b), b))",
+  "f(plus(2, 3, y, neg(y)), plus(neg(b), b))",
+  "f(plus(2, 3, 0), plus(neg(b), b))",
+  "f(plus(2, 3), plus(neg(b), b))",
+  "f(5, plus(neg(b), b))",
+  "f(5, 0)",
+]
+
+test "some algebra takes the same steps, however little budget it's given at a time" {
+  allowance = each(1, default_budget)
+  var rewriting = algebra().steps(parse(algebra_terms[0]), allowance), taken = List<Size>()
+  loop {
+    expect "{rewriting.term()}" == algebra_terms[taken.size]
+    step = rewriting.next() catch OutOfBudget(_) {
+      rewriting.set_budget(allowance)
+      continue
+    }
+
+    taken.push((step else break).rule)
+  }
+
+  expect taken == [2, 0, 1, 3, 0]
+  expect algebra().rewrite(parse(algebra_terms[0])) == parse("f(5, 0)")
+}
+
+fn make_ten(bindings: Bindings) -> Term? {
+  if add(bindings) == Term.atom("10") { :atom("10") } else { none }
+}
+
+test "a portion is passed over if my function declines it" {
+  tens = Rewriter(laws(), [:compute(parse("plus(?a?number, ?b?number)"), make_ten)])
+  var rewriting = tens.steps(parse("plus(1, 4, x, 6)"))
+  expect rewriting.next()?.portion == parse("plus(4, 6)")
+  expect rewriting.next() is none
+  expect rewriting.term() == parse("plus(1, 10, x)")
+}
+
+fn constant(_bindings: Bindings, term: Term) -> Term? { term }
+
+test "what my function returns is used as it is, and is paid for first" {
+  large = Term.apply("g", List.filled(1000, Term.variable("x", :single)))
+  var rewriting =
+    Rewriter(laws(), [:compute(parse("f(?x)"), constant(_, large))]).steps(parse("f(a)"), 600)
+  expect rewriting.next() fails OutOfBudget {}
+  expect rewriting.term() == parse("f(a)")
+
+  rewriting.set_budget(600)
+  expect rewriting.next()?.replacement == large
+}
+
+test "a function's pattern is refused like any other" {
+  expect Rewriter(laws(), [:compute(parse("f(?n?number, ?n)"), add)]) fails :wrong_kind("n")
 }
