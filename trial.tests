@@ -4,10 +4,11 @@ import ./catalog { Catalog }
 import ./syntax
 import ./term { Term, from_outline }
 import ./tests/model { flat, test_laws }
+import ./tests/reference { portions_at_top }
 import ./tests/samples { random_portion_problem, random_problem, with_numbers }
 
 // Describes each portion at the top of the subject, and returns what they all cost.
-fn portions_at_top(term: Term, subject: Term) -> (List<Text>, Int) {
+fn tried(term: Term, subject: Term) -> (List<Text>, Int) {
   (laws, pattern) = (test_laws(), Pattern(test_laws(), term))
   var store = Store(laws, Catalog.of(syntax.parse("q"), laws).0)
   var budget = Budget { left: default_budget }, found = List<Text>()
@@ -26,21 +27,6 @@ fn portions_at_top(term: Term, subject: Term) -> (List<Text>, Int) {
   (found, default_budget - budget.left)
 }
 
-// The portions at the top come first, and replacing one further down leaves something around it.
-fn expected_at_top(pattern: Term, subject: Term) -> List<Text> {
-  Pattern(test_laws(), pattern)
-    .portions(subject)
-    .filter(portion => match portion.replace(:atom("_")) {
-      :apply(_, rest) => portion.term() is :apply(_, group)
-        and flat(subject) is :apply(_, all)
-        and rest.has(:atom("_"))
-        and not all.has(portion.term())
-        and rest.size + group.size == all.size + 1
-      else => true
-    })
-    .map(portion => "{portion.bindings} for {portion.term()}")
-}
-
 test "a trial finds the portions that a search does, in the same order" (seed: u64) {
   set_time_limit(120s)
   var rng = random.new(seed)
@@ -53,9 +39,10 @@ test "a trial finds the portions that a search does, in the same order" (seed: u
 
     if round % 5 == 0 { problem = (with_numbers(problem.0), with_numbers(problem.1)) }
     (pattern, subject) = problem
+    expected =
+      portions_at_top(pattern, flat(subject)).map(each => "{each.bindings} for {each.term()}")
     about = "{pattern} in {subject}"  // A failure prints this.
-    expect (about, portions_at_top(pattern, subject).0)
-      == (about, expected_at_top(pattern, subject))
+    expect (about, tried(pattern, subject).0) == (about, expected)
   }
 }
 
@@ -63,14 +50,13 @@ fn parse(text: Str) -> Term { from_outline(syntax.parse(text)) }
 
 test "a group is compared with an application that the pattern doesn't name there" {
   subject = parse("f(ac(p, g(q), r), ac(g(q), p))")
-  expect portions_at_top(parse("f(ac(?x, r), ?x)"), subject).0
-    == [`{x = ac(p, g(q))} for ` + "{subject}"]
+  expect tried(parse("f(ac(?x, r), ?x)"), subject).0 == [`{x = ac(p, g(q))} for ` + "{subject}"]
 }
 
 test "what's out of the pattern's reach costs nothing" {
   costs = [1, 1000].map(depth => {
     subject = parse("f({"g(f(".repeat(depth)}p{"))".repeat(depth)})")
-    portions_at_top(parse("f(g(g(?x)))"), subject).1
+    tried(parse("f(g(g(?x)))"), subject).1
   })
 
   expect costs[0] == costs[1]

@@ -123,11 +123,12 @@ pub fn random_portion_problem(edit rng: Rng) -> (Term, Term) {
     arguments.insert(rng.below(arguments.size + 1), inner)
     operator = if rng.below(3) > 0 { top_operator(pattern) } else { random_operator(edit rng) }
     subject = Term.apply(operator, arguments)
-    if order_count(flat(subject)) <= 200.0 and widest(flat(subject)) <= 7 {
-      return (pattern, subject)
-    }
+    if is_small(flat(subject)) { return (pattern, subject) }
   }
 }
+
+// Whether the model can go through all of a flat term's portions.
+pub fn is_small(term: Term) -> Bool { order_count(term) <= 200.0 and widest(term) <= 7 }
 
 pub fn top_operator(term: Term) -> Text {
   :apply(operator, _) = term else panic("a random pattern starts with an operator")
