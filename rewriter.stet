@@ -1,5 +1,6 @@
 // A list of rules that's ready to rewrite terms by.
 
+import ./agenda { Agenda }
 import ./bindings { BadVariable, Bindings }
 import ./budget { OutOfBudget, default_budget }
 import ./excerpt { Reach }
@@ -21,11 +22,13 @@ internal type Replacement = template(Term) | function(fn(Bindings) -> Term?)
 internal data PreparedRule { pattern: Pattern, reach: Reach, replacement: Replacement }
 
 // Make one once, and rewrite any number of terms by it.
-pub type Rewriter { laws: Laws, rules: Frozen<List<PreparedRule>> }
+pub type Rewriter { laws: Laws, rules: Frozen<List<PreparedRule>>, agenda: Agenda }
 
 // Fails if one of the rules wouldn't make a `Rule`, or with a function, a `Pattern`.
 pub fn Rewriter.new(take laws: Laws, rules: [RewriteRule]) -> Rewriter fails BadVariable {
-  Rewriter { rules: Frozen.of(rules.map(rule => rule.prepared(laws))), laws }
+  prepared = rules.map(rule => rule.prepared(laws))
+  agenda = Agenda(prepared.map(rule => rule.pattern.portion_plan))
+  Rewriter { laws, rules: Frozen.of(prepared), agenda }
 }
 
 fn RewriteRule.prepared(self, laws: Laws) -> PreparedRule fails BadVariable {
@@ -47,5 +50,5 @@ pub fn Rewriter.rewrite(self, term: Term, budget: Size = default_budget) -> Term
 // Returns the steps that rewrite the term. None is taken until it's asked for, and the budget is
 // for all of them together.
 pub fn Rewriter.steps(self, term: Term, budget: Size = default_budget) -> Rewriting {
-  Rewriting(@laws, @rules, term, budget)
+  Rewriting(@laws, @rules, @agenda, term, budget)
 }

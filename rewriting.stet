@@ -1,6 +1,7 @@
 // Rewrites one term by a list of rules. All of its state is data, so it can stop after a step or
 // when its budget runs out, and go on later.
 
+import ./agenda { Agenda, RuleId }
 import ./bindings { Bindings }
 import ./budget { Budget, OutOfBudget, cost_of_copying, cost_of_filling }
 import ./catalog { Catalog }
@@ -39,11 +40,12 @@ fn fill(replacement: Replacement, bindings: Bindings) -> Term {
 }
 
 // A rule that's being tried at the walk's place.
-data Attempt { rule: Size, trial: Trial, offer: Offer? = none }
+data Attempt { rule: RuleId, trial: Trial, offer: Offer? = none }
 
 // A rewriting that's under way. Call `next` for a step, or `finish` for all that are left.
 pub type Rewriting {
   rules: Frozen<List<PreparedRule>>,
+  agenda: Agenda,
   store: Store,
   walk: Walk,
   attempt: Attempt? = none,
@@ -53,6 +55,7 @@ pub type Rewriting {
 internal fn Rewriting.new(
   laws: Laws,
   take rules: Frozen<List<PreparedRule>>,
+  take agenda: Agenda,
   term: Term,
   budget: Size,
 ) -> Rewriting {
@@ -60,7 +63,8 @@ internal fn Rewriting.new(
   (catalog, _) = Catalog.of(tokens, laws)
   var store = Store(laws, catalog), uncounted = Budget { left: 0 }
   root = store.add_outline(tokens, edit uncounted)
-  Rewriting { rules, store, walk: Walk(root), budget: Budget { left: budget } }
+  agenda.notice(store, edit uncounted)
+  Rewriting { rules, agenda, store, walk: Walk(root), budget: Budget { left: budget } }
 }
 
 pub Rewriting is Iterator {
@@ -104,11 +108,11 @@ pub fn Rewriting.budget_left(self) -> Size { @budget.left }
 pub fn Rewriting.set_budget(edit self, steps: Size) { @budget.left = steps }
 
 // Begins on the earliest rule from `first` on, or settles the place if there are no more.
-fn Rewriting.try_rules(edit self, place: TermId, first: Size) {
+fn Rewriting.try_rules(edit self, place: TermId, first: RuleId) {
   @attempt = none
-  prepared = @rules.get(first) else return @walk.settle(@store)
-  trial = Trial(prepared.pattern, prepared.reach, @store, place, edit @budget)
-  @attempt = Attempt { rule: first, trial }
+  rule = @agenda.next_rule(@store.head_of(place), first) else return @walk.settle(@store)
+  trial = Trial(@rules[rule].pattern, @rules[rule].reach, @store, place, edit @budget)
+  @attempt = Attempt { rule, trial }
 }
 
 // Replaces the portion that has been paid for, unless that would leave the whole term equal.
@@ -124,6 +128,7 @@ fn Rewriting.take_offer(edit self) -> RewriteStep? {
   portion = @store.portion(place, group, edit @budget)
   rewritten = @store.replaced(place, group, new, edit @budget)
   @walk.replace(@store, rewritten)
+  @agenda.notice(@store, edit @budget)
   @attempt = none
   RewriteStep { rule, bindings, portion, replacement }
 }

@@ -36,6 +36,7 @@ internal fn Store.new(take laws: Laws, catalog: Catalog) -> Store {
 }
 
 internal fn Store.head_count(self) -> Size { @heads.size }
+internal fn Store.find_head(self, head: Head) -> HeadId? { @heads.position(head) }
 internal fn Store.head(self, head: HeadId) -> read Head { @heads.key_at(head) }
 
 internal fn Store.is_associative(self, head: HeadId) -> Bool {
@@ -61,7 +62,7 @@ internal fn Store.ungrouped(self, operator: HeadId?, term: TermId) -> List<TermI
 }
 
 fn Store.head_id(edit self, head: Head) -> HeadId {
-  @heads.position(head) else @heads.position_or_insert(head, HeadLaws {
+  @find_head(head) else @heads.position_or_insert(head, HeadLaws {
     is_associative: @laws.ignores_grouping(head),
     is_commutative: @laws.ignores_order(head),
   })
