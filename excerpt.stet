@@ -69,26 +69,27 @@ fn Reach.subterms(self, store: Store, root: TermId, edit budget: Budget) -> Map<
   found
 }
 
-// Returns the excerpt of a normal form, and the term that each of its ids stands for. The root's id
-// is the last.
+// Returns the excerpt of a normal form, and the term that each of its ids stands for.
 internal fn Reach.excerpt(
   self,
   store: Store,
   root: TermId,
   edit budget: Budget,
-) -> (Catalog, List<TermId>) {
+) -> (Catalog, Set<TermId>) {
   subterms = @subterms(store, root, edit budget)
-  var terms = subterms.keys()
-  store.sort(edit terms, edit budget)
+  var sorted = subterms.keys()
+  store.sort(edit sorted, edit budget)
 
-  positions = Map.of_pairs(List.filled_by(terms.size, at => (terms[at], Size(at))))
+  terms = Set.of(sorted)
   var catalog = Catalog.excerpt(store.size(root))
   for term in terms {
     head = store.head(store.head_of(term))
     if head is :operator(_) and subterms[term] is none {
       catalog.push_leaf(store.height(term))
     } else {
-      catalog.push(head, store.arguments(term).map(argument => positions[argument]))
+      positions = store.arguments(term)
+        .map(argument => Size(terms.position(argument) else panic("its arguments were reached")))
+      catalog.push(head, positions)
     }
   }
 

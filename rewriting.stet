@@ -8,6 +8,8 @@ import ./catalog { Catalog }
 import ./laws { Laws }
 import ./rewriter { PreparedRule, Replacement }
 import ./store { Store, TermId }
+import ./subject { Group }
+import ./surveys { Surveys }
 import ./term { Term }
 import ./trial { Trial }
 import ./walk { Walk }
@@ -48,6 +50,7 @@ pub type Rewriting {
   agenda: Agenda,
   store: Store,
   walk: Walk,
+  surveys: Surveys = Surveys(),
   attempt: Attempt? = none,
   budget: Budget,
 }
@@ -64,7 +67,7 @@ internal fn Rewriting.new(
   var store = Store(laws, catalog), uncounted = Budget { left: 0 }
   root = store.add_outline(tokens, edit uncounted)
   agenda.notice(store, edit uncounted)
-  Rewriting { rules, agenda, store, walk: Walk(root), budget: Budget { left: budget } }
+  Rewriting { rules, agenda, walk: Walk(store, root), store, budget: Budget { left: budget } }
 }
 
 pub Rewriting is Iterator {
@@ -74,7 +77,7 @@ pub Rewriting is Iterator {
     while not @is_finished() {
       edit attempt = @attempt else {
         @budget.begin_move()
-        if @walk.advance(edit @store, edit @budget) is some(place) { @try_rules(place, 0) }
+        if @walk.advance(edit @store, edit @budget) { @try_rules(0) }
         continue
       }
 
@@ -84,7 +87,7 @@ pub Rewriting is Iterator {
       } else if attempt.trial.next(@store, edit @budget) is some(bindings) {
         attempt.offer = Offer.of(@rules[attempt.rule].replacement, bindings)
       } else {
-        @try_rules(attempt.trial.place, attempt.rule + 1)
+        @end_attempt()
       }
     }
 
@@ -108,18 +111,24 @@ pub fn Rewriting.budget_left(self) -> Size { @budget.left }
 pub fn Rewriting.set_budget(edit self, steps: Size) { @budget.left = steps }
 
 // Begins on the earliest rule from `first` on, or settles the place if there are no more.
-fn Rewriting.try_rules(edit self, place: TermId, first: RuleId) {
-  @attempt = none
-  rule = @agenda.next_rule(@store.head_of(place), first) else return @walk.settle(@store)
-  trial = Trial(@rules[rule].pattern, @rules[rule].reach, @store, place, edit @budget)
+fn Rewriting.try_rules(edit self, first: RuleId) {
+  rule = @agenda.next_rule(@store.head_of(@walk.place()), first) else return @walk.settle(@store)
+  trial = @surveys.begin(rule, @rules[rule], @walk, edit @store, edit @budget)
   @attempt = Attempt { rule, trial }
+}
+
+// Goes on from a rule that has no more portions here.
+fn Rewriting.end_attempt(edit self) {
+  Attempt { rule, trial, .. } = @attempt.take() else panic("a rule was being tried")
+  @surveys.end(rule, trial)
+  @try_rules(rule + 1)
 }
 
 // Replaces the portion that has been paid for, unless that would leave the whole term equal.
 fn Rewriting.take_offer(edit self) -> RewriteStep? {
   edit attempt = @attempt else panic("an offer belongs to an attempt")
   Offer { bindings, returned, .. } = attempt.offer.take() else panic("the offer was just paid for")
-  (rule, place) = (attempt.rule, attempt.trial.place)
+  (rule, place) = (attempt.rule, @walk.place())
   group = attempt.trial.group(@store, edit @budget)
   replacement = returned else fill(@rules[rule].replacement, bindings)
   new = @store.add_outline(@store.laws.flat_outline(replacement.outline()), edit @budget)
@@ -129,13 +138,14 @@ fn Rewriting.take_offer(edit self) -> RewriteStep? {
   rewritten = @store.replaced(place, group, new, edit @budget)
   @walk.replace(@store, rewritten)
   @agenda.notice(@store, edit @budget)
+  @surveys = Surveys()
   @attempt = none
   RewriteStep { rule, bindings, portion, replacement }
 }
 
 // Whether a replacement would give the operator that holds the portion the same arguments. Any
 // other difference there shows in the whole term too.
-fn Rewriting.changes_nothing(self, place: TermId, group: List<Size>?, replacement: TermId) -> Bool {
+fn Rewriting.changes_nothing(self, place: TermId, group: Group?, replacement: TermId) -> Bool {
   (normal, head) = (@store.normal(replacement), @store.head_of(place))
   positions =
     group else return @store.ungrouped(@walk.grouping(@store), normal) == [@store.normal(place)]

@@ -27,12 +27,19 @@ internal type Store {
 
 internal fn Store.new(take laws: Laws, catalog: Catalog) -> Store {
   var store = Store { laws, first_count: catalog.nodes.size }
+  _ = store.add_catalog(catalog)
+  store
+}
+
+// Returns the id here of each of a catalog's terms. The catalog mustn't be an excerpt.
+internal fn Store.add_catalog(edit self, catalog: Catalog) -> List<TermId> {
+  var terms = List<TermId>()
   for node in catalog.nodes {
-    arguments = node.arguments.map(id => TermId(Int(id)))
-    _ = store.insert(Shape { head: store.head_id(node.head), arguments }, none)
+    arguments = node.arguments.map(id => terms[Int(id)])
+    terms.push(@insert(Shape { head: @head_id(node.head), arguments }, none))
   }
 
-  store
+  terms
 }
 
 internal fn Store.head_count(self) -> Size { @heads.size }
@@ -152,7 +159,7 @@ internal fn Store.term(self, term: TermId, edit budget: Budget) -> Term {
 }
 
 // Returns a copy of a term, or with a group, of just those of its arguments.
-internal fn Store.portion(self, term: TermId, group: List<Size>?, edit budget: Budget) -> Term {
+internal fn Store.portion(self, term: TermId, group: Group?, edit budget: Budget) -> Term {
   positions = group else return @term(term, edit budget)
   head = @head(@head_of(term))
   budget.spend_on_name(head)
@@ -163,14 +170,14 @@ internal fn Store.portion(self, term: TermId, group: List<Size>?, edit budget: B
 internal fn Store.replaced(
   edit self,
   term: TermId,
-  group: List<Size>?,
+  group: Group?,
   replacement: TermId,
   edit budget: Budget,
 ) -> TermId {
   positions = group else return replacement
   head = @head_of(term)
   budget.spend(@arguments(term).size)
-  arguments = replace_group(@arguments(term), Group(positions))
+  arguments = replace_group(@arguments(term), positions)
     .flat_map(kept => @ungrouped(head, kept else replacement))
   @add(head, arguments, edit budget)
 }

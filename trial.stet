@@ -2,26 +2,31 @@
 
 import ./bag { Bag }
 import ./bindings { Bindings, Value }
-import ./budget { Budget, OutOfBudget }
-import ./catalog { Id }
+import ./budget { Budget, OutOfBudget, cost_of_copying }
+import ./catalog { Catalog, Id }
 import ./excerpt { Reach }
 import ./machine { Machine }
 import ./parts { PartId }
 import ./pattern { Pattern }
 import ./store { Store, TermId }
+import ./subject { Group }
+import ./term { Term }
 
 // Making a machine takes an empty slot or two for each step of its plan, which is quick.
 const plan_steps_per_step = 8
 
 internal type Trial {
-  internal readonly place: TermId,
   machine: Machine,
   // The term that each of the machine's ids stands for.
-  terms: List<TermId>,
+  terms: Set<TermId>,
+  // Whether those are all of a term's subterms, so that it can be started again at any of them.
+  internal readonly is_survey: Bool,
+  place: TermId = 0,
 }
   claim @machine.is_valid()
 
-internal fn Trial.new(
+// Returns a trial that can only be started at this place.
+internal fn Trial.excerpt(
   pattern: Pattern,
   reach: Reach,
   store: Store,
@@ -29,11 +34,27 @@ internal fn Trial.new(
   edit budget: Budget,
 ) -> Trial {
   (catalog, terms) = reach.excerpt(store, store.normal(place), edit budget)
-  root = Id.at(catalog.nodes, terms.size - 1)
   budget.spend(pattern.portion_plan.steps.size / plan_steps_per_step)
-  var machine = Machine(pattern.portion_plan, catalog)
-  machine.start(root)
-  Trial { place, machine, terms }
+  Trial { machine: Machine(pattern.portion_plan, catalog), terms, is_survey: false }
+}
+
+// Returns a trial for any place in a term.
+internal fn Trial.survey(
+  pattern: Pattern,
+  term: Term,
+  edit store: Store,
+  edit budget: Budget,
+) -> Trial {
+  budget.spend(cost_of_copying(term))
+  (catalog, _) = Catalog.of(pattern.laws.flat_outline(term.outline()), pattern.laws)
+  terms = Set.of(store.add_catalog(catalog))
+  Trial { machine: Machine(pattern.portion_plan, catalog), terms, is_survey: true }
+}
+
+internal fn Trial.start(edit self, store: Store, place: TermId) {
+  at = @terms.position(store.normal(place)) else panic("a trial is made for its places")
+  @place = place
+  @machine.start(Id.at(@machine.catalog.nodes, at))
 }
 
 // Moves on to the next portion and returns its bindings, or none if there are no more.
@@ -69,15 +90,15 @@ fn Trial.value(self, part: PartId, store: Store, edit budget: Budget) -> Value {
   capture.value_of(@machine.plan.parts[part], terms, @machine.catalog, edit budget)
 }
 
-fn Trial.stored(self, id: Id) -> TermId { @terms[Int(id)] }
+fn Trial.stored(self, id: Id) -> TermId { @terms.key_at(Int(id)) }
 
 // Returns the positions of the current portion's arguments, or none if it's the whole place.
-internal fn Trial.group(self, store: Store, edit budget: Budget) -> List<Size>? {
+internal fn Trial.group(self, store: Store, edit budget: Budget) -> Group? {
   arguments = store.arguments(@place)
   margins = @machine.margins()
   if margins.all(ids => ids.is_empty()) { return none }
 
-  match margins {
+  positions = match margins {
     [before, after] => {
       count = arguments.size - before.size - after.size
       budget.spend(count)
@@ -86,13 +107,16 @@ internal fn Trial.group(self, store: Store, edit budget: Budget) -> List<Size>? 
     [rest] => {
       // Of equal arguments, the group has the first.
       budget.spend(arguments.size)
-      var left_over = Bag<TermId>(rest.map(id => @stored(id)).sorted()), positions = List<Size>()
+      var left_over = Bag<TermId>(rest.map(id => @stored(id)).sorted()), inside = List<Size>()
       for at, argument in reverse arguments {
-        if not left_over.remove([store.normal(argument)]) { positions.push(at) }
+        if not left_over.remove([store.normal(argument)]) { inside.push(at) }
       }
 
-      positions.reversed()
+      inside.reversed()
     }
     else => panic("a pattern has at most two margins")
   }
+
+  // allow(slow-guard): it costs no more than making the list did.
+  Group(positions)
 }

@@ -1,20 +1,25 @@
 import random
 import ./budget { default_budget }
-import ./catalog { Catalog }
 import ./syntax
-import ./term { Term, from_outline }
+import ./term { from_outline }
 import ./tests/model { flat, test_laws }
 import ./tests/reference { portions_at_top }
 import ./tests/samples { random_portion_problem, random_problem, with_numbers }
 
 // Describes each portion at the top of the subject, and returns what they all cost.
-fn tried(term: Term, subject: Term) -> (List<Text>, Int) {
+fn tried(term: Term, subject: Term, is_survey: Bool = false) -> (List<Text>, Int) {
   (laws, pattern) = (test_laws(), Pattern(test_laws(), term))
   var store = Store(laws, Catalog.of(syntax.parse("q"), laws).0)
   var budget = Budget { left: default_budget }, found = List<Text>()
   place = store.add_outline(flat(subject).outline(), edit budget)
   reach = Reach(pattern.portion_plan.parts, pattern.portion_plan.root)
-  var trial = Trial(pattern, reach, store, place, edit budget)
+  var trial = if is_survey {
+    Trial.survey(pattern, :apply("g", [subject, term]), edit store, edit budget)
+  } else {
+    Trial.excerpt(pattern, reach, store, place, edit budget)
+  }
+
+  trial.start(store, place)
   while trial.next(store, edit budget) is some(bindings) {
     var portion = flat(subject)
     if trial.group(store, edit budget) is some(positions) and portion is :apply(name, arguments) {
@@ -43,6 +48,7 @@ test "a trial finds the portions that a search does, in the same order" (seed: u
       portions_at_top(pattern, flat(subject)).map(each => "{each.bindings} for {each.term()}")
     about = "{pattern} in {subject}"  // A failure prints this.
     expect (about, tried(pattern, subject).0) == (about, expected)
+    expect (about, tried(pattern, subject, is_survey: true).0) == (about, expected)
   }
 }
 

@@ -12,6 +12,8 @@ import ./term { Term, Token, from_outline }
 data Open { head: HeadId, arity: Size, start: Size }
 
 internal type Walk {
+  // How many subterms the whole term has.
+  internal readonly size: Size,
   open: List<Open> = [],
   // The subterms to the left of the current place, and then that place's own.
   passed: List<TermId> = [],
@@ -22,9 +24,14 @@ internal type Walk {
   settled: Set<(TermId, HeadId?)> = Set(),
 }
 
-internal fn Walk.new(root: TermId) -> Walk { Walk { waiting: [root] } }
+internal fn Walk.new(store: Store, root: TermId) -> Walk {
+  Walk { size: store.size(root), waiting: [root] }
+}
 
 internal fn Walk.is_finished(self) -> Bool { @open.is_empty() and @waiting.is_empty() }
+
+// Returns the subterm that `advance` stopped at.
+internal fn Walk.place(self) -> TermId { @passed[@passed.size - 1] }
 
 // Returns the operator just above the current place, if it's associative.
 internal fn Walk.grouping(self, store: Store) -> HeadId? {
@@ -32,18 +39,18 @@ internal fn Walk.grouping(self, store: Store) -> HeadId? {
   if store.is_associative(head) { head } else { none }
 }
 
-// Moves on to the next place that isn't known to be settled, and returns its subterm. Every subterm
-// on the way is either skipped, which is paid for here, or is returned by a later move.
-internal fn Walk.advance(edit self, edit store: Store, edit budget: Budget) -> TermId? {
+// Moves on to the next place that isn't known to be settled, if there is one. Every subterm
+// on the way is either skipped, which is paid for here, or is where a later move stops.
+internal fn Walk.advance(edit self, edit store: Store, edit budget: Budget) -> Bool {
   loop {
     if @open.last() is some(open) and @passed.size == open.start + open.arity {
       place = store.add(open.head, @passed.split_off(open.start), edit budget)
       @open.pop()
       @passed.push(place)
-      return place
+      return true
     }
 
-    term = try @waiting.pop()
+    term = @waiting.pop() else return false
     if @settled.has((store.normal(term), @grouping(store))) {
       budget.spend(1)
       @passed.push(term)
@@ -58,12 +65,13 @@ internal fn Walk.advance(edit self, edit store: Store, edit budget: Budget) -> T
 
 // Records that no rule applies at the current place. None does inside it, since those came first.
 internal fn Walk.settle(edit self, store: Store) {
-  @settled.add((store.normal(@passed[@passed.size - 1]), @grouping(store)))
+  @settled.add((store.normal(@place()), @grouping(store)))
 }
 
 // Replaces the current place, and goes back to just before it. Nothing earlier has changed.
 internal fn Walk.replace(edit self, store: Store, replacement: TermId) {
   arguments = store.ungrouped(@grouping(store), replacement)
+  @size = @size - store.size(@place()) + arguments.sum(argument => store.size(argument))
   @passed.pop()
   if edit @open.last() is some(parent) { parent.arity = parent.arity - 1 + arguments.size }
   for argument in reverse arguments { @waiting.push(argument) }

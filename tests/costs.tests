@@ -28,3 +28,40 @@ test "a rule whose names turn up later keeps its place in the list" {
   expect rewriter("f(c) -> early; f(?x) -> late; a -> b; b -> c").rewrite(parse("f(a)"))
     == parse("early")
 }
+
+// Returns what it costs to go through all of a pattern's portions.
+fn search_cost(pattern: Str, term: Str) -> Int {
+  var search = Pattern(laws(), parse(pattern)).portions(parse(term))
+  while search.next() is not none {}
+  default_budget - search.budget_left()
+}
+
+fn nested(opening: Str, depth: Size, inside: Str) -> Text {
+  many(opening, depth, "") + inside + ")".repeat(depth * opening.count("("))
+}
+
+fn node_count(term: Str) -> Int { 1 + term.count("(") + term.count(",") }
+
+test "a term that no rule changes costs about one search, however large the pattern is" {
+  (pattern, term) = each(
+    ("f(f(?x))", nested("f(g(", 2000, "a")),
+    ("plus(?a?number, ?b?number)", nested("plus(#, f(", 2000, "a")),
+    ("plus(?x, neg(?x))", nested("plus(x#, neg(", 2000, "a")),
+    (nested("f(?x, ", 100, "?y"), nested("f(x#, ", 2000, "a")),
+    ("f(g({many("?x#", 1000)}))", "list({many("f(g(x#))", 2000)})"),
+  )
+
+  limit = search_cost(pattern, term) + 5 * node_count(term)
+  expect cost(rewriter("{pattern} -> z"), term) <= limit
+
+  // A step at the bottom changes all that's above it, which costs no more to search.
+  expect cost(rewriter("{pattern} -> z; a -> b"), term) <= limit
+}
+
+test "a rule that has been tried for a long way still applies where it should" {
+  pattern = nested("f(?x, ", 20, "?y")
+  var rewriting = rewriter("{pattern} -> g(?x); a -> b").steps(
+    parse("list({nested("f(p, ", 20, nested("f(x#, ", 500, "a"))}, {nested("f(q, ", 20, "a")})")
+  )
+  expect rewriting.finish() == parse("list(g(p), g(q))")
+}
