@@ -69,7 +69,9 @@ internal spec fn Budget.has_paid(self, before: Budget, steps: Int) -> Bool {
   @left <= max(before.left - steps, 0)
 }
 
-// A step for each node, and more for a long name.
+// What a node with this name costs to copy: a step, and more if the name is long.
+internal fn cost_of_name(name: Str) -> Size { 1 + name.size / name_bytes_per_step }
+
 internal fn cost_of_copying(term: Term) -> Size { sum_over_nodes(term, cost_of_node) }
 
 // What it would cost to fill in a template. That's worked out without doing it, from one pass over
@@ -89,7 +91,7 @@ internal fn cost_of_filling(template: Term, bindings: Bindings) -> Size {
 
 fn cost_of_node(node: Term) -> Size {
   match node {
-    :atom(name) | :apply(name, _) | :variable(name, _) => 1 + name.size / name_bytes_per_step
+    :atom(name) | :apply(name, _) | :variable(name, _) => cost_of_name(name)
   }
 }
 

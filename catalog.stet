@@ -179,7 +179,7 @@ fn Catalog.number(edit self, take node: Node) -> Id {
   id
 }
 
-// Begins an excerpt of a term of this size. Its subterms have to be pushed in order.
+// Begins an excerpt of a term of at most this size. Its subterms have to be pushed in order.
 internal fn Catalog.excerpt(term_size: Size) -> Catalog {
   Catalog { nodes: [], term_size, all_ids: [] }
 }

@@ -81,7 +81,7 @@ internal fn Reach.excerpt(
   store.sort(edit sorted, edit budget)
 
   terms = Set.of(sorted)
-  var catalog = Catalog.excerpt(store.size(root))
+  var catalog = Catalog.excerpt(store.cost(root))
   for term in terms {
     head = store.head(store.head_of(term))
     if head is :operator(_) and subterms[term] is none {

@@ -1,7 +1,7 @@
 // Numbers the flat terms that one rewriting meets. Unlike a catalog it can grow, so its ids are in
 // no useful order. It also keeps each term as it was written, beside its normal form.
 
-import ./budget { Budget }
+import ./budget { Budget, cost_of_name }
 import ./catalog { Catalog, head_key }
 import ./laws { Laws }
 import ./subject { Group, replace_group }
@@ -14,8 +14,8 @@ internal type TermId = Size
 data HeadLaws { is_associative: Bool, is_commutative: Bool }
 data Shape { head: HeadId, arguments: List<TermId> }
 
-// `size` counts each of the subterms that are equal.
-data Facts { normal: TermId, height: Size, size: Size }
+// `cost` is that of a pass over the term, which counts each of the subterms that are equal.
+data Facts { normal: TermId, height: Size, cost: Size }
 
 internal type Store {
   internal readonly laws: Laws,
@@ -57,7 +57,7 @@ internal fn Store.is_commutative(self, head: HeadId) -> Bool {
 internal fn Store.head_of(self, term: TermId) -> HeadId { @terms.key_at(term).head }
 internal fn Store.arguments(self, term: TermId) -> [TermId] { @terms.key_at(term).arguments }
 internal fn Store.height(self, term: TermId) -> Size { @terms.value_at(term).height }
-internal fn Store.size(self, term: TermId) -> Size { @terms.value_at(term).size }
+internal fn Store.cost(self, term: TermId) -> Size { @terms.value_at(term).cost }
 
 // Two terms are equal up to the laws exactly when this gives them the same id.
 internal fn Store.normal(self, term: TermId) -> TermId { @terms.value_at(term).normal }
@@ -108,7 +108,7 @@ fn Store.insert(edit self, shape: Shape, normal: TermId?) -> TermId {
   @terms.position_or_insert(shape, Facts {
     normal: normal else @terms.size,
     height: shape.arguments.map(argument => @height(argument) + 1).max() else 0,
-    size: 1 + shape.arguments.sum(argument => @size(argument)),
+    cost: cost_of_name(@head(shape.head).name()) + shape.arguments.sum(argument => @cost(argument)),
   })
 }
 
@@ -153,8 +153,7 @@ internal fn Store.write(self, root: TermId, edit tokens: List<Token>) {
 internal fn Store.term(self, term: TermId, edit budget: Budget) -> Term {
   var tokens = List<Token>()
   @write(term, edit tokens)
-  budget.spend(tokens.size)
-  for token in tokens { budget.spend_on_name(token.head) }
+  budget.spend(@cost(term))
   from_outline(tokens)
 }
 

@@ -22,7 +22,7 @@ test "a term is kept as it was written, and its normal form is the catalog's" (s
     id = store.add_term(term)
     expect store.term(id, edit budget) == test_laws().flatten(term)
     expect store.term(store.normal(id), edit budget) == test_laws().normalize(term)
-    expect store.size(id) == test_laws().flatten(term).outline().size
+    expect store.cost(id) == test_laws().flatten(term).outline().size
 
     other = store.add_term(rearranged(edit rng, term))
     expect store.normal(other) == store.normal(id)

@@ -25,7 +25,7 @@ internal type Surveys {
 internal fn Surveys.new() -> Surveys { Surveys {} }
 
 fn Surveys.is_due(self, rule: RuleId, walk: Walk) -> Bool {
-  @spent_on_excerpts.get(rule) is some(spent) and spent > passes_before_survey * walk.size
+  @spent_on_excerpts.get(rule) is some(spent) and spent > passes_before_survey * walk.cost
 }
 
 // Begins a rule's search of the walk's place.

@@ -12,8 +12,8 @@ import ./term { Term, Token, from_outline }
 data Open { head: HeadId, arity: Size, start: Size }
 
 internal type Walk {
-  // How many subterms the whole term has.
-  internal readonly size: Size,
+  // What a pass over the whole term would cost.
+  internal readonly cost: Size,
   open: List<Open> = [],
   // The subterms to the left of the current place, and then that place's own.
   passed: List<TermId> = [],
@@ -25,7 +25,7 @@ internal type Walk {
 }
 
 internal fn Walk.new(store: Store, root: TermId) -> Walk {
-  Walk { size: store.size(root), waiting: [root] }
+  Walk { cost: store.cost(root), waiting: [root] }
 }
 
 internal fn Walk.is_finished(self) -> Bool { @open.is_empty() and @waiting.is_empty() }
@@ -71,7 +71,7 @@ internal fn Walk.settle(edit self, store: Store) {
 // Replaces the current place, and goes back to just before it. Nothing earlier has changed.
 internal fn Walk.replace(edit self, store: Store, replacement: TermId) {
   arguments = store.ungrouped(@grouping(store), replacement)
-  @size = @size - store.size(@place()) + arguments.sum(argument => store.size(argument))
+  @cost = @cost - store.cost(@place()) + arguments.sum(argument => store.cost(argument))
   @passed.pop()
   if edit @open.last() is some(parent) { parent.arity = parent.arity - 1 + arguments.size }
   for argument in reverse arguments { @waiting.push(argument) }

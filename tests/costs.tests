@@ -65,3 +65,60 @@ test "a rule that has been tried for a long way still applies where it should" {
   )
   expect rewriting.finish() == parse("list(g(p), g(q))")
 }
+
+// Returns the rules of the steps, and the finished term.
+fn rewritten(by_rules: Rewriter, term: Str) -> (List<Size>, Text) {
+  var rewriting = by_rules.steps(parse(term)), taken = List<Size>()
+  while rewriting.next() is some(step) { taken.push(step.rule) }
+  (taken, "{rewriting.term()}")
+}
+
+test "the zero is dropped from 50,000 little sums" {
+  set_time_limit(120s)
+  (taken, term) = rewritten(algebra(), "list({many("plus(x#, 0)", 50_000)})")
+  expect taken == List.filled(50_000, Size(1)) and term == "list({many("x#", 50_000)})"
+}
+
+test "300 pairs cancel in one sum" {
+  set_time_limit(120s)
+  (taken, term) = rewritten(algebra(), "plus(z, {many("a#", 300)}, {many("neg(a#)", 300)})")
+  expect taken == List.filled(300, Size(0)) + List.filled(300, Size(1)) and term == "z"
+}
+
+test "a thousand numbers are added up" {
+  set_time_limit(120s)
+  expect rewritten(algebra(), "plus(x, {many("#", 1001)})").1 == "plus(500500, x)"
+}
+
+test "a deep term is left alone, or changed at the bottom" {
+  set_time_limit(120s)
+  deep = nested("f(g(", 100_000, "a")
+  (bottom, step_count) = each(("a", 0), ("f(f(a))", 1))
+  (taken, term) = rewritten(rewriter("f(f(?x)) -> ?x"), nested("f(g(", 100_000, bottom))
+  expect taken.size == step_count and term == deep
+}
+
+test "a step costs the same, however much is around its place" {
+  (opening, closing) = each(("list(", ")"), ("dot(", ")"), ("list(plus(1, 2, f(", ")))"))
+
+  // Each `h` is replaced by a group, which a `dot` takes in.
+  by_rules = Rewriter(laws(), rules("h(?x) -> dot(?x, c)") + algebra_rules())
+  wide = [100, 200, 300].map(count => cost(by_rules, "{opening}{many("h(x#)", count)}{closing}"))
+  expect wide[2] - wide[1] == wide[1] - wide[0]
+
+  deep = [100, 200, 300].map(
+    depth => cost(by_rules, "{many("g(h(x#), {opening}", depth, "")}a{"{closing})".repeat(depth)}")
+  )
+  expect deep[2] - deep[1] == deep[1] - deep[0]
+}
+
+test "a step pays for each node of its replacement, and for its long names" {
+  (argument, price) = each(("b", 1), ("b".repeat(640), 11), ("?x", 3), ("?r*", 1))
+  costs = [100, 200].map(count => {
+    var rewriting = rewriter("f(?x, ?r*) -> g({many(argument, count)})").steps(parse("f(h(p, q))"))
+    _ = rewriting.next()
+    default_budget - rewriting.budget_left()
+  })
+
+  expect costs[1] - costs[0] == price * 100
+}

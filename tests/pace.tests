@@ -1,7 +1,7 @@
 // A budget has to limit the work that's really done, whatever a search thinks that it has spent. A
 // test's CPU time is counted from calls, loops and copies, so it's the same on every machine.
 
-import anyorder { Bindings, Laws, OutOfBudget, Pattern, Term, parse }
+import anyorder { Bindings, Laws, OutOfBudget, Pattern, RewriteRule, Rewriter, Term, parse }
 import random { Rng }
 import tasks
 import ./model { is_associative, is_commutative, model_substitute, test_laws }
@@ -10,7 +10,10 @@ import ./samples { instance, plant, random_pattern }
 // A search usually goes about five times as fast as this.
 const steps_per_ms = 2000
 
-type Search = matches | portions
+// Rewriting tries the pattern's portions, with a function that declines them or with a replacement.
+type Search = matches | portions | declining | rewriting
+
+fn decline(_bindings: Bindings) -> Term? { none }
 
 // Fails the test unless the search ends in the time that its budget allows. The last move is
 // allowed to finish, so there's also time to go through the pattern and the subject.
@@ -25,6 +28,16 @@ fn check_pace(kind: Search, pattern: Term, subject: Term, budget: Size, laws: La
     }
     :portions => {
       search = prepared.portions(subject, budget)
+      _ = tasks.isolated(limits, f: () => (copy search).count() catch OutOfBudget(_) { 0 })
+    }
+    :declining | :rewriting => {
+      rule = if kind == :declining {
+        RewriteRule.compute(pattern, decline)
+      } else {
+        RewriteRule.replace(pattern, :apply("g", [pattern, pattern]))
+      }
+
+      search = Rewriter(laws, [rule]).steps(subject, budget)
       _ = tasks.isolated(limits, f: () => (copy search).count() catch OutOfBudget(_) { 0 })
     }
   }
@@ -160,4 +173,24 @@ test "a search keeps to its budget, however often its pattern repeats a long val
     (pattern, subject) = (repetitive(edit rng, small), model_substitute(small, bindings)[0])
     for kind in Search.all { check_pace(kind, pattern, subject, 8000) }
   }
+}
+
+test "rules that loop or grow keep to their budget" {
+  long = "k".repeat(20_000)
+  (pattern, replacement, subject) = each(
+    ("p", "f(p)", "p"),
+    ("p", "ac(p, p)", "p"),
+    ("f(?x)", "f(g(?x))", "f(p)"),
+    ("f(?x)", "f(c(?x, ?x))", "f(p)"),
+    ("f(?x)", "f(g({many("?x", 1000)}))", "f(p)"),
+    ("f(?x, ?y, ?r*)", "f(?y, ?x, {many("?r*", 1000)})", "f(p, q)"),
+    ("c(p, ?r*)", "c(p, q, ?r*)", "c(p, {many("p#", 2000)})"),
+    ("f(?x, ?y)", "f(?y, ?x)", "f({long}, q)"),
+    ("p", "{long}(p)", "p"),
+  )
+
+  rewriting = Rewriter(test_laws(), [:replace(parse(pattern), parse(replacement))])
+    .steps(parse(subject), 100_000)
+  limits = tasks.Limits { cpu: :total(Duration.from_ms(100_000 / steps_per_ms)) }
+  expect tasks.isolated(limits, f: () => (copy rewriting).count() catch OutOfBudget(_) { -1 }) == -1
 }
