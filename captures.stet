@@ -10,7 +10,7 @@ import ./laws { Laws }
 import ./parts { Part }
 import ./shares { Shares }
 import ./term { Head, Term, from_outline }
-import ./tree { Tree, node }
+import ./tree { Tree, node, trees_of }
 
 // The arguments of the subterm `owner` from `start` up to `end`.
 internal data Span { owner: Id, start: Size, end: Size }
@@ -117,6 +117,12 @@ internal fn Capture.value_of(
   catalog: Catalog,
   edit budget: Budget,
 ) -> Value {
+  claim if trees_of(old terms) == catalog.trees_of(@ids(catalog)) {
+    result.trees() == @trees(part, catalog)
+  }
+
+  claim budget.left <= old budget.left
+
   if part.is_run() { return :run(terms) }
   if terms.size == 1 { return :term(terms.remove(0)) }
   operator = catalog.nodes[@owner()].head

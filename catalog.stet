@@ -181,20 +181,28 @@ fn Catalog.number(edit self, take node: Node) -> Id {
 
 // Begins an excerpt of a term of at most this size. Its subterms have to be pushed in order.
 internal fn Catalog.excerpt(term_size: Size) -> Catalog {
+  claim every laws: Laws { result.has_sorted_arguments(laws) }
+
   Catalog { nodes: [], term_size, all_ids: [] }
 }
 
-// Adds a subterm to an excerpt, given its arguments' positions there.
-internal fn Catalog.push(edit self, head: Head, positions: [Size]) {
-  require head is :operator(_) or positions.is_empty()
+// Adds a subterm to an excerpt.
+internal fn Catalog.push(edit self, head: Head, take arguments: List<Id>, laws: Laws) {
+  require head is :operator(_) or arguments.is_empty()
+  require every id in arguments { Int(id) < @nodes.size }
+  require arguments.is_sorted() or not laws.ignores_order(head)
+  claim if (old self).has_sorted_arguments(laws) { @has_sorted_arguments(laws) }
 
-  arguments = positions.map(at => @all_ids[at])
   id = @number(Node { height: @height_over(arguments), head, arguments })
   @whole_ids.push(id)
 }
 
 // Adds an application that's cut off. It becomes a variable, which only a variable can match.
 internal fn Catalog.push_leaf(edit self, height: Size) {
+  claim every laws: Laws {
+    if (old self).has_sorted_arguments(laws) { @has_sorted_arguments(laws) }
+  }
+
   _ = @number(Node { height, head: :variable("", :single), arguments: [] })
 }
 

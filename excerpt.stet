@@ -6,7 +6,8 @@
 // are cut off: each becomes a leaf, which keeps its place in the order.
 
 import ./budget { Budget }
-import ./catalog { Catalog }
+import ./catalog { Catalog, Id }
+import ./laws { Laws }
 import ./parts { Part, PartId }
 import ./store { Store, TermId }
 import ./term { Head }
@@ -74,8 +75,11 @@ internal fn Reach.excerpt(
   self,
   store: Store,
   root: TermId,
+  laws: Laws,
   edit budget: Budget,
 ) -> (Catalog, Set<TermId>) {
+  claim result.0.has_sorted_arguments(laws)
+
   subterms = @subterms(store, root, edit budget)
   var sorted = subterms.keys()
   store.sort(edit sorted, edit budget)
@@ -83,15 +87,23 @@ internal fn Reach.excerpt(
   terms = Set.of(sorted)
   var catalog = Catalog.excerpt(store.cost(root))
   for term in terms {
+    invariant catalog.has_sorted_arguments(laws)
+
     head = store.head(store.head_of(term))
     if head is :operator(_) and subterms[term] is none {
       catalog.push_leaf(store.height(term))
     } else {
-      positions = store.arguments(term)
-        .map(argument => Size(terms.position(argument) else panic("its arguments were reached")))
-      catalog.push(head, positions)
+      arguments = store.arguments(term).map(argument => id_of(argument, terms, catalog))
+
+      // allow(slow-guard): it costs no more than making the list did.
+      catalog.push(head, arguments, laws)
     }
   }
 
   (catalog, terms)
+}
+
+// Returns a term's id in a catalog whose ids stand for these terms.
+internal fn id_of(term: TermId, terms: Set<TermId>, catalog: Catalog) -> Id {
+  Id.at(catalog.nodes, terms.position(term) else panic("the catalog was made to have this term"))
 }

@@ -50,5 +50,7 @@ pub fn Rewriter.rewrite(self, term: Term, budget: Size = default_budget) -> Term
 // Returns the steps that rewrite the term. None is taken until it's asked for, and the budget is
 // for all of them together.
 pub fn Rewriter.steps(self, term: Term, budget: Size = default_budget) -> Rewriting {
+  claim result.budget_left() == budget
+
   Rewriting(@laws, @rules, @agenda, term, budget)
 }

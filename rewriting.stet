@@ -74,6 +74,17 @@ pub Rewriting is Iterator {
   // Takes the next step, or returns none if no rule applies anywhere. If it runs out of budget, it
   // has taken no step and nothing is lost: after `set_budget`, it goes on from where it stopped.
   fn next(edit self) -> RewriteStep? fails OutOfBudget {
+    // A call that returns a step makes one replacement, and any other call makes none.
+    claim Walk.replace.calls.size == Int(succeeds and result is not none)
+
+    // What's owed for that replacement has been paid in full.
+    claim before Walk.replace { last Budget.pay_off returned _ }
+
+    // Running out of budget is told apart from having finished.
+    claim if fails { @budget_left() == 0 and not @is_finished() }
+    claim if succeeds and result is none { @is_finished() }
+    claim if (old self).is_finished() { succeeds and result is none }
+
     while not @is_finished() {
       edit attempt = @attempt else {
         @budget.begin_move()
@@ -100,6 +111,9 @@ fn Rewriting.is_finished(self) -> Bool { @attempt is none and @walk.is_finished(
 // Takes the steps that are left, and returns the finished term. It can go on after running out of
 // budget, just as `next` can.
 pub fn Rewriting.finish(edit self) -> Term fails OutOfBudget {
+  claim succeeds == @is_finished()
+  claim if fails { @budget_left() == 0 }
+
   while @next() is not none {}
   @term()
 }

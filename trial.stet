@@ -4,7 +4,7 @@ import ./bag { Bag }
 import ./bindings { Bindings, Value }
 import ./budget { Budget, OutOfBudget, cost_of_copying }
 import ./catalog { Catalog, Id }
-import ./excerpt { Reach }
+import ./excerpt { Reach, id_of }
 import ./machine { Machine }
 import ./parts { PartId }
 import ./pattern { Pattern }
@@ -33,7 +33,7 @@ internal fn Trial.excerpt(
   place: TermId,
   edit budget: Budget,
 ) -> Trial {
-  (catalog, terms) = reach.excerpt(store, store.normal(place), edit budget)
+  (catalog, terms) = reach.excerpt(store, store.normal(place), pattern.laws, edit budget)
   budget.spend(pattern.portion_plan.steps.size / plan_steps_per_step)
   Trial { machine: Machine(pattern.portion_plan, catalog), terms, is_survey: false }
 }
@@ -52,9 +52,8 @@ internal fn Trial.survey(
 }
 
 internal fn Trial.start(edit self, store: Store, place: TermId) {
-  at = @terms.position(store.normal(place)) else panic("a trial is made for its places")
   @place = place
-  @machine.start(Id.at(@machine.catalog.nodes, at))
+  @machine.start(id_of(store.normal(place), @terms, @machine.catalog))
 }
 
 // Moves on to the next portion and returns its bindings, or none if there are no more.
