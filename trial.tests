@@ -59,6 +59,15 @@ test "a group is compared with an application that the pattern doesn't name ther
   expect tried(parse("f(ac(?x, r), ?x)"), subject).0 == [`{x = ac(p, g(q))} for ` + "{subject}"]
 }
 
+test "a subterm that's in two places is opened as far as either needs" {
+  expect tried(parse("f(k(g(?y)), g(h(?x)))"), parse("f(k(g(h(p))), g(h(p)))")).0.size == 1
+}
+
+test "a repeated value is found even if its copies are far larger than the excerpt" {
+  pattern = parse("f(a(?x), ?s*, h({"?x, ".repeat(50)}?x), ?t*)")
+  expect tried(pattern, parse("f(a(p, q), h({"a(p, q), ".repeat(50)}a(p, q)))")).0.size == 1
+}
+
 test "what's out of the pattern's reach costs nothing" {
   costs = [1, 1000].map(depth => {
     subject = parse("f({"g(f(".repeat(depth)}p{"))".repeat(depth)})")

@@ -122,3 +122,32 @@ test "a step pays for each node of its replacement, and for its long names" {
 
   expect costs[1] - costs[0] == price * 100
 }
+
+// Returns what each further argument costs, where `~` in the term stands for many of this shape.
+fn steps_per_argument(text: Str, term: Str, shape: Str) -> Int {
+  costs = [100, 200].map(count => cost(rewriter(text), term.replace("~", many(shape, count))))
+  if (costs[1] - costs[0]) % 100 != 0 { panic("the cost isn't linear") }
+  (costs[1] - costs[0]) / 100
+}
+
+test steps_per_argument {
+  // Each place is a move, and skipping one that's known to be settled costs as much.
+  "", "f(~)", "g(p#)"                           => 2
+  "", "f(~)", "g(p)"                            => 1
+  // An argument is copied into an excerpt, with its name, and what's inside it only if it's
+  // reached.
+  "f(q) -> q", "f(q, ~)", "g(p#)"               => 3
+  "f(q) -> q", "f(q, ~)", "p#" + "_".repeat(64) => 3
+  "f(g(q)) -> q", "f(q, ~)", "g(p#)"            => 4
+  // A value is copied into the bindings and into the portion.
+  "f(?x) -> q", "f(g(~))", "p#"                 => 3
+  // An argument beside a group is copied into the new place, which is gone through and tried again.
+  "dot(q, r) -> s", "dot(q, r, ~)", "p#"        => 5
+  // In a sum, it also goes into two bags and a share, and finding the group takes another pass.
+  "plus(q, r) -> s", "plus(q, r, ~)", "p#"      => 11
+}
+
+test "a survey is paid for, on top of the excerpts that led to it" {
+  (pattern, term) = (nested("f(?x, ", 100, "?y"), nested("f(x#, ", 2000, "a"))
+  expect cost(rewriter("{pattern} -> z"), term) >= search_cost(pattern, term) + 3 * node_count(term)
+}
