@@ -25,7 +25,7 @@
 - Every variable has a name, and `?_` is a name like any other.
 - A pattern is refused if it's just a run, or if it uses one name for two kinds of variable. A rule is also refused if its replacement does either, or if some match might not fill it.
 - A portion is a subterm, or a group of an associative operator's arguments. Some of the arguments of any other operator aren't a portion.
-- Subterms are tried from the outside in, and then from left to right, each along with its groups. Under an associative and commutative operator, a variable that appears once takes all that's left first, so `times(0, ?rest*)` first matches the whole product.
+- A search for portions tries subterms from the outside in, and then from left to right, each along with its groups. Under an associative and commutative operator, a variable that appears once takes all that's left first, so `times(0, ?rest*)` first matches the whole product.
 - One operator's groups come in no promised order of size or position, but in the same order every time. `a(p, ?r*, q)` finds `a(p, q)` in `a(p, q, q)` before the whole, and `Rule.apply` replaces the first that's found.
 - A group has at least one argument, and is only matched by a pattern that starts with its operator. So the pattern `?x` finds subterms, and no groups.
 - Equal arguments of a commutative operator count as one place, and the first of them is the one that's replaced.
@@ -33,9 +33,8 @@
 - The budget of `Rule.apply` covers its search, and not the building of its replacement. So a match that's been found is never lost to it, and a replacement that has `?x` 100 times builds 100 copies on any budget.
 - A variable for numbers is a kind of its own. So one pattern, or one replacement, can't have both `?n?number` and `?n`, though the replacement may use either. `substitute` refuses to put anything but a number in `?n?number`.
 - The matches of a variable for numbers needn't come in the order that a plain one's would.
-- A step of rewriting is at the first place where a rule applies, from left to right and from the inside out. It takes the earliest rule that applies there, and the first of that rule's portions there that isn't passed over.
-- A portion is passed over if my function declines it, or if replacing it would leave the whole term equal up to the laws. That can depend on the operator around it: the rule from `a` to `plus(a)` applies in `f(a)`, and not in `plus(a, b)`.
-- A step's rule is counted from 0. Its portion is as it stood in the term, and its replacement is as it was filled in or returned, before flattening.
+- Whether rewriting passes over a portion can depend on the operator around it: the rule from `a` to `plus(a)` applies in `f(a)`, and not in `plus(a, b)`.
+- A step's portion is as it stood in the term, and its replacement is as it was filled in or returned, before flattening.
 - Rewriting pays for all of a replacement before it uses it, even one that's then passed over. What's been paid isn't lost when the budget runs out.
 - Rewriting on a budget of 0 fails, even with no rules. Once it has finished, it stays finished on any budget.
-- My function may be asked about the same bindings more than once, and isn't asked again at each copy of a subterm that it has left alone.
+- My function may be asked about the same bindings more than once, and may not be asked again at each copy of a subterm that it has left alone.

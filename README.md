@@ -1,5 +1,5 @@
 # anyorder
-Matches patterns against terms whose operators may ignore grouping (associative) or order (commutative), so that one rule about sums applies however a sum is arranged. It finds each distinct match on demand, within a budget, and can replace the portion that matched.
+Matches patterns against terms whose operators may ignore grouping (associative) or order (commutative), so that one rule about sums applies however a sum is arranged. It finds each distinct match on demand, within a budget, and can replace the portion that matched, or rewrite by a list of rules until none applies.
 
 Add it to your project with `stet add PATH/TO/THIS/FOLDER local/anyorder`.
 
@@ -51,6 +51,39 @@ Patterns and subjects are flattened before they're matched, and a repeated varia
 
 Loop over a search with `for`, or call its `first()` or `list()`. Those use it up, so to stop and go on later, keep it in a `var` and call `next()`.
 
+## Rewriting
+```stet
+import local/anyorder { Bindings, Laws, Rewriter, Term, parse }
+
+// Returns none to decline.
+fn add(bindings: Bindings) -> Term? {
+  a = try "{try bindings.term("a")}".to_int()
+  b = try "{try bindings.term("b")}".to_int()
+  :atom("{try a.checked_add(b)}")
+}
+
+fn main() {
+  simplifier = Rewriter(Laws(associative: ["plus"], commutative: ["plus"]), [
+    :replace(parse("plus(0, ?x)"), parse("?x")),
+    :compute(parse("plus(?a?number, ?b?number)"), add),
+  ])
+
+  // Prints f(y, 5)
+  Console.print("{simplifier.rewrite(parse("f(plus(1, y, -1), plus(2, 3))"))}")
+}
+```
+
+| Call | What it does |
+|-|-|
+| `Rewriter(laws, rules)` | Prepares a list of rules, for any number of terms. Each is `:replace(pattern, replacement)` or `:compute(pattern, function)`. |
+| `rewriter.rewrite(term)` | Returns the term once no rule applies anywhere in it. |
+| `rewriter.steps(term)` | Returns a `Rewriting`. Keep it in a `var`. |
+| `rewriting.next()` | Takes a step, and returns its `rule` (from 0), `bindings`, `portion` and `replacement`. It returns none once rewriting has finished. |
+| `rewriting.finish()` | Takes the steps that are left, and returns the finished term. |
+| `rewriting.term()` | Returns the term so far, which takes a pass over it. |
+
+The term is flattened at the start and after each step. A step is at the first place where some rule applies, going through arguments from left to right, and before their operator. It takes the earliest rule that applies there, and the first of that rule's portions there that isn't passed over. A portion is passed over if your function declines it, or if replacing it would leave the whole term equal up to the laws. Your function has to give the same answer for the same bindings.
+
 ## The budget
 A search can take exponential time, so `matches`, `portions` and `apply` take a `budget` of steps. The default is 10 million, which usually takes under half a second, and can take two on a subject of a million nodes. **No match is `none`, and running out is the failure `OutOfBudget`.** After that failure, `search.set_budget(steps)` lets `next()` go on from where it stopped. `search.budget_left()` says what remains.
 
@@ -62,18 +95,24 @@ A search gives up early in two cases where an application is missing, once the p
 
 It's no cleverer than that, so other hopeless searches may still run out. `plus(f(?x), g(?y), h(k(?z)), ?rest*)` does on a sum of 150 `f`s, 150 `g`s, `h(a)` and `k(a)`, which has every name, and enough of each.
 
+`rewrite` and `steps` take one `budget` for the whole rewriting, apart from preparing the first term and the time in your functions. Here a replacement is counted too, a step of the budget for each node, and it's paid for before it's made. So rules that loop or grow fail with `OutOfBudget`, which takes one or two seconds on the default. The term so far is then that of the last whole step, and `rewriting.set_budget(steps)` lets it go on, however little you give. Preparing takes about a second for a million nodes.
+
+A step of rewriting costs about a pass over its own place for each rule that's tried there, so a sum of 1,000 numbers is added up on 4 million. A term that no rule changes costs about one search for each rule, and at most a few passes over it besides. A rule costs nothing at a place that doesn't have its top operator, or until all of its pattern's operators and atoms have turned up.
+
 ## What's proved, and what's only tested
 The proofs are about calls that return or fail, and don't rule out a panic. Two terms count as equal up to the laws if flattening and sorting makes them the same. equality.stet defines that, and proves that regrouping or reordering as the laws allow makes no difference to it. proved.stet states the rules about matches and portions through the calls that you make.
 
 Proved, for all laws, patterns, subjects and budgets:
 - `flatten` removes the groups within associative operators, and changes nothing else. `normalize` also sorts each commutative operator's arguments. `are_equal` is true exactly when two terms are equal up to the laws.
 - `substitute` puts each variable's one value wherever that variable appears.
-- Each match gives every variable a value of its kind, and substituting it into the pattern gives the subject, up to the laws. For a portion, it gives that portion. This rests on the checks at run time below, and doesn't say that any match is found.
+- Each match gives every variable a value of its kind, and substituting it into the pattern gives the subject, up to the laws. For a portion, it gives that portion. The value of `?n?number` is one atom that passes the package's test for a number. This rests on the checks at run time below, and doesn't say that any match is found.
 - A group is only ever of an associative operator's arguments, and they're neighbors unless it's commutative too.
 - `replace` changes just the portion, and then flattens. The other arguments are each kept once, in order. If the replacement is equal to the portion, the result is equal to the subject, up to the laws.
-- `next()` only fails when its budget is 0 and the search isn't over, and only returns none when it's over. A search that's over stays over. That it skips nothing on the way, even as its budget runs out, is only tested.
+- A search's `next()` only fails when its budget is 0 and the search isn't over, and only returns none when it's over. A search that's over stays over. That it skips nothing on the way, even as its budget runs out, is only tested.
 - `Rule.apply` gives its whole budget to one search, and asks for one portion. It fails exactly when that search runs out, and returns none exactly when the search does. Otherwise it replaces that portion by the filled-in replacement.
 - A search starts with all of its budget, and only `set_budget` adds any. The backtracking loop ends, and uses budget whenever it has work to do. The functions that open, share and remove a commutative operator's arguments, and the one that copies a variable's value, each charge at least a step per argument.
+- A rewriting's `next()` only fails when its budget is 0 and it has work left, and only returns none when it has none left, which is also just when `finish()` returns. Once finished, it stays finished. That no rule applies by then is only tested.
+- That `next()` makes one replacement if it returns a step, after paying all that it worked out it owed, and none if it fails or returns none. That it's the replacement it reports, and that nothing else changes the term, is only tested.
 
 Proved of the search's parts. That they add up to every match, once, is only tested:
 - When arguments are divided between two sides of a pattern, the range of sizes that's worked out has every size that suits both, and no other.
@@ -83,6 +122,7 @@ Proved of the search's parts. That they add up to every match, once, is only tes
 Checked at run time, with a panic that would mean a bug in this package:
 - Whenever a `Pattern` or a `Rule` is made, its plan is checked to place every part of the pattern. The planner itself isn't proved.
 - For each group of a commutative operator's arguments, the arguments that are left over are checked to be that operator's.
+- When rewriting copies part of a term for a search, each commutative operator's arguments are checked to be in order.
 - Indexes and sums that aren't proved safe.
 
 Only tested:
@@ -93,5 +133,8 @@ Only tested:
 - A search that keeps running out of budget gives the same results as one that doesn't, and a rule's answer doesn't depend on its budget.
 - That those charges reach the search's budget, and the others, such as for comparing a run or copying what's inside an argument. tests/charges.tests counts the steps for each kind of work.
 - A search's work is in proportion to its budget. tests/pace.tests limits the CPU time of random searches with wide subjects, long names and patterns that repeat a long value.
+- Which atoms are numbers, and that a variable for numbers has all of the matches and portions that a plain one has where its value is a number.
+- Rewriting takes the right steps, finishes only when no rule applies, and takes the same steps however its budget is given. tests/steps.tests compares random lists of rules with a plain reference. What's proved of a search's portions doesn't cover a rewriting's.
+- What rewriting costs. tests/costs.tests counts its steps, and tests/pace.tests limits its CPU time.
 - The planner's plans pass their check, and a rule that's accepted can fill its replacement.
 - Parsing, printing, and subjects of a million nodes.
