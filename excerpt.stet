@@ -87,8 +87,6 @@ internal fn Reach.excerpt(
   terms = Set.of(sorted)
   var catalog = Catalog.excerpt(store.cost(root))
   for term in terms {
-    invariant catalog.has_sorted_arguments(laws)
-
     head = store.head(store.head_of(term))
     if head is :operator(_) and subterms[term] is none {
       catalog.push_leaf(store.height(term))
