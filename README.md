@@ -112,7 +112,7 @@ Proved, for all laws, patterns, subjects and budgets:
 - `Rule.apply` gives its whole budget to one search, and asks for one portion. It fails exactly when that search runs out, and returns none exactly when the search does. Otherwise it replaces that portion by the filled-in replacement.
 - A search starts with all of its budget, and only `set_budget` adds any. The backtracking loop ends, and uses budget whenever it has work to do. The functions that open, share and remove a commutative operator's arguments, and the one that copies a variable's value, each charge at least a step per argument.
 - A rewriting's `next()` only fails when its budget is 0 and it has work left, and only returns none when it has none left, which is also just when `finish()` returns. Once finished, it stays finished. That no rule applies by then is only tested.
-- That `next()` makes one replacement if it returns a step, after paying all that it worked out it owed, and none if it fails or returns none. That it's the replacement it reports, and that nothing else changes the term, is only tested.
+- A rewriting's `next()` makes one replacement if it returns a step, and none if it fails or returns none. It only makes it once its price is paid in full. That the price is right, that it's the replacement that's reported, and that nothing else changes the term, are only tested.
 
 Proved of the search's parts. That they add up to every match, once, is only tested:
 - When arguments are divided between two sides of a pattern, the range of sizes that's worked out has every size that suits both, and no other.
