@@ -123,7 +123,7 @@ pub fn Bindings.substitute(self, template: Term) -> Term fails BadVariable {
   built[0].pop() else panic("only a run can become no terms")
 }
 
-fn Bindings.terms_for(self, name: Str, kind: Kind) -> List<Term> fails BadVariable {
+internal fn Bindings.terms_for(self, name: Str, kind: Kind) -> List<Term> fails BadVariable {
   claim succeeds == (@values.get(name)?.suits(kind) == true)
   claim if succeeds {
     trees_of(result) == @values[name].trees() and (kind.is_run() or result.size == 1)

@@ -6,6 +6,7 @@ import ./bindings { BadVariable, Bindings, filling_obeys_laws, normal_keeps_vari
 import ./budget { Budget, OutOfBudget, default_budget }
 import ./catalog { Catalog }
 import ./equality { are_equal, flattened, flattening_keeps_normal, normal, normal_is_normal }
+import ./given { joined, write_in }
 import ./laws { Laws }
 import ./ledger { CheckedPlan }
 import ./machine { Machine, fills_part, part_can_be_filled }
@@ -15,11 +16,13 @@ import ./parts {
 import ./plan { Plan }
 import ./portions { Portions, is_portion_plan_of }
 import ./term { Kind, Term, Token }
-import ./tree { Tree, tree_of }
+import ./tree { Tree, tree_at, tree_of }
 
 // Make one once, and match it against any number of subjects.
 pub type Pattern {
   internal readonly laws: Laws,
+  // The pattern as it was written, for `matches_given` to write values into.
+  outline: Frozen<List<Token>>,
   plan: Frozen<CheckedPlan>,
   internal readonly portion_plan: Frozen<CheckedPlan>,
   internal readonly tree: ProofOnly<Tree>,
@@ -35,18 +38,24 @@ pub fn Pattern.new(take laws: Laws, term: Term) -> Pattern fails BadVariable {
       and term is not :variable(_, :run | :nonempty_run)
   }
 
-  proof flattening_keeps_normal(laws, tree_of(term))
-  outline = laws.flat_outline(term.outline())
-  _ = variable_kinds(outline)
-  parts = parts_of(outline, laws)
+  outline = term.outline()
+  parts = flat_parts(outline, laws)
   root = parts.size - 1
   portion_plan = checked_plan(with_margins(parts), root, laws)
   Pattern {
+    outline: Frozen.of(outline),
     plan: checked_plan(parts, root, laws),
     portion_plan,
     laws,
     tree: proof_only(tree_of(term)),
   }
+}
+
+fn flat_parts(outline: [Token], laws: Laws) -> List<Part> fails BadVariable {
+  proof flattening_keeps_normal(laws, tree_at(outline, 0))
+  flat = laws.flat_outline(outline)
+  _ = variable_kinds(flat)
+  parts_of(flat, laws)
 }
 
 fn checked_plan(take parts: List<Part>, root: PartId, laws: Laws) -> Frozen<CheckedPlan> {
@@ -86,12 +95,40 @@ pub fn Pattern.matches(self, subject: Term, budget: Size = default_budget) -> Ma
     and result.pattern == @tree
     and result.subject == tree_of(subject)
 
+  @search(@plan, subject, Bindings {}, budget)
+}
+
+// Like `matches`, but as if each given value were written into the pattern in place of its
+// variable. Each match also has all of the given bindings, unchanged. Fails if a value doesn't suit
+// its variable.
+pub fn Pattern.matches_given(
+  self,
+  subject: Term,
+  take given: Bindings,
+  budget: Size = default_budget,
+) -> Matches fails BadVariable {
+  if given.values.is_empty() { return @matches(subject, budget) }
+
+  outline = write_in(given, @outline)
+  parts = flat_parts(outline, @laws) catch _ { panic("`new` checked the variables") }
+  root = parts.size - 1
+  @search(checked_plan(parts, root, @laws), subject, given, budget)
+}
+
+fn Pattern.search(
+  self,
+  take plan: Frozen<CheckedPlan>,
+  subject: Term,
+  take given: Bindings,
+  budget: Size,
+) -> Matches {
   proof flattening_keeps_normal(@laws, tree_of(subject))
   (catalog, ids) = Catalog.of(@laws.flat_outline(subject.outline()), @laws)
-  var machine = Machine(@plan, catalog)
+  var machine = Machine(plan, catalog)
   machine.start(ids[0])
   Matches {
     machine,
+    given,
     budget: Budget { left: budget },
     pattern: proof_only(@tree),
     subject: proof_only(tree_of(subject)),
@@ -112,6 +149,7 @@ pub fn Pattern.portions(self, subject: Term, budget: Size = default_budget) -> P
 // A search that's under way. Loop over it with `for`, or call `next`, `first` or `list`.
 pub type Matches {
   machine: Machine,
+  internal readonly given: Bindings,
   budget: Budget,
   internal readonly pattern: ProofOnly<Tree>,
   internal readonly subject: ProofOnly<Tree>,
@@ -139,9 +177,9 @@ pub Matches is Iterator {
     claim if (old self).machine.is_finished() { succeeds and result is none }
 
     if not @machine.advance(edit @budget) { return none }
-    bindings = @machine.bindings(edit @budget)
-    proof gives_subject(@machine, bindings, @pattern, @subject)
-    bindings
+    found = @machine.bindings(edit @budget)
+    proof gives_subject(@machine, found, @pattern, @subject)
+    joined(@given, found)
   }
 }
 
