@@ -59,7 +59,7 @@ internal spec fn Bindings.filled(self, template: Tree) -> [Tree] {
     return if @values.get(name) is some(value) { value.trees() } else { [] }
   }
 
-  [node(template.head, template.arguments.flat_map(each => @filled(each)))]
+  [node(template.head.in_subject(), template.arguments.flat_map(each => @filled(each)))]
 }
 
 // Whether each of the template's variables has a value of its kind.
@@ -116,7 +116,7 @@ pub fn Bindings.substitute(self, template: Term) -> Term fails BadVariable {
 
     built.push(match token.head {
       :variable(name, kind) => @terms_for(name, kind)
-      :atom(_) | :operator(_) => [token.head.with_arguments(arguments)]
+      :atom(_) | :operator(_) | :literal(_, _) => [token.head.with_arguments(arguments)]
     })
   }
 

@@ -66,6 +66,7 @@ internal fn head_key(head: Head) -> (Int, Str, Int) {
     :atom(name) => (0, name, 0)
     :variable(name, kind) => (1, name, Int(kind))
     :operator(name) => (2, name, 0)
+    :literal(name, kind) => (3, name, Int(kind))
   }
 }
 
@@ -252,9 +253,9 @@ fn levels(tokens: [Token]) -> List<List<Subterm>> {
 }
 
 // Returns the id of the subterm with this head and these arguments, if there is one.
-internal fn Catalog.find(self, head: Head, take arguments: List<Id>) -> Id? {
+internal fn Catalog.find(self, take head: Head, take arguments: List<Id>) -> Id? {
   claim if result is some(id) {
-    Int(id) < @nodes.size and @nodes[id].head == head and @nodes[id].arguments == old arguments
+    Int(id) < @nodes.size and @nodes[id].head == old head and @nodes[id].arguments == old arguments
   }
 
   wanted = Node { height: @height_over(arguments), head, arguments }

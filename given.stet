@@ -2,7 +2,7 @@
 // planned like any other, and they're added to each match that's found.
 
 import ./bindings { BadVariable, Bindings }
-import ./term { Token, pop_arguments }
+import ./term { Term, Token, pop_arguments }
 
 // Returns a pattern's outline with each given value in place of its variable, and each run spliced
 // in. Fails if a value doesn't suit its variable.
@@ -13,12 +13,7 @@ internal fn write_in(given: Bindings, pattern: [Token]) -> List<Token> fails Bad
     arity = pop_arguments(edit widths, token.arity).sum()
     if token.head is :variable(name, kind) and given.values.has(name) {
       terms = given.terms_for(name, kind)
-      for term in reverse terms {
-        var tokens = term.outline()
-        tokens.reverse()
-        backward.append(tokens)
-      }
-
+      for term in reverse terms { push_literally(edit backward, term) }
       widths.push(terms.size)
     } else {
       backward.push(Token { head: token.head, arity })
@@ -28,6 +23,17 @@ internal fn write_in(given: Bindings, pattern: [Token]) -> List<Token> fails Bad
 
   backward.reverse()
   backward
+}
+
+// Adds a value's outline, last token first. A variable in it is a leaf, as it is in a subject.
+fn push_literally(edit backward: List<Token>, term: Term) {
+  var tokens = term.outline()
+  for edit token in tokens {
+    if token.head is :variable(name, kind) { token.head = :literal(name, kind) }
+  }
+
+  tokens.reverse()
+  backward.append(tokens)
 }
 
 // Returns the given bindings, followed by those that were found.

@@ -58,7 +58,7 @@ internal spec fn Machine.values(self, parts: [PartId]) -> [Tree] {
 internal spec fn Machine.is_matched(self, id: PartId) -> Bool {
   @plan.parts.get(id) is some(part)
     and @value(id) is [tree]
-    and normal(@plan.laws, tree) == normal(@plan.laws, node(part.head, @values(part.arguments)))
+    and normal(@plan.laws, tree) == normal(@plan.laws, node(@head(id), @values(part.arguments)))
 }
 
 spec fn Machine.has_number(self, id: PartId) -> Bool {
@@ -78,7 +78,7 @@ internal spec fn Machine.has_bound(self, bindings: Bindings) -> Bool {
 }
 
 spec fn Machine.is_bound(self, bindings: Bindings, id: PartId) -> Bool {
-  if @head(id) is :variable(name, kind) {
+  if @plan.parts.get(id)?.head is some(:variable(name, kind)) {
     bindings.values.get(name) is some(value) and value.trees() == @value(id) and value.suits(kind)
   } else {
     true
@@ -233,7 +233,10 @@ fn Machine.term_to_open(edit self, open: Open, edit budget: Budget) -> Id? {
   if @census.lacks_an_operator { return none }
   id = @captured_term(open.part)
   node = @catalog.nodes[id]
-  if not is_same_head(node.head, @plan.parts[open.part].head, edit budget) { return none }
+  head = @plan.parts[open.part].head
+  is_wanted = is_same_head(node.head, head, edit budget)
+    or (head is :literal(_, _) and node.head == head.in_subject())
+  if not is_wanted { return none }
   if not open.room.fits(node.arguments.size) { return none }
   if @census.has_enough(@plan.needs, open.part, id, edit budget) { id } else { none }
 }
@@ -292,7 +295,7 @@ fn Machine.look_up(edit self, id: PartId, edit budget: Budget) -> Bool {
   if part.is_commutative { arguments.sort() }
   proof permutation_map(arguments, unsorted, each => @catalog.tree(each))
   budget.spend_on_name(part.head)
-  found = @catalog.find(part.head, arguments) else return false
+  found = @catalog.find(part.head.in_subject(), arguments) else return false
   @captures[id] = :one(found)
   proof {
     has_arguments(@catalog, found)

@@ -82,6 +82,6 @@ internal fn Part.room_in(self, parent: Part) -> Room {
     :variable(_, :run) => Room { least: 0, flexible: 1 }
     :variable(_, :nonempty_run) => Room { least: 1, flexible: 1 }
     :variable(_, :single) if parent.is_associative => Room { least: 1, flexible: 1 }
-    :variable(_, :single | :number) | :atom(_) | :operator(_) => Room { least: 1 }
+    :variable(_, :single | :number) | :atom(_) | :operator(_) | :literal(_, _) => Room { least: 1 }
   }
 }

@@ -24,7 +24,7 @@ fn steps(pattern: Str) -> Text {
       }
 
       match parts[part].head {
-        :atom(name) | :operator(name) | :variable(name, _) => "{verb} {name}"
+        :atom(name) | :operator(name) | :variable(name, _) | :literal(name, _) => "{verb} {name}"
       }
     })
     .join(", ")

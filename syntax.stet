@@ -102,6 +102,7 @@ fn write_head(edit out: Text, head: Head) {
     :atom(name) => out.add(spelling(name, is_name_char))
     :operator(name) => out.add("{spelling(name, is_name_char)}(")
     :variable(name, kind) => out.add("?{spelling(name, is_variable_char)}{kind.suffix}")
+    :literal(_, _) => panic("no term has a literal")
   }
 }
 

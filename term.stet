@@ -26,13 +26,19 @@ Term is Shown {
   fn text(self) -> Text { syntax.write(@outline()) }
 }
 
-// A term's top node, without its arguments.
-internal type Head = atom(Text) | operator(Text) | variable(Text, Kind)
+// A term's top node, without its arguments. A literal is a variable inside a value that's been
+// written into a pattern (given.stet). It captures nothing, and only matches a subject's own leaf.
+internal type Head = atom(Text) | operator(Text) | variable(Text, Kind) | literal(Text, Kind)
 
 internal fn Head.name(self) -> Str {
   match self {
-    :atom(name) | :operator(name) | :variable(name, _) => name
+    :atom(name) | :operator(name) | :variable(name, _) | :literal(name, _) => name
   }
+}
+
+// The head that a subject has where it matches this one.
+internal fn Head.in_subject(self) -> Head {
+  if self is :literal(name, kind) { :variable(name, kind) } else { self }
 }
 
 // Whether this is an atom of digits, perhaps with a `-` in front, and perhaps followed by a `.` and
@@ -102,6 +108,7 @@ internal fn Head.with_arguments(self, take arguments: List<Term>) -> Term {
     :atom(name) => :atom(name)
     :variable(name, kind) => :variable(name, kind)
     :operator(name) => :apply(name, arguments)
+    :literal(_, _) => panic("no term has a literal")
   }
 }
 

@@ -3,7 +3,7 @@ part of machine
 // What the machine's state stands for.
 
 internal spec fn Machine.head(self, part: PartId) -> Head {
-  @plan.parts.get(part)?.head else :atom("")
+  (@plan.parts.get(part)?.head else :atom("")).in_subject()
 }
 
 spec fn Machine.span_trees(self, slot: Size) -> [Tree] {

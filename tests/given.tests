@@ -74,6 +74,29 @@ test "a given value is flattened into the pattern, as if it were written there" 
     == `{m = [dot(a, b), c], z = d}`
 }
 
+test "a variable in a given value is a leaf, as it was in the subject that it came from" {
+  first = try pattern("le(?x, ?y)").matches(parse("le(a, f(?z))")).first()
+  second = pattern("le(?y, ?z)")
+  expect second.matches_given(parse("le(f(?z), c)"), first).list()
+    == [given("x = a; y = f(?z); z = c")]
+  expect second.matches_given(parse(each("le(f(c), c)", "le(f(z), c)")), first).first() is none
+}
+
+test matches {
+  // Such a leaf only matches itself, whatever the pattern's own variables are called.
+  "f(?y, ?z)", "f(?y, a)", "y = ?y"                         => `{y = ?y, z = a}`
+  "f(?y, ?z)", "f(?z*, a)", "y = ?z*"                       => `{y = ?z*, z = a}`
+  "f(?y, ?z)", "f(?z, a)", "y = ?z*"                        => ""
+  "f(?y, ?z)", "f(a)", "y = ?w*"                            => ""
+  "f(?y, ?z)", "f(1, a)", "y = ?n?number"                   => ""
+  "plus(?r+, ?z)", "plus(?z, a, ?w)", "r = [?z]"            => `{r = [?z], z = plus(a, ?w)}`
+  "f(plus(?r+))", "f(plus(?z, g(), a))", "r = [g(), a, ?z]" => `{r = [g(), a, ?z]}`
+  // It may be the whole pattern, even if it's written as a run.
+  "?y", "?r*", "y = ?r*"                                    => `{y = ?r*}`
+  "?y", "?r+", "y = ?r*"                                    => ""
+  "?y", "r", "y = ?r"                                       => ""
+}
+
 test "names that the pattern doesn't use are kept, whatever their values are" {
   expect matches("f(?x)", "f(a)", "r = []; t = plus(b, plus(a))")
     == `{r = [], t = plus(b, plus(a)), x = a}`
