@@ -1,6 +1,6 @@
 // Limits how much work a search does.
 
-import ./bindings { Bindings }
+import ./bindings { Bindings, Value }
 import ./term { Head, Term }
 
 // This many steps usually take well under a second.
@@ -74,13 +74,21 @@ internal fn cost_of_name(name: Str) -> Size { 1 + name.size / name_bytes_per_ste
 
 internal fn cost_of_copying(term: Term) -> Size { sum_over_nodes(term, cost_of_node) }
 
+fn cost_of_value(value: Value) -> Size {
+  match value {
+    :term(term) => cost_of_copying(term)
+    :run(terms) => terms.sum(cost_of_copying)
+  }
+}
+
+internal fn cost_of_bindings(bindings: Bindings) -> Size {
+  bindings.values.map((name, value) => cost_of_name(name) + cost_of_value(value)).sum()
+}
+
 // What it would cost to fill in a template. That's worked out without doing it, from one pass over
 // the template and one over the values.
 internal fn cost_of_filling(template: Term, bindings: Bindings) -> Size {
-  costs = Map.of_pairs(bindings.values.map((name, value) => match value {
-    :term(term) => (copy name, cost_of_copying(term))
-    :run(terms) => (copy name, Size(terms.sum(cost_of_copying)))
-  }))
+  costs = Map.of_pairs(bindings.values.map((name, value) => (copy name, cost_of_value(value))))
 
   // A variable has to be looked up, even if its run is empty.
   sum_over_nodes(template, node => match node {

@@ -2,6 +2,7 @@
 // planned like any other, and they're added to each match that's found.
 
 import ./bindings { BadVariable, Bindings }
+import ./budget { Budget, cost_of_bindings }
 import ./term { Term, Token, pop_arguments }
 
 // Returns a pattern's outline with each given value in place of its variable, and each run spliced
@@ -37,9 +38,10 @@ fn push_literally(edit backward: List<Token>, term: Term) {
 }
 
 // Returns the given bindings, followed by those that were found.
-internal fn joined(given: Bindings, take found: Bindings) -> Bindings {
+internal fn joined(given: Bindings, take found: Bindings, edit budget: Budget) -> Bindings {
   if given.values.is_empty() { return found }
 
+  budget.spend(cost_of_bindings(given))
   var all = copy given
   for name, value in take found.values { _ = all.values.get_or_insert(name, value) }
   all

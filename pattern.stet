@@ -179,7 +179,7 @@ pub Matches is Iterator {
     if not @machine.advance(edit @budget) { return none }
     found = @machine.bindings(edit @budget)
     proof gives_subject(@machine, found, @pattern, @subject)
-    joined(@given, found)
+    joined(@given, found, edit @budget)
   }
 }
 

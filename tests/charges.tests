@@ -1,6 +1,6 @@
 // A budget only limits a search's time if the search is charged for all that it looks at or copies.
 
-import anyorder { Laws, OutOfBudget, Pattern, parse }
+import anyorder { Bindings, Laws, OutOfBudget, Pattern, parse }
 import ./model { test_laws }
 
 // Far more than any search here needs, but quick to use up if a test is given damaged input.
@@ -147,6 +147,31 @@ test "each variable of a match is paid for, even if it's empty" {
     Pattern(test_laws(), parse(expanded("f([?r#*])", 1000))).matches(parse("f()"), ample_budget)
   expect search.next() is not none
   expect ample_budget - search.budget_left() >= 2 * 1000
+}
+
+// Returns the steps that it takes to find the three matches of `pattern` in `c(p, q, r, s)`.
+fn cost_given(pattern: Str, given: Bindings) -> Int {
+  var search =
+    Pattern(test_laws(), parse(pattern)).matches_given(parse("c(p, q, r, s)"), given, ample_budget)
+  for _ in 0..3 { expect search.next() is not none }
+  expect search.next() is none
+  ample_budget - search.budget_left()
+}
+
+test "given bindings cost what writing them in would, and a copy of them for each match" {
+  written = cost_given("c(p, ?x, ?r*)", Bindings {})
+  expect written == cost(:matches, "c(p, ?x, ?r*)", "c(p, q, r, s)", 0)
+
+  // There's a step for each name and each node, and for each 64 bytes of a long name.
+  var given = Bindings {}
+  given.values["y"] = :term(parse("p"))
+  expect cost_given("c(?y, ?x, ?r*)", given) == written + 3 * 2
+
+  given.values["unused"] = :run(List.filled(100, parse("g(p)")))
+  expect cost_given("c(?y, ?x, ?r*)", given) == written + 3 * (2 + 201)
+
+  given.values["_".repeat(640)] = :term(:atom("_".repeat(6400)))
+  expect cost_given("c(?y, ?x, ?r*)", given) == written + 3 * (2 + 201 + 112)
 }
 
 test "a search gives no more than its budget pays for, however large each match is" {
