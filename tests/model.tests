@@ -140,6 +140,28 @@ pub fn model_substitute(template: Term, bindings: Bindings) -> List<Term> {
   }
 }
 
+// Returns a pattern with the given values written in. Their variables become atoms, as the
+// subject's then have to.
+pub fn written_in(pattern: Term, given: Bindings) -> List<Term> {
+  match pattern {
+    :variable(name, _) if given.values.has(name) =>
+      model_substitute(pattern, given).map(without_variables)
+    :apply(operator, arguments) => [
+      :apply(operator, arguments.flat_map(argument => written_in(argument, given))),
+    ]
+    else => [pattern]
+  }
+}
+
+// Turns each variable into an atom that's named for how it's written.
+pub fn without_variables(term: Term) -> Term {
+  match term {
+    :atom(_) => term
+    :variable(name, kind) => :atom("?{name}{kind.suffix}")
+    :apply(operator, arguments) => :apply(operator, arguments.map(without_variables))
+  }
+}
+
 // Returns each way to cut a portion out of a flat term: what's left, with `_` in the portion's
 // place, and the portion itself. Only `grouping`'s arguments are grouped.
 pub fn cuts(term: Term, grouping: Str) -> List<(Term, Term)> {

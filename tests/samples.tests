@@ -51,7 +51,7 @@ pub fn random_pattern(edit rng: Rng, depth: Int) -> Term {
   }))
 }
 
-fn random_bindings(edit rng: Rng) -> Bindings {
+pub fn random_bindings(edit rng: Rng) -> Bindings {
   var bindings = Bindings {}
   for name in ["x", "y", "z"] { bindings.values[name] = :term(random_term(edit rng, 1)) }
   for (name, least) in [("r", 0), ("s", 0), ("n", 1)] {
