@@ -1,6 +1,6 @@
 // Runs the package on subjects of about a million nodes: wide, deep and nested in pairs.
 
-import anyorder { Laws, OutOfBudget, Pattern, Rule, parse }
+import anyorder { Bindings, Laws, OutOfBudget, Pattern, Rule, parse }
 
 const count = 500_000
 const budget = 100 * count
@@ -37,6 +37,19 @@ fn main() {
   closing = ")".repeat(2 * count)
   deep = cancel.apply(parse("{around}plus(neg(z), z){closing}"), budget)
   check("a deep term", deep is some(term) and "{term}" == "{around}0{closing}")
+
+  var given = Bindings {}
+  given.values["y"] = :term(parse("plus({many("p#")})"))
+  halves = Pattern(laws, parse("plus(?y, ?rest+)"))
+    .matches_given(parse("plus({many("q#, p#")})"), given, budget)
+    .list()
+  check("a wide value that's given", halves is [only] and only.run("rest")?.size == count)
+
+  given.values["y"] = :term(parse("{around}?z{closing}"))
+  premises = Pattern(laws, parse("le(?y, ?z)"))
+    .matches_given(parse("le({around}?z{closing}, c)"), given, budget)
+    .map(bindings => "{bindings}")
+  check("a deep value that's given", premises == ["\{y = {around}?z{closing}, z = c}"])
 
   var search =
     Pattern(laws, parse("plus(?x, ?x, ?y, ?y)")).matches(parse("plus({many("p#, p#")}, q, r)"))
