@@ -234,8 +234,11 @@ fn Machine.term_to_open(edit self, open: Open, edit budget: Budget) -> Id? {
   id = @captured_term(open.part)
   node = @catalog.nodes[id]
   head = @plan.parts[open.part].head
-  is_wanted = is_same_head(node.head, head, edit budget)
-    or (head is :literal(_, _) and node.head == head.in_subject())
+  is_wanted = match head {
+    :literal(_, _) => is_same_head(node.head, head.in_subject(), edit budget)
+    else => is_same_head(node.head, head, edit budget)  // This saves copying the name.
+  }
+
   if not is_wanted { return none }
   if not open.room.fits(node.arguments.size) { return none }
   if @census.has_enough(@plan.needs, open.part, id, edit budget) { id } else { none }

@@ -6,7 +6,7 @@ import ./bindings { BadVariable, Bindings, filling_obeys_laws, normal_keeps_vari
 import ./budget { Budget, OutOfBudget, default_budget }
 import ./catalog { Catalog }
 import ./equality { are_equal, flattened, flattening_keeps_normal, normal, normal_is_normal }
-import ./given { joined, write_in }
+import ./given { is_suitable, joined, joins, nothing_is_written_in, write_in, written_in }
 import ./laws { Laws }
 import ./ledger { CheckedPlan }
 import ./machine { Machine, fills_part, part_can_be_filled }
@@ -16,7 +16,7 @@ import ./parts {
 import ./plan { Plan }
 import ./portions { Portions, is_portion_plan_of }
 import ./term { Kind, Term, Token }
-import ./tree { Tree, tree_at, tree_of }
+import ./tree { Tree, is_outline, reads_back, tree_at, tree_of }
 
 // Make one once, and match it against any number of subjects.
 pub type Pattern {
@@ -27,6 +27,7 @@ pub type Pattern {
   internal readonly portion_plan: Frozen<CheckedPlan>,
   internal readonly tree: ProofOnly<Tree>,
 }
+  claim is_outline(@outline, @tree) and @tree.head is not :variable(_, :run | :nonempty_run)
   claim identical(@plan.laws, @laws) and is_plan_of(@plan, @tree)
   claim identical(@portion_plan.laws, @laws) and is_portion_plan_of(@portion_plan, @tree)
 
@@ -52,7 +53,18 @@ pub fn Pattern.new(take laws: Laws, term: Term) -> Pattern fails BadVariable {
 }
 
 fn flat_parts(outline: [Token], laws: Laws) -> List<Part> fails BadVariable {
-  proof flattening_keeps_normal(laws, tree_at(outline, 0))
+  spec tree = tree_at(outline, 0)
+
+  proved require is_outline(outline, tree)
+  claim if succeeds {
+    follow_laws(result, laws)
+      and are_tidy(result)
+      and result.size > 0
+      and part_tree(result, result.size - 1) == normal(laws, tree)
+      and tree.head is not :variable(_, :run | :nonempty_run)
+  }
+
+  proof flattening_keeps_normal(laws, tree)
   flat = laws.flat_outline(outline)
   _ = variable_kinds(flat)
   parts_of(flat, laws)
@@ -90,11 +102,12 @@ internal fn variable_kinds(outline: [Token]) -> Map<Text, Kind> fails BadVariabl
 // Returns the ways in which the pattern matches the whole subject. None is looked for until it's
 // asked for, and the budget is for all of them together.
 pub fn Pattern.matches(self, subject: Term, budget: Size = default_budget) -> Matches {
-  claim result.budget_left() == budget
+  claim result.budget_left() == budget and result.given.values.is_empty()
   claim identical(result.laws(), @laws)
     and result.pattern == @tree
     and result.subject == tree_of(subject)
 
+  proof nothing_is_written_in(Bindings {}, @tree)
   @search(@plan, subject, Bindings {}, budget)
 }
 
@@ -107,9 +120,27 @@ pub fn Pattern.matches_given(
   take given: Bindings,
   budget: Size = default_budget,
 ) -> Matches fails BadVariable {
-  if given.values.is_empty() { return @matches(subject, budget) }
+  claim succeeds == is_suitable(old given, @tree)
+  claim if succeeds {
+    result.budget_left() == budget
+      and identical(result.laws(), @laws)
+      and result.pattern == @tree
+      and result.subject == tree_of(subject)
+      and result.given == old given
+  }
+
+  // With nothing given, it's the very search that `matches` returns.
+  claim if (old given).values.is_empty() {
+    succeeds and identical(result, @matches(subject, budget))
+  }
+
+  if given.values.is_empty() {
+    proof nothing_is_written_in(given, @tree)
+    return @matches(subject, budget)
+  }
 
   outline = write_in(given, @outline)
+  proof reads_back(outline, 0, written_in(given, @tree))
   parts = flat_parts(outline, @laws) catch _ { panic("`new` checked the variables") }
   root = parts.size - 1
   @search(checked_plan(parts, root, @laws), subject, given, budget)
@@ -122,6 +153,10 @@ fn Pattern.search(
   take given: Bindings,
   budget: Size,
 ) -> Matches {
+  proved require identical(plan.laws, @laws) and is_plan_given(plan, @tree, given)
+  claim result.budget_left() == budget and identical(result.laws(), @laws)
+  claim result.pattern == @tree and result.subject == tree_of(subject) and result.given == old given
+
   proof flattening_keeps_normal(@laws, tree_of(subject))
   (catalog, ids) = Catalog.of(@laws.flat_outline(subject.outline()), @laws)
   var machine = Machine(plan, catalog)
@@ -154,7 +189,7 @@ pub type Matches {
   internal readonly pattern: ProofOnly<Tree>,
   internal readonly subject: ProofOnly<Tree>,
 }
-  claim @machine.is_valid() and is_plan_of(@machine.plan, @pattern)
+  claim @machine.is_valid() and is_plan_given(@machine.plan, @pattern, @given)
   claim @machine.value(@machine.plan.root) == [normal(@machine.plan.laws, @subject)]
 
 internal spec fn Matches.laws(self) -> Laws { @machine.plan.laws }
@@ -168,6 +203,13 @@ pub Matches is Iterator {
       bindings.can_fill(@pattern) and are_equal(@laws(), bindings.filled(@pattern), [@subject])
     }
 
+    // Each match keeps every binding that was given.
+    claim if succeeds and result is some(bindings) {
+      every name, value in @given.values { bindings.values.get(name) == value }
+    }
+
+    claim identical(@given, old @given)
+
     // It only ever uses budget up.
     claim @budget_left() <= old @budget_left()
 
@@ -178,8 +220,11 @@ pub Matches is Iterator {
 
     if not @machine.advance(edit @budget) { return none }
     found = @machine.bindings(edit @budget)
-    proof gives_subject(@machine, found, @pattern, @subject)
-    joined(@given, found, edit @budget)
+    proof gives_subject(@machine, found, written_in(@given, @pattern)[0], @subject)
+    spec own = found
+    bindings = joined(@given, found, edit @budget)
+    proof joins(bindings, @given, own, @pattern)
+    bindings
   }
 }
 

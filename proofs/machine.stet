@@ -518,7 +518,7 @@ internal proof fn part_can_be_filled(
   id: PartId,
 ) {
   require machine.has_bound(bindings), are_tidy(parts), id <= machine.plan.root, id < parts.size
-  require every i in 0..=id { machine.head(i) == parts[i].head }
+  require every i in 0..=id { machine.plan.parts.get(i)?.head == parts[i].head }
   decreases id
   claim bindings.can_fill(part_tree(parts, id))
 

@@ -21,3 +21,8 @@ spec fn is_plan_of(plan: CheckedPlan, pattern: Tree) -> Bool {
     and plan.root == plan.parts.size - 1
     and part_tree(plan.parts, plan.root) == normal(plan.laws, pattern)
 }
+
+// Whether this is a plan for the pattern with these values written in.
+spec fn is_plan_given(plan: CheckedPlan, pattern: Tree, given: Bindings) -> Bool {
+  is_suitable(given, pattern) and written_in(given, pattern) is [tree] and is_plan_of(plan, tree)
+}
