@@ -85,7 +85,6 @@ fn push_literally(edit backward: List<Token>, terms: [Term]) {
 
     outline = term.outline()
     proof outline_is_written(outline, tree_of(term))
-    prove trees_of(terms[..at + 1]) == trees_of(terms[..at]) + [tree_of(term)]
     tokens.append(outline)
   }
 

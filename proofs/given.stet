@@ -35,9 +35,6 @@ proof fn are_written_literally(trees: [Tree]) {
   if trees.last() is some(last) {
     spec others = trees[..trees.size - 1]
     are_written_literally(others)
-    prove trees.map(each => literally(each))
-      == others.map(each => literally(each)) + [literally(last)]
-    prove all_written(trees) == all_written(others) + written(last)
   }
 }
 
@@ -74,8 +71,6 @@ proof fn literals_are_kept(found: Bindings, terms: [Term]) {
     spec others = terms[..terms.size - 1]
     literals_are_kept(found, others)
     literal_is_kept(found, last)
-    prove trees_of(terms).map(each => literally(each))
-      == trees_of(others).map(each => literally(each)) + [literally(tree_of(last))]
   }
 }
 
@@ -100,8 +95,6 @@ internal proof fn joins(all: Bindings, given: Bindings, found: Bindings, pattern
     } by {
       spec (before, after) = (pattern.arguments[..i], pattern.arguments[i + 1..])
       prove pattern.arguments == before + [each] + after
-      prove arguments
-        == all_written_in(given, before) + written_in(given, each) + all_written_in(given, after)
       joins(all, given, found, each)
     }
 
@@ -120,7 +113,6 @@ proof fn joins_arguments(all: Bindings, given: Bindings, found: Bindings, patter
   if patterns.last() is some(last) {
     spec others = patterns[..patterns.size - 1]
     joins_arguments(all, given, found, others)
-    prove all_written_in(given, patterns) == all_written_in(given, others) + written_in(given, last)
   }
 }
 
@@ -137,7 +129,4 @@ proof fn writes_pattern(given: Bindings, pattern: Tree, later: [Tree]) {
       == [Mark { head: pattern.head, arity: all_written_in(given, pattern.arguments).size }]
         + all_written(before)
   }
-
-  prove before == all_written_in(given, pattern.arguments) + all_written_in(given, later)
-  prove after == written_in(given, pattern) + all_written_in(given, later)
 }
