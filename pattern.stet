@@ -117,22 +117,20 @@ pub fn Pattern.matches(self, subject: Term, budget: Size = default_budget) -> Ma
 pub fn Pattern.matches_given(
   self,
   subject: Term,
-  take given: Bindings,
+  given: Bindings,
   budget: Size = default_budget,
 ) -> Matches fails BadVariable {
-  claim succeeds == is_suitable(old given, @tree)
+  claim succeeds == is_suitable(given, @tree)
   claim if succeeds {
     result.budget_left() == budget
       and identical(result.laws(), @laws)
       and result.pattern == @tree
       and result.subject == tree_of(subject)
-      and result.given == old given
+      and result.given == given
   }
 
   // With nothing given, it's the very search that `matches` returns.
-  claim if (old given).values.is_empty() {
-    succeeds and identical(result, @matches(subject, budget))
-  }
+  claim if given.values.is_empty() { succeeds and identical(result, @matches(subject, budget)) }
 
   if given.values.is_empty() {
     proof nothing_is_written_in(given, @tree)
