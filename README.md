@@ -42,6 +42,7 @@ Patterns and subjects are flattened before they're matched, and a repeated varia
 | `Laws(associative: […], commutative: […])` | Declares the laws. It has `flatten(term)`, `normalize(term)` and `are_equal(a, b)`. |
 | `Pattern(laws, term)` | Prepares a pattern, for any number of subjects. |
 | `pattern.matches(subject)` | Yields the `Bindings` of each match of the whole subject. |
+| `pattern.matches_given(subject, bindings)` | Does the same, starting from bindings that you already have. |
 | `bindings.term(name)`, `bindings.run(name)` | Return a variable's value. |
 | `bindings.substitute(template)` | Puts the values into a term. |
 | `pattern.portions(subject)` | Yields each `Portion` that matches: a subterm, or a group of an associative operator's arguments. |
@@ -50,6 +51,36 @@ Patterns and subjects are flattened before they're matched, and a repeated varia
 | `Rule(laws, pattern, replacement).apply(subject)` | Replaces the first portion that matches, or returns none. |
 
 Loop over a search with `for`, or call its `first()` or `list()`. Those use it up, so to stop and go on later, keep it in a `var` and call `next()`.
+
+## Going on from bindings
+```stet
+import local/anyorder { Bindings, Laws, Pattern, parse }
+
+fn main() {
+  laws = Laws(associative: ["plus"], commutative: ["plus"])
+  first = Pattern(laws, parse("le(?x, ?y)"))
+  second = Pattern(laws, parse("le(?y, ?z)"))
+
+  // Prints {x = a, y = b, z = c}
+  for known in first.matches(parse("le(a, b)")) {
+    for fact in [parse("le(b, c)"), parse("le(d, c)")] {
+      for both in second.matches_given(fact, known) { Console.print("{both}") }
+    }
+  }
+
+  // Prints {y = plus(c, a), rest = [b, d]}
+  var mine = Bindings {}
+  mine.values["y"] = :term(parse("plus(c, a)"))  // For a run, write `:run([…])`.
+  split = Pattern(laws, parse("plus(?y, ?rest+)"))
+  for bindings in split.matches_given(parse("plus(a, b, c, d)"), mine) {
+    Console.print("{bindings}")
+  }
+}
+```
+
+`matches_given` finds what `matches` would if each value were written into the pattern in place of its variable, with a run's terms spliced in, in your order. Each call costs about what preparing and searching that pattern would. Each match also has a copy of all of your bindings, just as you gave them, even those that the pattern doesn't use. A variable inside a value is a leaf, as it is in a subject, so `y = f(?z)` only matches `f(?z)`.
+
+The call fails with `BadVariable.wrong_kind` if a value doesn't suit its variable: a run for `?x`, a term for a run, an empty run for `?xs+`, or anything but a number for `?n?number`.
 
 ## Rewriting
 ```stet
@@ -85,9 +116,9 @@ fn main() {
 The term is flattened at the start and after each step. A step is at the first place where some rule applies, going through arguments from left to right, and before their operator. It takes the earliest rule that applies there, and the first of that rule's portions there that isn't passed over. A portion is passed over if your function declines it, or if replacing it would leave the whole term equal up to the laws. Your function has to give the same answer for the same bindings.
 
 ## The budget
-A search can take exponential time, so `matches`, `portions` and `apply` take a `budget` of steps. The default is 10 million, which usually takes under half a second, and can take two on a subject of a million nodes. **No match is `none`, and running out is the failure `OutOfBudget`.** After that failure, `search.set_budget(steps)` lets `next()` go on from where it stopped. `search.budget_left()` says what remains.
+A search can take exponential time, so `matches`, `matches_given`, `portions` and `apply` take a `budget` of steps. The default is 10 million, which usually takes under half a second, and can take two on a subject of a million nodes. **No match is `none`, and running out is the failure `OutOfBudget`.** After that failure, `search.set_budget(steps)` lets `next()` go on from where it stopped. `search.budget_left()` says what remains.
 
-A step is about one term looked at or copied, or 64 bytes of a long name, and the move that uses up the budget is allowed to finish, which is about one pass over the subject and the pattern at most. Building a replacement isn't counted, and nor is preparing, which takes about half a second for a subject of a million nodes, at any depth. For a pattern it's quadratic at worst, and takes a few tenths of a second with thousands of variables.
+A step is about one term looked at or copied, or 64 bytes of a long name, and the move that uses up the budget is allowed to finish, which is about one pass over the subject and the pattern at most. Building a replacement isn't counted, and nor is preparing, which takes about half a second for a subject of a million nodes, at any depth. For a pattern it's quadratic at worst, and takes a few tenths of a second with thousands of variables. Given bindings are written in as part of preparing, but each match pays for its copy of them. That copy is allowed to finish too.
 
 A search gives up early in two cases where an application is missing, once the pattern and the subject are flattened:
 - An operator is tried at a place that has fewer applications of some name among its arguments than the pattern has there. That try takes a few steps, and at most one more for each name. The search goes on elsewhere.
@@ -106,6 +137,7 @@ Proved, for all laws, patterns, subjects and budgets:
 - `flatten` removes the groups within associative operators, and changes nothing else. `normalize` also sorts each commutative operator's arguments. `are_equal` is true exactly when two terms are equal up to the laws.
 - `substitute` puts each variable's one value wherever that variable appears.
 - Each match gives every variable a value of its kind, and substituting it into the pattern gives the subject, up to the laws. For a portion, it gives that portion. The value of `?n?number` is one atom that passes the package's test for a number. This rests on the checks at run time below, and doesn't say that any match is found.
+- Each match of `matches_given` has every binding that you gave, unchanged, and the line above holds for it too. The call is refused exactly when a value doesn't suit its variable. With no bindings, it returns the very search that `matches` does.
 - A group is only ever of an associative operator's arguments, and they're neighbors unless it's commutative too.
 - `replace` changes just the portion, and then flattens. The other arguments are each kept once, in order. If the replacement is equal to the portion, the result is equal to the subject, up to the laws.
 - A search's `next()` only fails when its budget is 0 and the search isn't over, and only returns none when it's over. A search that's over stays over. That it skips nothing on the way, even as its budget runs out, is only tested.
@@ -120,13 +152,14 @@ Proved of the search's parts. That they add up to every match, once, is only tes
 - Removing arguments from a bag takes just those, and undoing a removal restores the bag exactly. In a sorted bag, as the backtracking loop's are, it's only refused if one of them is missing.
 
 Checked at run time, with a panic that would mean a bug in this package:
-- Whenever a `Pattern` or a `Rule` is made, its plan is checked to place every part of the pattern. The planner itself isn't proved.
+- Whenever a `Pattern` or a `Rule` is made, or given values are written into a pattern, its plan is checked to place every part of the pattern. The planner itself isn't proved.
 - For each group of a commutative operator's arguments, the arguments that are left over are checked to be that operator's.
 - When rewriting copies part of a term for a search, each commutative operator's arguments are checked to be in order.
 - Indexes and sums that aren't proved safe.
 
 Only tested:
 - Every match and every portion is found, and none twice, so none means that there's no match. Small random problems are compared with a brute-force model. In larger ones, matches and portions are counted against a formula, and a planted match has to turn up.
+- `matches_given` finds every match of the pattern with the values written in, once, and has no names but yours and the pattern's. tests/given_rules.tests compares it with the model. That a refusal names the right variable is only tested too, and so is what the search costs.
 - A missing application ends a try or a search early, and that never costs a match. The counting isn't proved. tests/missing.tests draws places that have one application too few or just enough, and patterns with a name that's never applied.
 - A repeated variable captures equal arguments of the flattened subject, which is stricter than giving the subject up to the laws.
 - Rearranging the pattern or the subject changes neither the matches nor their order, and subterms are tried from the outside in.
