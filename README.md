@@ -131,43 +131,52 @@ It's no cleverer than that, so other hopeless searches may still run out. `plus(
 A step of rewriting costs about a pass over its own place for each rule that's tried there, so a sum of 1,000 numbers is added up on 4 million. A term that no rule changes costs about one search for each rule, and at most a few passes over it besides. A rule costs nothing at a place that doesn't have its top operator, or until all of its pattern's operators and atoms have turned up.
 
 ## What's proved, and what's only tested
-The proofs are about calls that return or fail, and don't rule out a panic. Two terms count as equal up to the laws if flattening and sorting makes them the same. equality.stet defines that, and proves that regrouping or reordering as the laws allow makes no difference to it. proved.stet states the rules about matches and portions through the calls that you make.
+It's proved that each match you get is right. **That you get every match, and none twice, is only tested.** So is the rule that `none` means there's no match, and so is what rewriting does to a term.
 
-Proved, for all laws, patterns, subjects and budgets:
-- `flatten` removes the groups within associative operators, and changes nothing else. `normalize` also sorts each commutative operator's arguments. `are_equal` is true exactly when two terms are equal up to the laws.
+The proofs hold for all laws, patterns, subjects and budgets, but they don't rule out a panic. "Equal" here means equal up to the laws: the same once flattened and sorted. equality.stet defines that, and proves that regrouping or reordering as the laws allow keeps a term equal. proved.stet states the main rules through the calls that you make.
+
+### Proved
+Terms:
+- `flatten` removes the groups within associative operators, and changes nothing else. `normalize` also sorts each commutative operator's arguments.
+- `are_equal` is true exactly when two terms are equal.
 - `substitute` puts each variable's one value wherever that variable appears.
-- Each match gives every variable a value of its kind, and substituting it into the pattern gives the subject, up to the laws. For a portion, it gives that portion. The value of `?n?number` is one atom that passes the package's test for a number. This rests on the checks at run time below, and doesn't say that any match is found.
-- Each match of `matches_given` has every binding that you gave, unchanged, and the line above holds for it too. The call is refused exactly when a value doesn't suit its variable. With no bindings, it returns the very search that `matches` does.
-- A group is only ever of an associative operator's arguments, and they're neighbors unless it's commutative too.
-- `replace` changes just the portion, and then flattens. The other arguments are each kept once, in order. If the replacement is equal to the portion, the result is equal to the subject, up to the laws.
-- A search's `next()` only fails when its budget is 0 and the search isn't over, and only returns none when it's over. A search that's over stays over. That it skips nothing on the way, even as its budget runs out, is only tested.
-- `Rule.apply` gives its whole budget to one search, and asks for one portion. It fails exactly when that search runs out, and returns none exactly when the search does. Otherwise it replaces that portion by the filled-in replacement.
-- A search starts with all of its budget, and only `set_budget` adds any. The backtracking loop ends, and uses budget whenever it has work to do. The functions that open, share and remove a commutative operator's arguments, and the one that copies a variable's value, each charge at least a step per argument.
-- A rewriting's `next()` only fails when its budget is 0 and it has work left, and only returns none when it has none left, which is also just when `finish()` returns. Once finished, it stays finished. That no rule applies by then is only tested.
-- A rewriting's `next()` makes one replacement if it returns a step, and none if it fails or returns none. It only makes it once its price is paid in full. That the price is right, that it's the replacement that's reported, and that nothing else changes the term, are only tested.
 
-Proved of the search's parts. That they add up to every match, once, is only tested:
-- When arguments are divided between two sides of a pattern, the range of sizes that's worked out has every size that suits both, and no other.
-- Where a variable shares out a commutative operator's arguments, its shares are drawn from a pool. Within the range of sizes that it's given, none is repeated or skipped. That the pool has the right arguments is only tested, and so is picking one argument at a time, or finding a subterm that's looked up.
-- Removing arguments from a bag takes just those, and undoing a removal restores the bag exactly. In a sorted bag, as the backtracking loop's are, it's only refused if one of them is missing.
+Matches and portions:
+- Each match gives every variable a value of its kind. Putting those values into the pattern gives a term that's equal to the subject, or for a portion, to that portion.
+- Each match of `matches_given` also has every binding that you gave, unchanged. The call is refused exactly when a value doesn't suit its variable. With no bindings, it's the same search as `matches`.
+- A portion is a subterm, or a group of an associative operator's arguments. They're neighbors, unless the operator is commutative too.
+- `replace` changes just the portion, and then flattens. The other arguments are each kept once, in order. If the replacement is equal to the portion, the result is equal to the subject.
+- `Rule.apply` replaces the first portion that `portions` finds on the same budget. It returns none exactly when that search does, and fails exactly when that search runs out.
 
-Checked at run time, with a panic that would mean a bug in this package:
-- Whenever a `Pattern` or a `Rule` is made, or given values are written into a pattern, its plan is checked to place every part of the pattern. The planner itself isn't proved.
-- For each group of a commutative operator's arguments, the arguments that are left over are checked to be that operator's.
-- When rewriting copies part of a term for a search, each commutative operator's arguments are checked to be in order.
-- Indexes and sums that aren't proved safe.
+The budget:
+- A search starts with all of its budget, and only `set_budget` adds any. It can't go on trying choices without using budget up.
+- In a search or a rewriting, `next()` only fails when the budget is 0 and it has work left. It only returns none when it has no work left, and it does so from then on. A rewriting's `finish()` also only returns when no work is left. That no work is dropped on the way is only tested.
+- A rewriting's `next()` makes one replacement if it returns a step, and none otherwise. It pays the price that it has worked out before it makes the replacement.
 
-Only tested:
-- Every match and every portion is found, and none twice, so none means that there's no match. Small random problems are compared with a brute-force model. In larger ones, matches and portions are counted against a formula, and a planted match has to turn up.
-- `matches_given` finds every match of the pattern with the values written in, once, and has no names but yours and the pattern's. tests/given_rules.tests compares it with the model. That a refusal names the right variable is only tested too, and so is what the search costs.
-- A missing application ends a try or a search early, and that never costs a match. The counting isn't proved. tests/missing.tests draws places that have one application too few or just enough, and patterns with a name that's never applied.
-- A repeated variable captures equal arguments of the flattened subject, which is stricter than giving the subject up to the laws.
-- Rearranging the pattern or the subject changes neither the matches nor their order, and subterms are tried from the outside in.
-- A search that keeps running out of budget gives the same results as one that doesn't, and a rule's answer doesn't depend on its budget.
-- That those charges reach the search's budget, and the others, such as for comparing a run or copying what's inside an argument. tests/charges.tests counts the steps for each kind of work.
-- A search's work is in proportion to its budget. tests/pace.tests limits the CPU time of random searches with wide subjects, long names and patterns that repeat a long value.
-- Which atoms are numbers, and that a variable for numbers has all of the matches and portions that a plain one has where its value is a number.
-- Rewriting takes the right steps, finishes only when no rule applies, and takes the same steps however its budget is given. tests/steps.tests compares random lists of rules with a plain reference. What's proved of a search's portions doesn't cover a rewriting's.
-- What rewriting costs. tests/costs.tests counts its steps, and tests/pace.tests limits its CPU time.
-- The planner's plans pass their check, and a rule that's accepted can fill its replacement.
-- Parsing, printing, and subjects of a million nodes.
+Some inner parts of a search are proved too, though not that they add up to every match. Dividing arguments among parts of a pattern leaves out no size that fits. Listing the ways to choose from some arguments repeats none and skips none. Going back on a choice restores the arguments that it took. Opening, sharing and removing a commutative operator's arguments, and copying a value, each charge at least a step per argument.
+
+### Checked as it runs
+If one of these checks fails, the package panics, and that's a bug in it. The proofs about matches and portions rely on the first two.
+- The plan that's made for matching a pattern covers every part of it, including any values that you gave.
+- The arguments that a portion leaves over belong to its operator.
+- When rewriting copies part of a term to search it, each commutative operator's arguments are in order.
+- Each index and sum that isn't proved safe is in range.
+
+### Only tested
+Matches and portions:
+- Every match and every portion is found, and none twice, with or without given bindings. Small random problems are compared with a brute-force model. In larger ones, the results are counted against a formula, and a planted match has to turn up.
+- A repeated variable captures equal arguments of the flattened subject, which is stricter than giving an equal subject.
+- Rearranging the pattern or the subject changes neither the matches nor their order. Subterms are tried from the outside in.
+- A missing application ends a try or a search early, and that never loses a match.
+- Which atoms count as numbers. The proofs about `?n?number` take the package's word for that. It finds all that `?n` would where the value is a number.
+- A match of `matches_given` has no names but yours and the pattern's.
+- A valid pattern or rule is accepted, every match of a rule can fill its replacement, and a refusal names the right variable.
+
+Rewriting, which the proofs about portions don't cover:
+- It takes the right steps, reports them as they were taken, and changes the term in no other way. Random lists of rules are compared with a plain reference.
+- It only finishes when no rule applies, and rules that loop or grow run out of budget.
+
+The budget, and the rest:
+- Running out of budget drops no work, so it never looks like having no match, or having finished. If you go on, you get the same matches, portions and steps. Any answer that `Rule.apply` gives is the same on a larger budget.
+- Each kind of work is charged to the budget, so that the time taken is in proportion to it. Tests count the steps, and limit the CPU time on wide subjects, long names and long values.
+- Parsing, printing, and terms of a million nodes.
