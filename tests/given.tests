@@ -1,6 +1,7 @@
 // Searches that start from given bindings.
 
 import anyorder { Bindings, Laws, Matches, OutOfBudget, Pattern, Term, default_budget, parse }
+import tasks
 
 fn laws() -> Laws {
   Laws(associative: ["plus", "times", "dot"], commutative: ["plus", "times"])
@@ -158,4 +159,30 @@ test "half of a sum of 10,000 terms can be given" {
   found = pattern("plus(?y, ?rest+)").matches_given(:apply("plus", atoms(0, 10_000)), half).list()
   half.values["rest"] = :run(atoms(5000, 10_000))
   expect found == [half]
+}
+
+// Returns the matches of `le(?y, ?z)` in all of the facts. Fails the test if that takes a second.
+fn next_links(facts: [Term], known: Bindings) -> List<Bindings> {
+  link = pattern("le(?y, ?z)")
+  tasks.isolated(
+    tasks.Limits { cpu: :total(1s) },
+    f: () => facts.flat_map(fact => link.matches_given(fact, known).list()),
+  )
+}
+
+test "bindings that hold 40,000 facts can be tried on each of them" {
+  set_time_limit(120s)
+  facts = List.filled_by(40_000, i => parse("le(a{i}, a{i + 1})"))
+  known = try pattern("facts(le(?x, ?y), ?others*)").matches(:apply("facts", facts)).first()
+
+  var expected = given("x = a0; y = a1; z = a2")
+  expected.values["others"] = :run(copy facts[1..])
+  expect next_links(try known.run("others"), known) == [expected]
+}
+
+test "a large value that the pattern doesn't use doesn't slow down 10,000 tries" {
+  set_time_limit(120s)
+  var known = given("y = b")
+  known.values["x"] = :term(:apply("plus", atoms(0, 100_000)))
+  expect next_links(List.filled_by(10_000, i => parse("le(a{i}, c)")), known).is_empty()
 }
