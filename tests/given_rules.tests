@@ -2,11 +2,12 @@
 
 import anyorder { Bindings, OutOfBudget, Pattern, Term, Value }
 import random { Rng }
+import tasks
 import ./model {
   describe, is_number, model_matches, model_substitute, normal, test_laws, without_variables,
   written_in,
 }
-import ./samples { random_bindings, random_problem, rearranged, with_numbers }
+import ./samples { one_of, random_bindings, random_problem, rearranged, with_numbers }
 
 const problems_per_seed = 20
 
@@ -132,5 +133,42 @@ test "a search that keeps running out of budget gives the same matches in order"
     }
 
     expect found == prepared.matches_given(rearranged(edit rng, subject), given).list()
+  }
+}
+
+// Returns bindings that no pattern uses, which are large in one of the ways that bindings can be.
+fn ballast(edit rng: Rng) -> Bindings {
+  var bindings = Bindings {}
+  atoms = List.filled(20_000, Term.atom("w"))
+  long = "w".repeat(5_000_000)
+  match rng.below(5) {
+    0 => for at, atom in atoms { bindings.values["w{at}"] = :term(atom) }
+    1 => bindings.values["w"] = :run(atoms)
+    2 => bindings.values["w"] = :term(:apply("ac", atoms))
+    3 => bindings.values["w"] = :term(:atom(long))
+    else => bindings.values[long] = :run([])
+  }
+
+  bindings
+}
+
+test "a try that finds no match has no time for bindings that its pattern doesn't use" (seed: u64) {
+  set_time_limit(120s)
+  var rng = random.new(seed)
+  Problem { pattern, subject, given } = random_given_problem(edit rng)
+  if is_unsuitable(pattern, given) { return }
+
+  // Most problems have a match, so half of these facts are made to miss.
+  prepared = Pattern(test_laws(), :apply("f", [pattern, :variable("v", :number)]))
+  fact = Term.apply("f", [subject, :atom(one_of(edit rng, ["1", "p"]))])
+  if prepared.matches_given(fact, given).first() is not none { return }
+
+  var heavy = ballast(edit rng)
+  for name, value in given.values { heavy.values[name] = value }
+  for known in [given, heavy] {
+    expect tasks.isolated(
+      tasks.Limits { cpu: :total(50ms) },
+      f: () => List.filled_by(100, _ => prepared.matches_given(fact, known).count()).sum(),
+    ) == 0
   }
 }
