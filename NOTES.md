@@ -18,6 +18,7 @@
 11. A variable for numbers gives me exactly the matches that a plain one would, where its value is a number.
 12. Every match keeps each binding that I gave, unchanged.
 13. If I give no bindings, I get the matches of a plain search, in the same order.
+14. I can try many facts without paying at each miss for bindings that the pattern doesn't use, and every match still has them all.
 
 ## Other rules
 - When an operator of the flattened pattern is tried at some place, and has more applications of some name among its arguments than the flattened subject has there, that try ends after about one pass over those arguments at most. The search goes on elsewhere. Equal arguments each count, whether or not their order matters.

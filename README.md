@@ -43,6 +43,7 @@ Patterns and subjects are flattened before they're matched, and a repeated varia
 | `Pattern(laws, term)` | Prepares a pattern, for any number of subjects. |
 | `pattern.matches(subject)` | Yields the `Bindings` of each match of the whole subject. |
 | `pattern.matches_given(subject, bindings)` | Does the same, starting from bindings that you already have. |
+| `pattern.matches_shared(subject, frozen)` | Does that without copying them first, for trying them on many subjects. |
 | `bindings.term(name)`, `bindings.run(name)` | Return a variable's value. |
 | `bindings.substitute(template)` | Puts the values into a term. |
 | `pattern.portions(subject)` | Yields each `Portion` that matches: a subterm, or a group of an associative operator's arguments. |
@@ -63,8 +64,9 @@ fn main() {
 
   // Prints {x = a, y = b, z = c}
   for known in first.matches(parse("le(a, b)")) {
+    shared = Frozen.of(known)  // Do this once, for all the tries.
     for fact in [parse("le(b, c)"), parse("le(d, c)")] {
-      for both in second.matches_given(fact, known) { Console.print("{both}") }
+      for both in second.matches_shared(fact, shared) { Console.print("{both}") }
     }
   }
 
@@ -78,9 +80,11 @@ fn main() {
 }
 ```
 
-`matches_given` finds what `matches` would if each value were written into the pattern in place of its variable, with a run's terms spliced in, in your order. Each call costs about what preparing and searching that pattern would. Each match also has a copy of all of your bindings, just as you gave them, even those that the pattern doesn't use. A variable inside a value is a leaf, as it is in a subject, so `y = f(?z)` only matches `f(?z)`.
+Both calls find what `matches` would if each value were written into the pattern in place of its variable, with a run's terms spliced in, in your order. Each match also has a copy of all of your bindings, just as you gave them, even those that the pattern doesn't use. A variable inside a value is a leaf, as it is in a subject, so `y = f(?z)` only matches `f(?z)`.
 
-The call fails with `BadVariable.wrong_kind` if a value doesn't suit its variable: a run for `?x`, a term for a run, an empty run for `?xs+`, or anything but a number for `?n?number`.
+**To try the same bindings on many subjects, freeze them once and use `matches_shared`.** Each call then costs about what preparing and searching that pattern would, so a try that finds no match costs nothing for the bindings that the pattern doesn't use. `matches_given` costs that plus a copy of all of your bindings, on every call, even one with no match. It needs the copy because a search goes on after the call, when yours may have changed or gone.
+
+Either call fails with `BadVariable.wrong_kind` if a value doesn't suit its variable: a run for `?x`, a term for a run, an empty run for `?xs+`, or anything but a number for `?n?number`.
 
 ## Rewriting
 ```stet
@@ -116,9 +120,9 @@ fn main() {
 The term is flattened at the start and after each step. A step is at the first place where some rule applies, going through arguments from left to right, and before their operator. It takes the earliest rule that applies there, and the first of that rule's portions there that isn't passed over. A portion is passed over if your function declines it, or if replacing it would leave the whole term equal up to the laws. Your function has to give the same answer for the same bindings.
 
 ## The budget
-A search can take exponential time, so `matches`, `matches_given`, `portions` and `apply` take a `budget` of steps. The default is 10 million, which usually takes under half a second, and can take two on a subject of a million nodes. **No match is `none`, and running out is the failure `OutOfBudget`.** After that failure, `search.set_budget(steps)` lets `next()` go on from where it stopped. `search.budget_left()` says what remains.
+A search can take exponential time, so `matches`, `matches_given`, `matches_shared`, `portions` and `apply` take a `budget` of steps. The default is 10 million, which usually takes under half a second, and can take two on a subject of a million nodes. **No match is `none`, and running out is the failure `OutOfBudget`.** After that failure, `search.set_budget(steps)` lets `next()` go on from where it stopped. `search.budget_left()` says what remains.
 
-A step is about one term looked at or copied, or 64 bytes of a long name, and the move that uses up the budget is allowed to finish, which is about one pass over the subject and the pattern at most. Building a replacement isn't counted, and nor is preparing, which takes about half a second for a subject of a million nodes, at any depth. For a pattern it's quadratic at worst, and takes a few tenths of a second with thousands of variables. Given bindings are written in as part of preparing, but each match pays for its copy of them. That copy is allowed to finish too.
+A step is about one term looked at or copied, or 64 bytes of a long name, and the move that uses up the budget is allowed to finish, which is about one pass over the subject and the pattern at most. Building a replacement isn't counted, and nor is preparing, which takes about half a second for a subject of a million nodes, at any depth. For a pattern it's quadratic at worst, and takes a few tenths of a second with thousands of variables. Writing in given bindings is part of preparing, and so is the copy that `matches_given` begins with, but each match pays for its own copy of them. That copy is allowed to finish too.
 
 A search gives up early in two cases where an application is missing, once the pattern and the subject are flattened:
 - An operator is tried at a place that has fewer applications of some name among its arguments than the pattern has there. That try takes a few steps, and at most one more for each name. The search goes on elsewhere.
@@ -143,7 +147,7 @@ Terms:
 
 Matches and portions:
 - Each match gives every variable a value of its kind. Putting those values into the pattern gives a term that's equal to the subject, or for a portion, to that portion.
-- Each match of `matches_given` also has every binding that you gave, unchanged. The call is refused exactly when a value doesn't suit its variable. With no bindings, it's the same search as `matches`.
+- Each match of `matches_given` or `matches_shared` also has every binding that you gave, unchanged. The call is refused exactly when a value doesn't suit its variable. With no bindings, it's the same search as `matches`.
 - A portion is a subterm, or a group of an associative operator's arguments. They're neighbors, unless the operator is commutative too.
 - `replace` changes just the portion, and then flattens. The other arguments are each kept once, in order. If the replacement is equal to the portion, the result is equal to the subject.
 - `Rule.apply` replaces the first portion that `portions` finds on the same budget. It returns none exactly when that search does, and fails exactly when that search runs out.
@@ -169,7 +173,8 @@ Matches and portions:
 - Rearranging the pattern or the subject changes neither the matches nor their order. Subterms are tried from the outside in.
 - A missing application ends a try or a search early, and that never loses a match.
 - Which atoms count as numbers. The proofs about `?n?number` take the package's word for that. It finds all that `?n` would where the value is a number.
-- A match of `matches_given` has no names but yours and the pattern's.
+- A match from given bindings has no names but yours and the pattern's.
+- A try by `matches_shared` that finds no match takes no time for the bindings that its pattern doesn't use.
 - A valid pattern or rule is accepted, every match of a rule can fill its replacement, and a refusal names the right variable.
 
 Rewriting, which the proofs about portions don't cover:

@@ -21,7 +21,7 @@ import ./tree { Tree, is_outline, reads_back, tree_at, tree_of }
 // Make one once, and match it against any number of subjects.
 pub type Pattern {
   internal readonly laws: Laws,
-  // The pattern as it was written, for `matches_given` to write values into.
+  // The pattern as it was written, for given values to be written into.
   outline: Frozen<List<Token>>,
   plan: Frozen<CheckedPlan>,
   internal readonly portion_plan: Frozen<CheckedPlan>,
@@ -108,12 +108,12 @@ pub fn Pattern.matches(self, subject: Term, budget: Size = default_budget) -> Ma
     and result.subject == tree_of(subject)
 
   proof nothing_is_written_in(Bindings {}, @tree)
-  @search(@plan, subject, Bindings {}, budget)
+  @search(@plan, subject, Frozen.of(Bindings {}), budget)
 }
 
 // Like `matches`, but as if each given value were written into the pattern in place of its
 // variable. Each match also has all of the given bindings, unchanged. Fails if a value doesn't suit
-// its variable.
+// its variable. The search can outlive the bindings, so each call copies all of them.
 pub fn Pattern.matches_given(
   self,
   subject: Term,
@@ -132,6 +132,28 @@ pub fn Pattern.matches_given(
   // With nothing given, it's the very search that `matches` returns.
   claim if given.values.is_empty() { succeeds and identical(result, @matches(subject, budget)) }
 
+  @matches_shared(subject, Frozen.of(given), budget)
+}
+
+// Like `matches_given`, but it shares the bindings, so only a match copies them. To try them on
+// many subjects, call `Frozen.of(bindings)` once, and pass that each time.
+pub fn Pattern.matches_shared(
+  self,
+  subject: Term,
+  given: Frozen<Bindings>,
+  budget: Size = default_budget,
+) -> Matches fails BadVariable {
+  claim succeeds == is_suitable(given, @tree)
+  claim if succeeds {
+    result.budget_left() == budget
+      and identical(result.laws(), @laws)
+      and result.pattern == @tree
+      and result.subject == tree_of(subject)
+      and result.given == given
+  }
+
+  claim if given.values.is_empty() { succeeds and identical(result, @matches(subject, budget)) }
+
   if given.values.is_empty() {
     proof nothing_is_written_in(given, @tree)
     return @matches(subject, budget)
@@ -148,7 +170,7 @@ fn Pattern.search(
   self,
   take plan: Frozen<CheckedPlan>,
   subject: Term,
-  take given: Bindings,
+  take given: Frozen<Bindings>,
   budget: Size,
 ) -> Matches {
   proved require identical(plan.laws, @laws) and is_plan_given(plan, @tree, given)
@@ -182,7 +204,7 @@ pub fn Pattern.portions(self, subject: Term, budget: Size = default_budget) -> P
 // A search that's under way. Loop over it with `for`, or call `next`, `first` or `list`.
 pub type Matches {
   machine: Machine,
-  internal readonly given: Bindings,
+  internal readonly given: Frozen<Bindings>,
   budget: Budget,
   internal readonly pattern: ProofOnly<Tree>,
   internal readonly subject: ProofOnly<Tree>,

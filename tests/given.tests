@@ -163,10 +163,10 @@ test "half of a sum of 10,000 terms can be given" {
 
 // Returns the matches of `le(?y, ?z)` in all of the facts. Fails the test if that takes a second.
 fn next_links(facts: [Term], known: Bindings) -> List<Bindings> {
-  link = pattern("le(?y, ?z)")
+  (link, shared) = (pattern("le(?y, ?z)"), Frozen.of(known))
   tasks.isolated(
     tasks.Limits { cpu: :total(1s) },
-    f: () => facts.flat_map(fact => link.matches_given(fact, known).list()),
+    f: () => facts.flat_map(fact => link.matches_shared(fact, shared).list()),
   )
 }
 
@@ -185,4 +185,13 @@ test "a large value that the pattern doesn't use doesn't slow down 10,000 tries"
   var known = given("y = b")
   known.values["x"] = :term(:apply("plus", atoms(0, 100_000)))
   expect next_links(List.filled_by(10_000, i => parse("le(a{i}, c)")), known).is_empty()
+}
+
+test "a search keeps the bindings that it began with, though mine have changed since" {
+  var mine = given("y = b; w = old"), shared = Frozen.of(mine)
+  (link, fact) = (pattern("le(?y, ?z)"), parse("le(b, c)"))
+  search = each(link.matches_given(fact, mine), link.matches_shared(fact, shared))
+  mine.values.clear()
+  shared.edit_value(bindings => bindings.values.clear())
+  expect mine == shared.value and search.list() == [given("y = b; w = old; z = c")]
 }

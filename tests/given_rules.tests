@@ -79,6 +79,7 @@ test "the matches are the model's for the pattern with the values written in" (s
     prepared = Pattern(test_laws(), pattern)
     if is_unsuitable(pattern, given) {
       expect prepared.matches_given(subject, given) fails :wrong_kind(_)
+      expect prepared.matches_shared(subject, Frozen.of(given)) fails :wrong_kind(_)
       continue
     }
 
@@ -88,6 +89,7 @@ test "the matches are the model's for the pattern with the values written in" (s
     problem = "{pattern} against {subject}, given {given}"  // A failure prints this.
     expect (problem, descriptions) == (problem, model_matches(written, without_variables(subject)))
     expect descriptions.size == found.size
+    expect prepared.matches_shared(subject, Frozen.of(given)).list() == found
 
     for bindings in found {
       expect given.values.all((name, value) => bindings.values.get(name) == value)
@@ -165,10 +167,10 @@ test "a try that finds no match has no time for bindings that its pattern doesn'
 
   var heavy = ballast(edit rng)
   for name, value in given.values { heavy.values[name] = value }
-  for known in [given, heavy] {
+  for known in [Frozen.of(given), Frozen.of(heavy)] {
     expect tasks.isolated(
       tasks.Limits { cpu: :total(50ms) },
-      f: () => List.filled_by(100, _ => prepared.matches_given(fact, known).count()).sum(),
+      f: () => List.filled_by(100, _ => prepared.matches_shared(fact, known).count()).sum(),
     ) == 0
   }
 }
