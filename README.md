@@ -34,7 +34,7 @@ The package's calls take terms of any depth. Stet's own `==` and a Map's keys re
 | `?xs+` | A run of at least one. |
 | `?n?number` | One atom that's a number, such as `7`, `007` or `-1.5`, but not `.5`, `3.` or `1e3`. It never tries groups. A replacement may write it as `?n`. |
 
-Patterns and subjects are flattened before they're matched, and a repeated variable has to capture equal values. A run that only appears under commutative operators has no order, so its orderings count as one match. A variable never stands for something that flattening would take apart, so `pair(?x, plus(?x, b))` doesn't match `pair(plus(a), plus(a, b))`. There are no other laws, so `plus(a)` isn't `a`. To rewrite a sum without leaving a sum of one, use `?x` for the rest and not `?rest*`.
+Patterns and subjects are flattened before they're matched, and a repeated variable has to capture equal values. A run that only appears under commutative operators has no order, so its orderings count as one match. A variable never stands for something that flattening would take apart, so `pair(?x, plus(?x, b))` doesn't match `pair(plus(a), plus(a, b))`. There are no other laws, so `plus(a)` isn't `a`. To rewrite a sum without leaving a sum of one, use `?x` for the rest and not `?rest*`, or give a `Rewriter` the rule from `plus(?x)` to `?x`.
 
 ## Calls
 | Call | What it does |
@@ -134,6 +134,8 @@ It's no cleverer than that, so other hopeless searches may still run out. `plus(
 
 A step of rewriting costs about a pass over its own place for each rule that's tried there, so a sum of 1,000 numbers is added up on 4 million. A term that no rule changes costs about one search for each rule, and at most a few passes over it besides. A rule costs nothing at a place that doesn't have its top operator, or until all of its pattern's operators and atoms have turned up.
 
+**A rule that changes nothing can still run out of budget,** since each of its portions is tried and then passed over. `plus(?x, ?y)` to `plus(?y, ?x)` does on a sum of a dozen different terms. The exception is the rule that unwraps an associative operator, such as `plus(?x)` to `?x`, which costs one step of the budget wherever that has more than one argument.
+
 ## What's proved, and what's only tested
 It's proved that each match you get is right. **That you get every match, and none twice, is only tested.** So is the rule that `none` means there's no match, and so is what rewriting does to a term.
 
@@ -180,6 +182,7 @@ Matches and portions:
 Rewriting, which the proofs about portions don't cover:
 - It takes the right steps, reports them as they were taken, and changes the term in no other way. Random lists of rules are compared with a plain reference.
 - It only finishes when no rule applies, and rules that loop or grow run out of budget.
+- The rule that unwraps an associative operator costs next to nothing where there's nothing to unwrap.
 
 The budget, and the rest:
 - Running out of budget drops no work, so it never looks like having no match, or having finished. If you go on, you get the same matches, portions and steps. Any answer that `Rule.apply` gives is the same on a larger budget.

@@ -19,7 +19,12 @@ pub type RewriteRule =
 
 internal type Replacement = template(Term) | function(fn(Bindings) -> Term?)
 
-internal data PreparedRule { pattern: Pattern, reach: Reach, replacement: Replacement }
+internal data PreparedRule {
+  pattern: Pattern,
+  reach: Reach,
+  replacement: Replacement,
+  only_unwraps: Bool,
+}
 
 // Make one once, and rewrite any number of terms by it.
 pub type Rewriter { laws: Laws, rules: Frozen<List<PreparedRule>>, agenda: Agenda }
@@ -38,7 +43,21 @@ fn RewriteRule.prepared(self, laws: Laws) -> PreparedRule fails BadVariable {
   }
 
   plan = pattern.portion_plan
-  PreparedRule { reach: Reach(plan.parts, plan.root), pattern, replacement }
+  PreparedRule {
+    reach: Reach(plan.parts, plan.root),
+    pattern,
+    replacement,
+    only_unwraps: @only_unwraps(laws),
+  }
+}
+
+// Whether the rule is like `plus(?x)` to `?x`. That replaces a group by itself, or by its one
+// argument, which flattening can't tell from it. So it only changes an operator with one argument.
+fn RewriteRule.only_unwraps(self, laws: Laws) -> Bool {
+  self is :replace(pattern, :variable(replacement, _))
+    and laws.flatten(pattern) is :apply(operator, [:variable(argument, _)])
+    and argument == replacement
+    and laws.ignores_grouping(:operator(operator))
 }
 
 // Returns the flattened term once no rule applies anywhere in it.

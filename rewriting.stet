@@ -124,11 +124,24 @@ pub fn Rewriting.term(self) -> Term { @walk.term(@store) }
 pub fn Rewriting.budget_left(self) -> Size { @budget.left }
 pub fn Rewriting.set_budget(edit self, steps: Size) { @budget.left = steps }
 
-// Begins on the earliest rule from `first` on, or settles the place if there are no more.
+// Begins on the earliest rule from `first` on that could apply, or settles the place if none could.
 fn Rewriting.try_rules(edit self, first: RuleId) {
-  rule = @agenda.next_rule(@store.head_of(@walk.place()), first) else return @walk.settle(@store)
+  rule = @next_rule(first) else return @walk.settle(@store)
   trial = @surveys.begin(rule, @rules[rule], @walk, edit @store, edit @budget)
   @attempt = Attempt { rule, trial }
+}
+
+// Skips a rule that has nothing to unwrap here, since it would try every group only to pass it
+// over.
+fn Rewriting.next_rule(edit self, first: RuleId) -> RuleId? {
+  (head, arity) = (@store.head_of(@walk.place()), @store.arguments(@walk.place()).size)
+  var rule = try @agenda.next_rule(head, first)
+  while @rules[rule].only_unwraps and arity != 1 {
+    @budget.spend(1)
+    rule = try @agenda.next_rule(head, rule + 1)
+  }
+
+  rule
 }
 
 // Goes on from a rule that has no more portions here.

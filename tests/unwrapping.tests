@@ -23,8 +23,14 @@ test "a long sum or sequence is left as it is" {
 }
 
 test rewritten {
-  "plus(?x) -> ?x", "plus(c, f(plus(a)), b)"   => (1, "plus(c, f(a), b)")
-  "plus(?x) -> ?x", "f(plus(), plus(plus(a)))" => (1, "f(plus(), a)")
+  "plus(?x) -> ?x", "plus(c, f(plus(a)), b)"                  => (1, "plus(c, f(a), b)")
+  "plus(?x) -> ?x", "f(plus(), plus(plus(a)))"                => (1, "f(plus(), a)")
+  // A later rule still gets its turn where there's nothing to unwrap.
+  "dot(?x) -> ?x; dot(?y) -> ?y; dot(a, b) -> c", "dot(a, b)" => (1, "c")
+  // These only look like it.
+  "plus(?x, ?x) -> ?x", "plus(a, a, b)"                       => (1, "plus(a, b)")
+  "plus(f(?x)) -> ?x", "plus(f(a), b)"                        => (1, "plus(a, b)")
+  "plus(?n?number) -> n", "plus(1, b)"                        => (1, "plus(n, b)")
 }
 
 test "a sum of one that another rule leaves is unwrapped beside a long sum" {
