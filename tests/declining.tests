@@ -1,7 +1,10 @@
 // What it costs when a rule's function declines.
 
 import anyorder { Bindings, Rewriter, Term, parse }
+import random
+import ./model { test_laws }
 import ./rewriting { laws }
+import ./samples { one_of }
 
 // This is README.md's function, which declines decimals.
 fn add(bindings: Bindings) -> Term? {
@@ -39,4 +42,45 @@ test "100 whole numbers are added up beside 30 decimals" {
   set_time_limit(120s)
   decimals = many("#.5", 30)
   expect added_up("plus({decimals}, {many("#", 100, 100)})") == (99, "plus({decimals}, 14950)")
+}
+
+const ample_budget = 1_000_000
+
+fn decline(_bindings: Bindings) -> Term? { none }
+
+// Returns the steps that it takes to decline all of the pattern's portions.
+fn cost(pattern: Str, term: Str) -> Int {
+  var rewriting =
+    Rewriter(test_laws(), [:compute(parse(pattern), decline)]).steps(parse(term), ample_budget)
+  expect rewriting.next() is none
+  ample_budget - rewriting.budget_left()
+}
+
+test "the rest of a sum costs the same, however many portions are declined" (seed: u64) {
+  set_time_limit(120s)
+  var rng = random.new(seed)
+  operator = one_of(edit rng, ["ac", "ac", "ac", "a"])
+  arguments = one_of(edit rng, [
+    "?m?number, ?n?number",
+    "?l?number, ?m?number, ?n?number",
+    "?n?number, ?n?number",
+    "p, ?n?number",
+    "f(?x), ?m?number, ?n?number",
+    // These still have choices to make once the sum's own arguments are chosen.
+    "ac2(?x, ?y), ?n?number",
+    "c(?r*, ?s*), ?m?number, ?n?number",
+  ])
+
+  // In the order of terms, these come before the numbers, among them and after them.
+  other = one_of(edit rng, ["!#", "#x", "x#", "x", "g(#)"])
+  extras = [3, 4 + rng.below(4)].map(count => {
+    core = "p, f(p), ac2(p, q, r), c(p, q), {many("#, #", count)}"
+    costs = [50, 100].map(size => {
+      cost("{operator}({arguments})", "{operator}({core}, {many(other, size)})")
+    })
+
+    costs[1] - costs[0]
+  })
+
+  expect (arguments, other, extras[1]) == (arguments, other, extras[0])
 }
