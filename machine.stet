@@ -388,6 +388,14 @@ fn Machine.pick(edit self, pick: Pick, choice: Size, edit budget: Budget) -> Out
   proved require @is_at(:pick(pick))
   claim @has_tried(old self, :pick(pick), result == :accepted)
 
+  if @plan.parts[pick.part].wants_number() {
+    numbers = @census.numbers[Int(@captured_term(pick.parent))]
+    number = copy (numbers.get(choice) else return :no_more_choices)
+    if @bags[pick.bag].count(number) == 0 { return :rejected }
+    @captures[pick.part] = :one(number)
+    return :accepted
+  }
+
   own = @bags[pick.bag].entries
   entry = own.get(choice) else {
     other = pick.groups_from else return :no_more_choices

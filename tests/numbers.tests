@@ -111,3 +111,9 @@ test "its portions are those of a plain variable whose value is a number" (seed:
       == expected.map(each => "{each.bindings} {each.replace(:atom("_"))}").sorted()
   }
 }
+
+test "a variable for numbers doesn't go through a sum's other terms again for each number" {
+  sum = List.filled_by(3000, i => if i % 100 == 0 { "{i}" } else { "{i}x" }).join(", ")
+  triple = pattern("pair(plus(?a?number, ?b?number, ?r*), plus(?c?number, ?s*))")
+  expect triple.matches(parse("pair(plus({sum}), plus(x))"), 20_000).first() is none
+}
