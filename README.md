@@ -132,7 +132,9 @@ It's no cleverer than that, so other hopeless searches may still run out. `plus(
 
 `rewrite` and `steps` take one `budget` for the whole rewriting, apart from preparing the first term and the time in your functions. Here a replacement is counted too, a step of the budget for each node, and it's paid for before it's made. So rules that loop or grow fail with `OutOfBudget`, which takes one or two seconds on the default. The term so far is then that of the last whole step, and `rewriting.set_budget(steps)` lets it go on, however little you give. Preparing takes about a second for a million nodes.
 
-A step of rewriting costs about a pass over its own place for each rule that's tried there, so a sum of 1,000 numbers is added up on 4 million. A term that no rule changes costs about one search for each rule, and at most a few passes over it besides. A rule costs nothing at a place that doesn't have its top operator, or until all of its pattern's operators and atoms have turned up.
+A step of rewriting costs about a pass over its own place for each rule that's tried there, so a sum of 1,000 numbers is added up on about 3 million. A term that no rule changes costs about one search for each rule, and at most a few passes over it besides. A rule costs nothing at a place that doesn't have its top operator, or until all of its pattern's operators and atoms have turned up.
+
+**Your function may be asked about every pair,** in both orders, and again after each step in that sum. With the rule above for adding numbers, a declined pair costs about 13 steps, however long the rest of the sum is. So 300 decimals take about a million, and 900 run out of the default budget. A variable such as `?rest*` has to be copied for each portion, so leave it out of a rule whose function often declines.
 
 **A rule that changes nothing can still run out of budget,** since each of its portions is tried and then passed over. `plus(?x, ?y)` to `plus(?y, ?x)` does on a sum of a dozen different terms. The exception is the rule that unwraps an associative operator, such as `plus(?x)` to `?x`, which costs one step of the budget wherever that has more than one argument.
 
@@ -183,6 +185,7 @@ Rewriting, which the proofs about portions don't cover:
 - It takes the right steps, reports them as they were taken, and changes the term in no other way. Random lists of rules are compared with a plain reference.
 - It only finishes when no rule applies, and rules that loop or grow run out of budget.
 - The rule that unwraps an associative operator costs next to nothing where there's nothing to unwrap.
+- What a declined pair of numbers costs doesn't grow with the rest of the sum.
 
 The budget, and the rest:
 - Running out of budget drops no work, so it never looks like having no match, or having finished. If you go on, you get the same matches, portions and steps. Any answer that `Rule.apply` gives is the same on a larger budget.

@@ -54,6 +54,13 @@ internal fn Bag.size(self) -> Size {
   @full_size - @removed.size
 }
 
+// Returns what's in the bag, in order.
+internal fn Bag.list(self) -> List<T> {
+  var items = List<T>()
+  for entry in @entries { items.grow_by(entry.count, entry.item) }
+  items
+}
+
 internal fn Bag.count(self, item: T) -> Size {
   claim if @is_sorted() { result == @held(item) }
 

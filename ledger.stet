@@ -52,6 +52,19 @@ internal fn CheckedPlan.of(take plan: Plan, laws: ProofOnly<Laws>) -> CheckedPla
   CheckedPlan { parts, root, steps, span_count, bag_count, needs, ledger: proof_only(ledger), laws }
 }
 
+// Returns the plan with the two steps that give a margin its leftovers at the end, if it has them.
+// They choose nothing, so it finds the same matches in the same order.
+internal fn CheckedPlan.with_leftovers_last(self) -> CheckedPlan? {
+  claim if result is some(plan) {
+    plan.parts == @parts and plan.root == @root and identical(plan.laws, @laws)
+  }
+
+  at = try @steps.find_where(step => step.leftover_bag(@root) is not none)
+  steps = @steps[..at] + @steps[at + 2..] + @steps[at..at + 2]
+  plan = Plan { parts: @parts, root: @root, steps, span_count: @span_count, bag_count: @bag_count }
+  CheckedPlan.of(plan, @laws) else panic("no other step uses a margin or its bag")
+}
+
 // Says which step does each job. The check takes none of it on trust.
 internal data Ledger {
   // For each part, the step that gives it its value. The root has that from the start, at -1.

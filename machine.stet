@@ -33,7 +33,7 @@ internal type Machine {
   internal readonly census: Census,
   internal readonly captures: List<Capture>,
   spans: List<Span?>,
-  bags: List<Bag<Id>>,
+  internal readonly bags: List<Bag<Id>>,
   // For each step that has been reached, the number of the choice to try next. It's one longer than
   // the plan when a match is complete, and empty when the search is over.
   trail: List<Size> = [],
@@ -113,10 +113,13 @@ internal fn Machine.start(edit self, subject: Id) {
 
 internal fn Machine.is_finished(self) -> Bool { @trail.is_empty() }
 
-// Moves on to the next match, and returns false if there are no more.
-internal fn Machine.advance(edit self, edit budget: Budget) -> Bool fails OutOfBudget {
+// Moves on to the next match, and returns false if there are no more. With a `stop`, it counts
+// reaching that step as a match, and never takes it.
+internal fn Machine.advance(edit self, edit budget: Budget, stop: Size? = none) -> Bool
+    fails OutOfBudget {
+  require stop is not some(at) or @plan.steps.get(at) is some(:share(_))
   proved require @is_valid()
-  claim @is_valid() and if succeeds and result { @is_match() }
+  claim @is_valid() and if succeeds and result and stop is none { @is_match() }
   claim @value(@plan.root) == (old self).value(@plan.root)
   claim terminates
   claim if fails { budget.left == 0 and not @is_finished() }
@@ -132,7 +135,7 @@ internal fn Machine.advance(edit self, edit budget: Budget) -> Bool fails OutOfB
     spec earlier = self
     budget.begin_move()
     at = @trail.size - 1
-    if at == @plan.steps.size {
+    if at == @plan.steps.size or at == stop {
       @trail.pop()
       proof steps_back(earlier, self)
       return true

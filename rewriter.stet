@@ -45,7 +45,7 @@ fn RewriteRule.prepared(self, laws: Laws) -> PreparedRule fails BadVariable {
   plan = pattern.portion_plan
   PreparedRule {
     reach: Reach(plan.parts, plan.root),
-    pattern,
+    pattern: pattern.with_leftovers_last(),
     replacement,
     only_unwraps: @only_unwraps(laws),
   }

@@ -1,4 +1,7 @@
 // Finds the portions at one place of a stored term, in the order that `Pattern.portions` does.
+//
+// Most portions may be declined, so where it can, a trial stops before the plan's last two steps
+// gather what a portion leaves over. Those arguments are then still in their bag.
 
 import ./bag { Bag }
 import ./bindings { Bindings, Value }
@@ -59,15 +62,22 @@ internal fn Trial.start(edit self, store: Store, place: TermId) {
 // Moves on to the next portion and returns its bindings, or none if there are no more.
 internal fn Trial.next(edit self, store: Store, edit budget: Budget) -> Bindings?
     fails OutOfBudget {
-  while @machine.advance(edit budget) {
+  stop = @leftovers().map(_ => Size(@machine.plan.steps.size - 2))
+  while @machine.advance(edit budget, stop) {
     // A match that leaves every argument over isn't a portion.
-    left_over = @machine.margins().sum(ids => ids.size)
+    left_over = @leftovers()?.size() else @machine.margins().sum(ids => ids.size)
     if left_over == 0 or left_over < store.arguments(@place).size {
       return @bindings(store, edit budget)
     }
   }
 
   none
+}
+
+// Returns the bag that a portion's leftovers stay in, if the plan ends by gathering them.
+fn Trial.leftovers(self) -> read Bag<Id>? {
+  step = try @machine.plan.steps.get(@machine.plan.steps.size - 2)
+  @machine.bags[try step.leftover_bag(@machine.plan.root)]
 }
 
 fn Trial.bindings(self, store: Store, edit budget: Budget) -> Bindings {
@@ -94,7 +104,9 @@ fn Trial.stored(self, id: Id) -> TermId { @terms.key_at(Int(id)) }
 // Returns the positions of the current portion's arguments, or none if it's the whole place.
 internal fn Trial.group(self, store: Store, edit budget: Budget) -> Group? {
   arguments = store.arguments(@place)
-  margins = @machine.margins()
+  leftovers = @leftovers()?.list()
+  budget.spend(leftovers?.size else 0)
+  margins: List<[Id]> = if leftovers is some(ids) { [ids[..]] } else { @machine.margins() }
   if margins.all(ids => ids.is_empty()) { return none }
 
   positions = match margins {

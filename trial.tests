@@ -8,7 +8,7 @@ import ./tests/samples { random_portion_problem, random_problem, with_numbers }
 
 // Describes each portion at the top of the subject, and returns what they all cost.
 fn tried(term: Term, subject: Term, is_survey: Bool = false) -> (List<Text>, Int) {
-  (laws, pattern) = (test_laws(), Pattern(test_laws(), term))
+  (laws, pattern) = (test_laws(), Pattern(test_laws(), term).with_leftovers_last())
   var store = Store(laws, Catalog.of(syntax.parse("q"), laws).0)
   var budget = Budget { left: default_budget }, found = List<Text>()
   place = store.add_outline(flat(subject).outline(), edit budget)

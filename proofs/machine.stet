@@ -319,16 +319,19 @@ proof fn gets_ready(earlier: Machine, ready: Machine) {
 proof fn steps_back(earlier: Machine, machine: Machine) {
   spec at = earlier.trail.size - 1
 
-  require earlier.is_valid(), at == earlier.plan.steps.size
+  require earlier.is_valid()
+  require at == earlier.plan.steps.size or earlier.plan.steps.get(at) is some(:share(_))
   require identical(machine, Machine { ..earlier, trail: machine.trail }),
     machine.trail == earlier.trail[..at]
 
-  claim machine.is_valid() and machine.is_match()
+  claim machine.is_valid() and if at == earlier.plan.steps.size { machine.is_match() }
 
   prove every i in 0..at { machine.is_done(i) } by { stays_done(earlier, machine, at, i) }
 
-  prove every id, part in machine.plan.parts { part.is_variable() or machine.is_matched(id) } by {
-    if not part.is_variable() { part_is_matched(machine, id) }
+  if at == earlier.plan.steps.size {
+    prove every id, part in machine.plan.parts { part.is_variable() or machine.is_matched(id) } by {
+      if not part.is_variable() { part_is_matched(machine, id) }
+    }
   }
 }
 

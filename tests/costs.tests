@@ -143,8 +143,8 @@ test steps_per_argument {
   "f(?x) -> q", "f(g(~))", "p#"                 => 3
   // An argument beside a group is copied into the new place, which is gone through and tried again.
   "dot(q, r) -> s", "dot(q, r, ~)", "p#"        => 5
-  // In a sum, it also goes into two bags and a share, and finding the group takes another pass.
-  "plus(q, r) -> s", "plus(q, r, ~)", "p#"      => 11
+  // In a sum, it also goes into two bags and is listed, and finding the group takes another pass.
+  "plus(q, r) -> s", "plus(q, r, ~)", "p#"      => 9
 }
 
 test "a survey is paid for, on top of the excerpts that led to it" {
