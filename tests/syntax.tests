@@ -1,4 +1,4 @@
-import anyorder { ParseError, Term, parse }
+import anyorder { Laws, ParseError, Pattern, Term, parse }
 
 test "each kind of term is read" {
   expect parse(" + ( 1.5,π , f(), ?x, ?xs*, ?ys+, ?n?number )\n") == :apply("+", [
@@ -34,4 +34,21 @@ test "any term is read back as it was written" (term: Term) { expect parse("{ter
 test "a term may be very deep" {
   text = "s(".repeat(50_000) + "0" + ")".repeat(50_000)
   expect "{parse(text)}" == text
+}
+
+const mark = "\u{feff}"
+
+test "a byte order mark at the start of a text is skipped" {
+  sum = parse("{mark}plus(a, b)")
+  expect sum == parse("plus(a, b)")
+
+  pattern = Pattern(Laws(["plus"], ["plus"]), parse("plus(?x, b)"))
+  expect pattern.matches(sum).map(bindings => "{bindings}") == [`{x = a}`]
+  expect parse("{mark}?x") == :variable("x", :single)
+  expect parse(each("", mark)) fails ParseError { message: "expected a name", .. }
+}
+
+test "a name may still start with a byte order mark" {
+  atom = Term.atom("{mark}a")
+  expect atom != parse("a") and parse("{atom}") == atom
 }
