@@ -52,3 +52,17 @@ test "a name may still start with a byte order mark" {
   atom = Term.atom("{mark}a")
   expect atom != parse("a") and parse("{atom}") == atom
 }
+
+// Puts some marks in front of each of the term's names.
+fn marked(term: Term, marks: Str) -> Term {
+  match term {
+    :atom(name) => :atom(marks + name)
+    :variable(name, kind) => :variable(marks + name, kind)
+    :apply(name, arguments) => :apply(marks + name, arguments.map(each => marked(each, marks)))
+  }
+}
+
+test "any term is read back, whether or not an editor has put a mark before it" (plain: Term) {
+  term = marked(plain, mark.repeat(each(0..3)))
+  expect parse("{each("", mark, "{mark} ")}{term}") == term
+}
