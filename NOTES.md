@@ -19,6 +19,7 @@
 12. Every match keeps each binding that I gave, unchanged.
 13. If I give no bindings, I get the matches of a plain search, in the same order.
 14. I can try many facts without paying at each miss for bindings that the pattern doesn't use, and every match still has them all.
+15. Printing any term gives text that parses back to that term.
 
 ## Other rules
 - When an operator of the flattened pattern is tried at some place, and has more applications of some name among its arguments than the flattened subject has there, that try ends after about one pass over those arguments at most. The search goes on elsewhere. Equal arguments each count, whether or not their order matters.
@@ -32,6 +33,7 @@
 - Given some bindings, a search finds what it would with each value written into the pattern, and a run's terms spliced in, in my order. The rules here about the flattened pattern then apply to that one.
 - A value that I give is refused if it doesn't suit its variable. One for a name that the pattern doesn't use is never refused.
 - Each match pays for its copy of the bindings that I gave, even those that the pattern doesn't use. Writing them into the pattern is preparing, and isn't counted.
+- A byte order mark anywhere but at the very start of a text is part of a name. A name that starts with one is printed in quotes if it comes first in the text. A parse error's position counts a mark that was skipped.
 - Every variable has a name, and `?_` is a name like any other.
 - A pattern is refused if it's just a run, or if it uses one name for two kinds of variable. A rule is also refused if its replacement does either, or if some match might not fill it.
 - A portion is a subterm, or a group of an associative operator's arguments. Some of the arguments of any other operator aren't a portion.

@@ -23,7 +23,7 @@ fn main() {
 demo/main.stet is a small algebra simplifier, which also shows how to handle a budget that runs out.
 
 ## Terms and patterns
-A `Term` is `:atom(name)`, `:apply(name, arguments)` or `:variable(name, kind)`. Build one directly, or `parse` it. Printing a term gives text that parses. A name may be a word, a number or a sign, as in `+(x, 1.5)`, and any other goes in quotes, with `""` for a quote.
+A `Term` is `:atom(name)`, `:apply(name, arguments)` or `:variable(name, kind)`. Build one directly, or `parse` it. Printing a term gives text that parses. A name may be a word, a number or a sign, as in `+(x, 1.5)`, and any other goes in quotes, with `""` for a quote. `parse` skips one byte order mark (U+FEFF) at the very start of a text.
 
 The package's calls take terms of any depth. Stet's own `==` and a Map's keys recurse, and run out of stack at a few million levels, so compare such terms with `are_equal`.
 

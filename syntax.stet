@@ -3,6 +3,9 @@
 import scan
 import ./term { Head, Kind, Token }
 
+// Some editors start a file with this, so it's skipped there. Anywhere else it's part of a name.
+const byte_order_mark = "\u{feff}"
+
 // A name with any other character is written in quotes. A variable's name can't have the signs that
 // mark a run.
 fn is_name_char(c: Char) -> Bool {
@@ -14,6 +17,7 @@ fn is_variable_char(c: Char) -> Bool { is_name_char(c) and c is not '*' | '+' }
 internal fn parse(text: Str) -> List<Token> fails scan.ParseError {
   var input = scan.new(text), tokens = List<Token>()
   var unclosed = List<Size>()  // The operators whose arguments are being read.
+  _ = input.eat(byte_order_mark)
   loop {
     if unclosed.last() is some(parent) { tokens[parent].arity += 1 }
     head = parse_head(edit input)
@@ -98,15 +102,17 @@ internal fn write(tokens: [Token]) -> Text {
 }
 
 fn write_head(edit out: Text, head: Head) {
+  is_first = out.is_empty()
   match head {
-    :atom(name) => out.add(spelling(name, is_name_char))
-    :operator(name) => out.add("{spelling(name, is_name_char)}(")
+    :atom(name) => out.add(spelling(name, is_name_char, is_first))
+    :operator(name) => out.add("{spelling(name, is_name_char, is_first)}(")
     :variable(name, kind) => out.add("?{spelling(name, is_variable_char)}{kind.suffix}")
     :literal(_, _) => panic("no term has a literal")
   }
 }
 
-fn spelling(name: Str, is_plain: fn(Char) -> Bool) -> Text {
-  if not name.is_empty() and name.chars.all(is_plain) { return name }
+fn spelling(name: Str, is_plain: fn(Char) -> Bool, starts_text: Bool = false) -> Text {
+  would_lose_mark = starts_text and name.starts_with(byte_order_mark)
+  if not name.is_empty() and name.chars.all(is_plain) and not would_lose_mark { return name }
   `"` + name.replace(`"`, `""`) + `"`
 }

@@ -66,3 +66,16 @@ test "any term is read back, whether or not an editor has put a mark before it" 
   term = marked(plain, mark.repeat(each(0..3)))
   expect parse("{each("", mark, "{mark} ")}{term}") == term
 }
+
+test "a mark anywhere else is part of a name, and needs no quotes" {
+  expect parse(each("{mark}{mark}a", " {mark}a")) == :atom("{mark}a")
+
+  text = "f{mark}({mark}a, {mark}(), ?{mark}x)"
+  expect parse(text)
+    == :apply("f{mark}", [:atom("{mark}a"), :apply(mark, []), :variable("{mark}x", :single)])
+  expect "{parse(text)}" == text
+}
+
+test "an error's position is in the text that was given, mark and all" {
+  expect parse("{mark}f(a b)") fails ParseError { offset: 7, line: 1, column: 6, .. }
+}
