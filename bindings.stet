@@ -22,7 +22,8 @@ BadVariable is Shown {
   fn text(self) -> Text {
     match self {
       :unbound(name) => "nothing gives ?{name} a value"
-      :wrong_kind(name) => "?{name} is used as more than one kind of variable"
+      :wrong_kind(name) =>
+        "?{name} is used as more than one kind of variable, or has a value that doesn't suit it"
       :run_at_top(name) => "?{name} is a run, so it has to be among an operator's arguments"
     }
   }
