@@ -1,14 +1,10 @@
 # Notes
 
-## Open questions
-- What should a variable inside a value that I give mean, as in `y = f(?z)`? Written into the pattern, as the ticket says, it would be one more variable to match, and that match would break rule 1 or rule 12. So it's a leaf, as it was in the subject that it came from, and only matches that same leaf.
-- Should a value that I give be one that flattening takes apart? It's written in, as the ticket says, so given `x = plus(a)`, `pair(?x, plus(?x, b))` matches `pair(plus(a), plus(a, b))`. With nothing given it still doesn't. Rule 4's exception is read as a limit on what a search finds by itself.
-
 ## Rules that must always hold
 1. Putting a match's bindings into the pattern gives my subject, up to the laws that I declared.
 2. I never get the same match twice. For portions, that holds at each place: the same bindings come again where they match somewhere else.
 3. A variable that I repeat has the same value everywhere.
-4. I get every match, however the subject happens to be arranged, except that a variable never stands for something that flattening would take apart.
+4. I get every match, however the subject happens to be arranged, except that a value that a search finds is never something that flattening would take apart. One that I give may be.
 5. Running out of budget never looks like having no match, or no more matches.
 6. Replacing a portion leaves the other arguments alone: none is lost, repeated or moved past another.
 7. I only pay for the matches that I ask for, and no search runs on past its budget.
@@ -25,12 +21,14 @@
 - When an operator of the flattened pattern is tried at some place, and has more applications of some name among its arguments than the flattened subject has there, that try ends after about one pass over those arguments at most. The search goes on elsewhere. Equal arguments each count, whether or not their order matters.
 - When the flattened pattern, at any depth, applies a name that the flattened subject applies nowhere, the whole search ends with no match, after about one pass over the subject and the pattern at most. That's still a search, so it fails on a budget of 0. An atom doesn't apply its name.
 - The only laws are those of grouping and order, so `plus(a)` isn't `a`, and `plus(?x, ?rest*)` doesn't match `a`. Inside another `plus`, both `plus(a)` and `plus()` are flattened away.
-- Each appearance of a variable captures arguments of the flattened subject, and those captures have to be equal. So `pair(?x, plus(?x, b))` doesn't match `pair(plus(a), plus(a, b))`, where one `?x` would capture `plus(a)` and the other `a`. Likewise, the run `plus(a, b), c` isn't the run `a, b, c`.
-- A value that a search finds is flattened and sorted, as by `normalize`: shallower terms first, and then by name, byte by byte. So arguments that a variable carries into a replacement may change order under a commutative operator.
+- Where a search finds a variable's value, each appearance of it captures arguments of the flattened subject, and those captures have to be equal. So with nothing given, `pair(?x, plus(?x, b))` doesn't match `pair(plus(a), plus(a, b))`, where one `?x` would capture `plus(a)` and the other `a`. Likewise, the run `plus(a, b), c` isn't the run `a, b, c`.
+- A value that a search finds is flattened and sorted, as by `normalize`: shallower terms first, then atoms before variables and variables before applications, and then by name, byte by byte. So arguments that a variable carries into a replacement may change order under a commutative operator.
 - An operator's laws go by its name, whatever its number of arguments. The atom `f` isn't the application `f()`.
 - Numbers are atoms like any other, so `1` isn't `1.0`.
 - A variable in a subject is a leaf like an atom, and has nothing to do with the pattern's variable of that name.
 - Given some bindings, a search finds what it would with each value written into the pattern, and a run's terms spliced in, in my order. The rules here about the flattened pattern then apply to that one.
+- A value that I give is flattened into the pattern. So given `y = plus(a)`, `plus(?y, b)` matches `plus(a, b)`, and given `x = plus(a)`, `pair(?x, plus(?x, b))` matches `pair(plus(a), plus(a, b))`.
+- A variable inside a value that I give is a leaf, and only matches that same leaf. So given `y = f(?z)`, `g(?y)` matches `g(f(?z))`, and not `g(f(a))`.
 - A value that I give is refused if it doesn't suit its variable. One for a name that the pattern doesn't use is never refused.
 - Each match pays for its copy of the bindings that I gave, even those that the pattern doesn't use. Writing them into the pattern is preparing, and isn't counted.
 - A byte order mark anywhere but at the very start of a text is part of a name. A name that starts with one is printed in quotes if it comes first in the text. A parse error's position counts a mark that was skipped.

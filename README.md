@@ -34,7 +34,7 @@ The package's calls take terms of any depth. Stet's own `==` and a Map's keys re
 | `?xs+` | A run of at least one. |
 | `?n?number` | One atom that's a number, such as `7`, `007` or `-1.5`, but not `.5`, `3.` or `1e3`. It never tries groups. A replacement may write it as `?n`. |
 
-Patterns and subjects are flattened before they're matched, and a repeated variable has to capture equal values. A run that only appears under commutative operators has no order, so its orderings count as one match. A variable never stands for something that flattening would take apart, so `pair(?x, plus(?x, b))` doesn't match `pair(plus(a), plus(a, b))`. There are no other laws, so `plus(a)` isn't `a`. To rewrite a sum without leaving a sum of one, use `?x` for the rest and not `?rest*`, or give a `Rewriter` the rule from `plus(?x)` to `?x`.
+Patterns and subjects are flattened before they're matched, and a repeated variable has to capture equal values. A run that only appears under commutative operators has no order, so its orderings count as one match. A value that a search finds is never something that flattening would take apart, so `pair(?x, plus(?x, b))` doesn't match `pair(plus(a), plus(a, b))` unless you give it `x = plus(a)`. There are no other laws, so `plus(a)` isn't `a`. To rewrite a sum without leaving a sum of one, use `?x` for the rest and not `?rest*`, or give a `Rewriter` the rule from `plus(?x)` to `?x`.
 
 ## Calls
 | Call | What it does |
@@ -80,7 +80,7 @@ fn main() {
 }
 ```
 
-Both calls find what `matches` would if each value were written into the pattern in place of its variable, with a run's terms spliced in, in your order. Each match also has a copy of all of your bindings, just as you gave them, even those that the pattern doesn't use. A variable inside a value is a leaf, as it is in a subject, so `y = f(?z)` only matches `f(?z)`.
+Both calls find what `matches` would if each value were written into the pattern in place of its variable, with a run's terms spliced in, in your order. Each match also has a copy of all of your bindings, just as you gave them, even those that the pattern doesn't use. A value is flattened into the pattern, so given `y = plus(a)`, `plus(?y, b)` matches `plus(a, b)`. A variable inside a value is a leaf, as it is in a subject, so `y = f(?z)` only matches `f(?z)`.
 
 **To try the same bindings on many subjects, freeze them once and use `matches_shared`.** Each call then costs about what preparing and searching that pattern would, so a try that finds no match costs nothing for the bindings that the pattern doesn't use. `matches_given` costs that plus a copy of all of your bindings, on every call, even one with no match. It needs the copy because a search goes on after the call, when yours may have changed or gone.
 
@@ -173,7 +173,7 @@ If one of these checks fails, the package panics, and that's a bug in it. The pr
 ### Only tested
 Matches and portions:
 - Every match and every portion is found, and none twice, with or without given bindings. Small random problems are compared with a brute-force model. In larger ones, the results are counted against a formula, and a planted match has to turn up.
-- A repeated variable captures equal arguments of the flattened subject, which is stricter than giving an equal subject.
+- Where a search finds its value, a repeated variable captures equal arguments of the flattened subject, which is stricter than giving an equal subject.
 - Rearranging the pattern or the subject changes neither the matches nor their order. Subterms are tried from the outside in.
 - A missing application ends a try or a search early, and that never loses a match.
 - Which atoms count as numbers. The proofs about `?n?number` take the package's word for that. It finds all that `?n` would where the value is a number.

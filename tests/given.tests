@@ -70,6 +70,8 @@ test "a given run is spliced in, in the order that it was given" {
 test "a given value is flattened into the pattern, as if it were written there" {
   expect matches("pair(?x, plus(?x, b))", "pair(plus(a), plus(a, b))", "x = plus(a)")
     == `{x = plus(a)}`
+  expect matches("pair(?x, plus(?x, b))", "pair(plus(a), plus(a, b))", "") == ""
+  expect matches("plus(?y, b)", "plus(a, b)", "y = plus(a)") == `{y = plus(a)}`
   expect matches("plus(?x, ?z)", "plus(a, b)", "x = plus()") == `{x = plus(), z = plus(a, b)}`
   expect matches("dot(?m+, ?z)", "dot(a, b, c, d)", "m = [dot(a, b), c]")
     == `{m = [dot(a, b), c], z = d}`
@@ -85,6 +87,8 @@ test "a variable in a given value is a leaf, as it was in the subject that it ca
 
 test matches {
   // Such a leaf only matches itself, whatever the pattern's own variables are called.
+  "g(?y)", "g(f(?z))", "y = f(?z)"                          => `{y = f(?z)}`
+  "g(?y)", "g(f(a))", "y = f(?z)"                           => ""
   "f(?y, ?z)", "f(?y, a)", "y = ?y"                         => `{y = ?y, z = a}`
   "f(?y, ?z)", "f(?z*, a)", "y = ?z*"                       => `{y = ?z*, z = a}`
   "f(?y, ?z)", "f(?z, a)", "y = ?z*"                        => ""
