@@ -1,15 +1,16 @@
 // Rewrites terms of about a million nodes, and runs rules that never stop on the default budget.
 
-import anyorder { Laws, OutOfBudget, RewriteRule, Rewriter, parse }
+import anyorder { Bindings, Laws, OutOfBudget, RewriteRule, Rewriter, Term, parse }
 
 const count = 500_000
 const budget = 100 * count
 
 data Wrong { what: Text }
 
+fn laws() -> Laws { Laws(associative: ["plus"], commutative: ["plus"]) }
+
 fn rewriter(rules: [(Str, Str)]) -> Rewriter {
-  laws = Laws(associative: ["plus"], commutative: ["plus"])
-  Rewriter(laws, rules.map(((left, right)) => RewriteRule.replace(parse(left), parse(right))))
+  Rewriter(laws(), rules.map(((left, right)) => RewriteRule.replace(parse(left), parse(right))))
 }
 
 fn check(what: Str, rules: [(Str, Str)], term: Str, expected: Str) {
@@ -28,6 +29,8 @@ fn many(shape: Str) -> Text {
 
 fn deep(inside: Str) -> Text { "f(g(".repeat(count) + inside + "))".repeat(count) }
 
+fn decline(_bindings: Bindings) -> Term? { none }
+
 fn main() {
   check("many little sums", [("plus(0, ?x)", "?x")], "h({many("plus(p#, 0)")})", "h({many("p#")})")
   check(
@@ -40,6 +43,12 @@ fn main() {
   twice = [("f(f(?x))", "?x")]
   check("a step at the bottom of a deep term", twice, deep("f(f(a))"), deep("a"))
   check("a step at the top of a deep term", twice, "f(f(g({deep("a")})))", "g({deep("a")})")
+
+  sum = "plus({List.filled_by(300, i => "{i}.5").join(", ")}, {many("p#, #q")})"
+  check("a sum with nothing to unwrap", [("plus(?x)", "?x")], sum, sum)
+
+  choosy = Rewriter(laws(), [:compute(parse("plus(?a?number, ?b?number)"), decline)])
+  if "{choosy.rewrite(parse(sum))}" != sum { fail Wrong { what: "pairs that are declined" } }
 
   check_runs_out("rules that undo each other", [("a", "b"), ("b", "a")], "a")
   check_runs_out("a term that gets deeper", [("a", "f(a)")], "a")

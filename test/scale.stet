@@ -51,6 +51,15 @@ fn main() {
     .map(bindings => "{bindings}")
   check("a deep value that's given", premises == ["\{y = {around}?z{closing}, z = c}"])
 
+  facts = List.filled_by(count, i => parse("le(a{i}, a{i + 1})"))
+  known = Pattern(laws, parse("facts(le(?x, ?y), ?others*)"))
+      .matches(:apply("facts", facts), budget)
+      .first()
+    else fail Wrong { what: "the first of many facts" }
+  (link, shared) = (Pattern(laws, parse("le(?y, ?z)")), Frozen.of(known))
+  links = facts.flat_map(fact => link.matches_shared(fact, shared, budget).list())
+  check("bindings that are shared", links is [only] and only.run("others")?.size == count - 1)
+
   var search =
     Pattern(laws, parse("plus(?x, ?x, ?y, ?y)")).matches(parse("plus({many("p#, p#")}, q, r)"))
   _ = search.next() catch OutOfBudget(_) { return }
