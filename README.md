@@ -80,7 +80,7 @@ fn main() {
 }
 ```
 
-Both calls find what `matches` would if each value were written into the pattern in place of its variable, with a run's terms spliced in, in your order. Each match also has a copy of all of your bindings, just as you gave them, even those that the pattern doesn't use. A value is flattened into the pattern, so given `y = plus(a)`, `plus(?y, b)` matches `plus(a, b)`. A variable inside a value is a leaf, as it is in a subject, so `y = f(?z)` only matches `f(?z)`.
+`matches_given` and `matches_shared` find what `matches` would if each value were written into the pattern in place of its variable, with a run's terms spliced in, in your order. Each match also has a copy of all of your bindings, just as you gave them, even those that the pattern doesn't use. A value is flattened into the pattern, so given `y = plus(a)`, `plus(?y, b)` matches `plus(a, b)`. A variable inside a value is a leaf, as it is in a subject, so `y = f(?z)` only matches `f(?z)`.
 
 **To try the same bindings on many subjects, freeze them once and use `matches_shared`.** Each call then costs about what preparing and searching that pattern would, so a try that finds no match costs nothing for the bindings that the pattern doesn't use. `matches_given` costs that plus a copy of all of your bindings, on every call, even one with no match. It needs the copy because a search goes on after the call, when yours may have changed or gone.
 

@@ -72,7 +72,6 @@ internal fn Capture.arguments_in(
 
   if captured is [id] {
     term = catalog.nodes[id]
-    proof has_arguments(catalog, id)
     is_group = parent.is_associative
       and term.arguments.size > 1
       and is_same_head(term.head, parent.head, edit budget)
@@ -84,7 +83,6 @@ internal fn Capture.arguments_in(
   budget.spend(captured.size)
   budget.spend_on_name(operator)
   group = try catalog.find(operator, copy captured)
-  proof has_arguments(catalog, group)
   catalog.alone(group)
 }
 

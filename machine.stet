@@ -252,7 +252,6 @@ fn Machine.open_span(edit self, open: Open, edit budget: Budget) -> Bool {
   claim @has_tried(old self, :open_span(open), result)
 
   owner = @term_to_open(open, edit budget) else return false
-  proof has_arguments(@catalog, owner)
   @spans[open.slot] = Span { owner, start: 0, end: @catalog.nodes[owner].arguments.size }
   true
 }

@@ -48,7 +48,6 @@ internal fn Subject.new(take laws: Laws, take tokens: List<Token>, take ids: Lis
       end = ends[end]
     }
 
-    proof passes_argument(tokens, place, token.arity, end)
     ends[place] = end
   }
 

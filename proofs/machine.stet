@@ -555,6 +555,7 @@ proof fn adds_known(machine: Machine, id: PartId, at: Int, placed: [Id], known: 
     machine.under(id, catalog.trees_of(placed + known)),
   )
 
+  // The new arguments stand for the next value.
   written_is_alike(laws, head, value, catalog.trees_of(known))
 
   // Both lists grow at the end. Without these steps, the search is slow.
@@ -563,7 +564,6 @@ proof fn adds_known(machine: Machine, id: PartId, at: Int, placed: [Id], known: 
       and machine.under(id, catalog.trees_of(placed + known))
         == machine.under(id, catalog.trees_of(placed))
           + machine.under(id, catalog.trees_of(known)) by {
-    prove machine.values(arguments[..at + 1]) == earlier + value
     prove catalog.trees_of(placed + known) == catalog.trees_of(placed) + catalog.trees_of(known)
   }
 }

@@ -125,6 +125,7 @@ proof fn margin_has_no_groups(machine: Machine, id: PartId) {
 
   claim normal_arguments(laws, head, machine.value(id)).size == machine.value(id).size
 
+  // A margin's arguments are flat, so none of them is spliced in.
   has_no_groups(laws, head, machine.value(id))
 }
 
