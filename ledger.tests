@@ -1,7 +1,6 @@
 import ./parts { parts_of }
 import ./syntax
-
-fn laws() -> Laws { Laws(associative: ["a", "ac"], commutative: ["c", "ac"]) }
+import ./tests/model { test_laws }
 
 // Between them, these have every kind of step.
 const patterns: List<Text> = [
@@ -12,11 +11,11 @@ const patterns: List<Text> = [
 ]
 
 fn plan_of(pattern: Str) -> Plan {
-  parts = parts_of(laws().flat_outline(syntax.parse(pattern)), laws())
+  parts = parts_of(test_laws().flat_outline(syntax.parse(pattern)), test_laws())
   Plan(parts, parts.size - 1)
 }
 
-fn passes(take plan: Plan) -> Bool { CheckedPlan.of(plan, proof_only(laws())) is not none }
+fn passes(take plan: Plan) -> Bool { CheckedPlan.of(plan, proof_only(test_laws())) is not none }
 
 test "the planner's plans pass" { expect passes(plan_of(patterns[each(0..4)])) }
 

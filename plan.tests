@@ -1,11 +1,11 @@
-import ./laws { Laws }
 import ./parts { parts_of }
 import ./syntax
+import ./tests/model { test_laws }
 
 // Describes each step of a pattern's plan by what it does, and the head of the part that it's
 // about.
 fn steps(pattern: Str) -> Text {
-  laws = Laws(associative: ["a", "ac"], commutative: ["ac"])
+  laws = test_laws()
   parts = parts_of(laws.flat_outline(syntax.parse(pattern)), laws)
   plan = Plan(parts, parts.size - 1)
   plan.steps

@@ -1,6 +1,7 @@
 // Runs the package on subjects of about a million nodes: wide, deep and nested in pairs.
 
-import anyorder { Bindings, Laws, OutOfBudget, Pattern, Rule, parse }
+import anyorder { Bindings, OutOfBudget, Pattern, Rule, parse }
+import /tests/helpers { algebra_laws, many }
 
 const count = 500_000
 const budget = 100 * count
@@ -11,25 +12,20 @@ fn check(what: Str, is_right: Bool) {
   if not is_right { fail Wrong { what } }
 }
 
-// Returns many arguments, such as "g(p0), g(p1), …" for "g(p#)".
-fn many(shape: Str) -> Text {
-  List.filled_by(count, i => shape.replace("#", "{i}")).join(", ")
-}
-
 fn main() {
-  laws = Laws(associative: ["plus"], commutative: ["plus"])
+  laws = algebra_laws()
   cancel = Rule(laws, parse("plus(?x, neg(?x))"), parse("0"))
 
-  wide = cancel.apply(parse("plus(z, {many("neg(p#)")}, neg(z))"), budget)
-  check("a wide sum", wide == parse("plus(0, {many("neg(p#)")})"))
+  wide = cancel.apply(parse("plus(z, {many("neg(p#)", count)}, neg(z))"), budget)
+  check("a wide sum", wide == parse("plus(0, {many("neg(p#)", count)})"))
 
-  nested = cancel.apply(parse("plus(".repeat(count) + "neg(z), {many("p#)")}"), budget)
+  nested = cancel.apply(parse("plus(".repeat(count) + "neg(z), {many("p#)", count)}"), budget)
   check("a sum that's nested in pairs", nested is none)
 
   // One sum has its `h` at the wrong depth, and the other has no `k` for it.
   three = Rule(laws, parse("plus(f(?x), g(?y), h(k(?z)))"), parse("0"))
   for last in ["k(h(a))", "h(a)"] {
-    sum = parse("plus({many("f(p#), g(p#)")}, {last})")
+    sum = parse("plus({many("f(p#), g(p#)", count)}, {last})")
     check("a sum that lacks an application", three.apply(sum) is none)
   }
 
@@ -39,9 +35,9 @@ fn main() {
   check("a deep term", deep is some(term) and "{term}" == "{around}0{closing}")
 
   var given = Bindings {}
-  given.values["y"] = :term(parse("plus({many("p#")})"))
+  given.values["y"] = :term(parse("plus({many("p#", count)})"))
   halves = Pattern(laws, parse("plus(?y, ?rest+)"))
-    .matches_given(parse("plus({many("q#, p#")})"), given, budget)
+    .matches_given(parse("plus({many("q#, p#", count)})"), given, budget)
     .list()
   check("a wide value that's given", halves is [only] and only.run("rest")?.size == count)
 
@@ -60,8 +56,8 @@ fn main() {
   links = facts.flat_map(fact => link.matches_shared(fact, shared, budget).list())
   check("bindings that are shared", links is [only] and only.run("others")?.size == count - 1)
 
-  var search =
-    Pattern(laws, parse("plus(?x, ?x, ?y, ?y)")).matches(parse("plus({many("p#, p#")}, q, r)"))
+  var search = Pattern(laws, parse("plus(?x, ?x, ?y, ?y)"))
+    .matches(parse("plus({many("p#, p#", count)}, q, r)"))
   _ = search.next() catch OutOfBudget(_) { return }
   fail Wrong { what: "a search that's too hard" }
 }

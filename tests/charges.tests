@@ -1,6 +1,7 @@
 // A budget only limits a search's time if the search is charged for all that it looks at or copies.
 
 import anyorder { Bindings, Laws, OutOfBudget, Pattern, parse }
+import ./helpers { many }
 import ./model { test_laws }
 
 // Far more than any search here needs, but quick to use up if a test is given damaged input.
@@ -10,8 +11,7 @@ const ample_budget = 200_000
 fn expanded(text: Str, count: Size) -> Text {
   (before, rest) = text.cut('[')
   (shape, after) = (rest else return text).cut(']')
-  arguments = List.filled_by(count, i => shape.replace("#", "{i}")).join(", ")
-  before + arguments + expanded(after else panic("each [ is closed"), count)
+  before + many(shape, count) + expanded(after else panic("each [ is closed"), count)
 }
 
 type Search = matches | portions

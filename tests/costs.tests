@@ -1,11 +1,9 @@
 // What rewriting costs, in steps of its budget.
 
-import anyorder { Pattern, Rewriter, Term, default_budget, parse }
-import ./rewriting { algebra, algebra_rules, laws, rewriter, rules }
-
-// Returns many arguments, such as "g(p0), g(p1), …" for "g(p#)".
-fn many(shape: Str, count: Size, separator: Str = ", ") -> Text {
-  List.filled_by(count, i => shape.replace("#", "{i}")).join(separator)
+import anyorder { Rewriter, default_budget, parse }
+import ./helpers {
+  algebra, algebra_laws, algebra_pattern, algebra_rules, many, nested, node_count, rewriter,
+  rewritten, rules,
 }
 
 fn cost(by_rules: Rewriter, term: Str) -> Int {
@@ -17,7 +15,7 @@ fn cost(by_rules: Rewriter, term: Str) -> Int {
 test "a rule costs nothing until all of its names have turned up, or where its top can't match" {
   others = rules(many(each("plus(k#(?x), ?y)", "plus(k#, ?y)") + " -> a", 100, ";"))
   term = "list({many("plus(x#, 0)", 100)})"
-  expect cost(Rewriter(laws(), others + algebra_rules()), term) == cost(algebra(), term)
+  expect cost(Rewriter(algebra_laws(), others + algebra_rules()), term) == cost(algebra(), term)
 
   costs =
     [100, 200].map(count => cost(rewriter("g(a, ?x) -> a"), "f(g(a), {many("h(p#)", count)})"))
@@ -31,16 +29,10 @@ test "a rule whose names turn up later keeps its place in the list" {
 
 // Returns what it costs to go through all of a pattern's portions.
 fn search_cost(pattern: Str, term: Str) -> Int {
-  var search = Pattern(laws(), parse(pattern)).portions(parse(term))
+  var search = algebra_pattern(pattern).portions(parse(term))
   while search.next() is not none {}
   default_budget - search.budget_left()
 }
-
-fn nested(opening: Str, depth: Size, inside: Str) -> Text {
-  many(opening, depth, "") + inside + ")".repeat(depth * opening.count("("))
-}
-
-fn node_count(term: Str) -> Int { 1 + term.count("(") + term.count(",") }
 
 test "a term that no rule changes costs about one search, however large the pattern is" {
   (pattern, term) = each(
@@ -51,7 +43,7 @@ test "a term that no rule changes costs about one search, however large the patt
     ("f(g({many("?x#", 1000)}))", "list({many("f(g(x#))", 2000)})"),
   )
 
-  limit = search_cost(pattern, term) + 5 * node_count(term)
+  limit = search_cost(pattern, term) + 5 * node_count(parse(term))
   expect cost(rewriter("{pattern} -> z"), term) <= limit
 
   // A step at the bottom changes all that's above it, which costs no more to search.
@@ -64,13 +56,6 @@ test "a rule that has been tried for a long way still applies where it should" {
     parse("list({nested("f(p, ", 20, nested("f(x#, ", 500, "a"))}, {nested("f(q, ", 20, "a")})")
   )
   expect rewriting.finish() == parse("list(g(p), g(q))")
-}
-
-// Returns the rules of the steps, and the finished term.
-fn rewritten(by_rules: Rewriter, term: Str) -> (List<Size>, Text) {
-  var rewriting = by_rules.steps(parse(term)), taken = List<Size>()
-  while rewriting.next() is some(step) { taken.push(step.rule) }
-  (taken, "{rewriting.term()}")
 }
 
 test "the zero is dropped from 50,000 little sums" {
@@ -102,7 +87,7 @@ test "a step costs the same, however much is around its place" {
   (opening, closing) = each(("list(", ")"), ("dot(", ")"), ("list(plus(1, 2, f(", ")))"))
 
   // Each `h` is replaced by a group, which a `dot` takes in.
-  by_rules = Rewriter(laws(), rules("h(?x) -> dot(?x, c)") + algebra_rules())
+  by_rules = Rewriter(algebra_laws(), rules("h(?x) -> dot(?x, c)") + algebra_rules())
   wide = [100, 200, 300].map(count => cost(by_rules, "{opening}{many("h(x#)", count)}{closing}"))
   expect wide[2] - wide[1] == wide[1] - wide[0]
 
@@ -149,5 +134,6 @@ test steps_per_argument {
 
 test "a survey is paid for, on top of the excerpts that led to it" {
   (pattern, term) = (nested("f(?x, ", 100, "?y"), nested("f(x#, ", 2000, "a"))
-  expect cost(rewriter("{pattern} -> z"), term) >= search_cost(pattern, term) + 3 * node_count(term)
+  expect cost(rewriter("{pattern} -> z"), term)
+    >= search_cost(pattern, term) + 3 * node_count(parse(term))
 }

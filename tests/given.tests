@@ -1,13 +1,8 @@
 // Searches that start from given bindings.
 
-import anyorder { Bindings, Laws, Matches, OutOfBudget, Pattern, Term, default_budget, parse }
+import anyorder { Bindings, Matches, OutOfBudget, Term, default_budget, parse }
 import tasks
-
-fn laws() -> Laws {
-  Laws(associative: ["plus", "times", "dot"], commutative: ["plus", "times"])
-}
-
-fn pattern(text: Str) -> Pattern { Pattern(laws(), parse(text)) }
+import ./helpers { algebra_pattern, atoms }
 
 // Reads bindings such as "y = f(a); m = [a, b]".
 fn given(text: Str) -> Bindings {
@@ -28,7 +23,7 @@ fn given(text: Str) -> Bindings {
 }
 
 fn search(text: Str, subject: Str, values: Str, budget: Size = default_budget) -> Matches {
-  pattern(text).matches_given(parse(subject), given(values), budget)
+  algebra_pattern(text).matches_given(parse(subject), given(values), budget)
 }
 
 fn matches(text: Str, subject: Str, values: Str) -> Text {
@@ -36,10 +31,10 @@ fn matches(text: Str, subject: Str, values: Str) -> Text {
 }
 
 test "a second premise goes on from the first one's match" {
-  first = try pattern("le(?x, ?y)").matches(parse("le(a, b)")).first()
+  first = try algebra_pattern("le(?x, ?y)").matches(parse("le(a, b)")).first()
   expect first == given("x = a; y = b")
 
-  second = pattern("le(?y, ?z)")
+  second = algebra_pattern("le(?y, ?z)")
   expect second.matches_given(parse("le(b, c)"), first).list() == [given("x = a; y = b; z = c")]
   expect second.matches_given(parse("le(d, c)"), first).first() is none
   expect second.matches_given(parse("le(d, c)"), given("y = d")).list() == [given("y = d; z = c")]
@@ -78,8 +73,8 @@ test "a given value is flattened into the pattern, as if it were written there" 
 }
 
 test "a variable in a given value is a leaf, as it was in the subject that it came from" {
-  first = try pattern("le(?x, ?y)").matches(parse("le(a, f(?z))")).first()
-  second = pattern("le(?y, ?z)")
+  first = try algebra_pattern("le(?x, ?y)").matches(parse("le(a, f(?z))")).first()
+  second = algebra_pattern("le(?y, ?z)")
   expect second.matches_given(parse("le(f(?z), c)"), first).list()
     == [given("x = a; y = f(?z); z = c")]
   expect second.matches_given(parse(each("le(f(c), c)", "le(f(z), c)")), first).first() is none
@@ -145,13 +140,9 @@ test "with every variable given, there's one match or none" {
   expect search("le(?x, ?y)", each("le(a, b)", "c"), "x = a; y = b", 0).first() fails OutOfBudget {}
 }
 
-fn atoms(start: Size, end: Size) -> List<Term> {
-  List.filled_by(end - start, i => Term.atom("t{start + i}"))
-}
-
 test "a known part of a long sum isn't searched for among its subsets" {
-  var found = pattern("plus(?y, ?rest+)")
-    .matches_given(:apply("plus", atoms(0, 30)), given("y = plus(t7, t3)"), 10_000)
+  var found = algebra_pattern("plus(?y, ?rest+)")
+    .matches_given(:apply("plus", atoms("t#", 30)), given("y = plus(t7, t3)"), 10_000)
   bindings = try found.next()
   expect bindings.term("y") == parse("plus(t7, t3)") and bindings.run("rest")?.size == 28
   expect found.next() is none
@@ -159,15 +150,17 @@ test "a known part of a long sum isn't searched for among its subsets" {
 
 test "half of a sum of 10,000 terms can be given" {
   var half = Bindings {}
-  half.values["y"] = :term(:apply("plus", atoms(0, 5000)))
-  found = pattern("plus(?y, ?rest+)").matches_given(:apply("plus", atoms(0, 10_000)), half).list()
-  half.values["rest"] = :run(atoms(5000, 10_000))
+  half.values["y"] = :term(:apply("plus", atoms("t#", 5000)))
+  found = algebra_pattern("plus(?y, ?rest+)")
+    .matches_given(:apply("plus", atoms("t#", 10_000)), half)
+    .list()
+  half.values["rest"] = :run(atoms("t#", 5000, first: 5000))
   expect found == [half]
 }
 
 // Returns the matches of `le(?y, ?z)` in all of the facts. Fails the test if that takes a second.
 fn next_links(facts: [Term], known: Bindings) -> List<Bindings> {
-  (link, shared) = (pattern("le(?y, ?z)"), Frozen.of(known))
+  (link, shared) = (algebra_pattern("le(?y, ?z)"), Frozen.of(known))
   tasks.isolated(
     tasks.Limits { cpu: :total(1s) },
     f: () => facts.flat_map(fact => link.matches_shared(fact, shared).list()),
@@ -177,7 +170,7 @@ fn next_links(facts: [Term], known: Bindings) -> List<Bindings> {
 test "bindings that hold 40,000 facts can be tried on each of them" {
   set_time_limit(120s)
   facts = List.filled_by(40_000, i => parse("le(a{i}, a{i + 1})"))
-  known = try pattern("facts(le(?x, ?y), ?others*)").matches(:apply("facts", facts)).first()
+  known = try algebra_pattern("facts(le(?x, ?y), ?others*)").matches(:apply("facts", facts)).first()
 
   var expected = given("x = a0; y = a1; z = a2")
   expected.values["others"] = :run(copy facts[1..])
@@ -187,13 +180,13 @@ test "bindings that hold 40,000 facts can be tried on each of them" {
 test "a large value that the pattern doesn't use doesn't slow down 10,000 tries" {
   set_time_limit(120s)
   var known = given("y = b")
-  known.values["x"] = :term(:apply("plus", atoms(0, 100_000)))
+  known.values["x"] = :term(:apply("plus", atoms("t#", 100_000)))
   expect next_links(List.filled_by(10_000, i => parse("le(a{i}, c)")), known).is_empty()
 }
 
 test "a search keeps the bindings that it began with, though mine have changed since" {
   var mine = given("y = b; w = old"), shared = Frozen.of(mine)
-  (link, fact) = (pattern("le(?y, ?z)"), parse("le(b, c)"))
+  (link, fact) = (algebra_pattern("le(?y, ?z)"), parse("le(b, c)"))
   search = each(link.matches_given(fact, mine), link.matches_shared(fact, shared))
   mine.values.clear()
   shared.edit_value(bindings => bindings.values.clear())

@@ -1,25 +1,19 @@
 // A search says that there's no match, and doesn't run out of budget, when the subject lacks an
 // application that the pattern needs.
 
-import anyorder { Bindings, Laws, OutOfBudget, Pattern, Rule, Term, default_budget, parse }
+import anyorder { Bindings, OutOfBudget, Pattern, Rule, Term, default_budget, parse }
 import random { Rng }
+import ./helpers { algebra_laws, algebra_pattern, many, node_count }
 import ./model { is_commutative, test_laws }
 import ./samples { instance, one_of, random_pattern }
-
-fn laws() -> Laws { Laws(associative: ["plus", "dot"], commutative: ["plus"]) }
-
-// Returns many arguments, such as "f(a0), f(a1), …" for "f(a#)".
-fn many(shape: Str, count: Size) -> Text {
-  List.filled_by(count, i => shape.replace("#", "{i}")).join(", ")
-}
 
 fn fs_and_gs(count: Size) -> Text { "{many("f(a#)", count)}, {many("g(a#)", count)}" }
 
 fn check_no_match(pattern: Str, subject: Str, budget: Size = 10_000) {
-  (prepared, term) = (Pattern(laws(), parse(pattern)), parse(subject))
+  (prepared, term) = (algebra_pattern(pattern), parse(subject))
   expect prepared.matches(term, budget).first() is none
   expect prepared.portions(term, budget).first() is none
-  expect Rule(laws(), parse(pattern), parse("0")).apply(term, budget) is none
+  expect Rule(algebra_laws(), parse(pattern), parse("0")).apply(term, budget) is none
 }
 
 test "a sum without an `h` doesn't match, even if there's one deeper in it" {
@@ -29,12 +23,12 @@ test "a sum without an `h` doesn't match, even if there's one deeper in it" {
 test "a long sum without an `h` doesn't match, on the default budget" {
   set_time_limit(120s)
   sum = parse("plus({fs_and_gs(50_000)}, k(h(a)))")
-  expect Pattern(laws(), parse("plus(f(?x), g(?y), h(?z), ?rest*)")).matches(sum).first() is none
+  expect algebra_pattern("plus(f(?x), g(?y), h(?z), ?rest*)").matches(sum).first() is none
 }
 
 test "a rule about a sine and a cosine doesn't apply to a sum of just one of them" {
   sum = parse("plus({many(each("cos(a#)", "sin(a#)"), 3000)})")
-  expect Rule(laws(), parse("plus(sin(?x), cos(?y))"), parse("1")).apply(sum) is none
+  expect Rule(algebra_laws(), parse("plus(sin(?x), cos(?y))"), parse("1")).apply(sum) is none
 }
 
 test "ten applications aren't enough for eleven" {
@@ -43,7 +37,7 @@ test "ten applications aren't enough for eleven" {
 }
 
 test "equal arguments each count" {
-  pattern = Pattern(laws(), parse("plus(f(?x), f(?y), ?rest*)"))
+  pattern = algebra_pattern("plus(f(?x), f(?y), ?rest*)")
   [found] = pattern.matches(parse("plus(f(a), g(b), f(a))")).list() else panic("one match")
   expect "{found}" == `{rest = [g(b)], x = a, y = a}`
 }
@@ -51,7 +45,7 @@ test "equal arguments each count" {
 test "a subterm that has too few applications for one part may have enough for another" {
   // In one of these, the first `t` of the pattern is refused by the one that the second needs.
   subject = each("plus(t(f(a), g(a)), t(f(b), h(b)))", "plus(t(f(a), h(a)), t(f(b), g(b)))")
-  pattern = Pattern(laws(), parse("plus(t(f(?w), g(?x)), t(f(?y), h(?z)))"))
+  pattern = algebra_pattern("plus(t(f(?w), g(?x)), t(f(?y), h(?z)))")
   expect pattern.matches(parse(subject)).count() == 1
 }
 
@@ -61,7 +55,7 @@ test "an application is missed at once where order matters, too" {
 
 test "a rule goes on past a sum that lacks an application" {
   sum = "plus({fs_and_gs(150)})"
-  rule = Rule(laws(), parse("plus(f(?x), g(?y), h(?z))"), parse("t(?x, ?y, ?z)"))
+  rule = Rule(algebra_laws(), parse("plus(f(?x), g(?y), h(?z))"), parse("t(?x, ?y, ?z)"))
   expect rule.apply(parse("pair({sum}, plus(h(c), g(b), d, f(a)))"))
     == parse("pair({sum}, plus(t(a, b, c), d))")
 }
@@ -138,7 +132,7 @@ test "a name that's applied nowhere ends the search, even if it's an atom's" {
 }
 
 test "saying that there's no match takes a budget, and a search with none can go on later" {
-  (pattern, subject) = (Pattern(laws(), parse("f(g(h(?x)))")), parse("f(g(a))"))
+  (pattern, subject) = (algebra_pattern("f(g(h(?x)))"), parse("f(g(a))"))
   var matches = pattern.matches(subject, 0), portions = pattern.portions(subject, 0)
   expect matches.next() fails OutOfBudget {}
   expect portions.next() fails OutOfBudget {}
@@ -157,10 +151,6 @@ fn with_one_renamed(edit rng: Rng, term: Term, name: Str) -> Term {
   var arguments = copy original
   arguments[at] = with_one_renamed(edit rng, original[at], name)
   :apply(operator, arguments)
-}
-
-fn node_count(term: Term) -> Int {
-  if term is :apply(_, arguments) { 1 + arguments.sum(node_count) } else { 1 }
 }
 
 test "a name that the subject never applies costs about one pass over it" (seed: u64) {

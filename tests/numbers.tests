@@ -1,20 +1,16 @@
 // Variables for numbers, in matches, portions and single rules.
 
-import anyorder { Bindings, Laws, ParseError, Pattern, Rule, Term, parse }
+import anyorder { Bindings, ParseError, Pattern, Rule, Term, parse }
 import random
+import ./helpers { algebra_laws, algebra_pattern, many }
 import ./model { describe, is_number, model_matches, test_laws }
 import ./samples { random_portion_problem, random_problem, with_numbers }
 
-fn laws() -> Laws {
-  Laws(associative: ["plus", "times", "dot"], commutative: ["plus", "times"])
-}
-
-fn pattern(text: Str) -> Pattern { Pattern(laws(), parse(text)) }
-fn rule(left: Str, right: Str) -> Rule { Rule(laws(), parse(left), parse(right)) }
+fn rule(left: Str, right: Str) -> Rule { Rule(algebra_laws(), parse(left), parse(right)) }
 
 // Returns the value of `?n` in each match.
 fn values(text: Str, subject: Str) -> Text {
-  pattern(text).matches(parse(subject)).filter_map(each => "{try each.term("n")}").join(" ")
+  algebra_pattern(text).matches(parse(subject)).filter_map(each => "{try each.term("n")}").join(" ")
 }
 
 test values {
@@ -33,19 +29,19 @@ test values {
 test "a number is digits, with at most a sign and a fraction" {
   var name = ""
   for _ in 0..5 { name.add(each("", "0", "-", ".", "e")) }
-  found = pattern("?n?number").matches(:atom(name)).first()
+  found = algebra_pattern("?n?number").matches(:atom(name)).first()
   expect (found is not none) == is_number(:atom(name))
 }
 
 test "a variable for numbers never tries groups" {
-  names = List.filled_by(10_000, i => "x{i}").join(", ")
+  names = many("x#", 10_000)
   (text, subject) = each(
     ("plus(?a?number, ?b?number)", "plus(7, {names})"),
     ("plus(?x, ?y, ?a?number, ?b?number)", "plus(7, {names})"),
     ("dot(?x, ?a?number, ?b?number, ?y)", "dot(7, {names})"),
   )
 
-  expect pattern(text).portions(parse(subject), 1_000_000).first() is none
+  expect algebra_pattern(text).portions(parse(subject), 1_000_000).first() is none
 }
 
 test "it prints as it's written, and no other word may follow the second question mark" {
@@ -55,7 +51,7 @@ test "it prints as it's written, and no other word may follow the second questio
 }
 
 test "it's a kind of its own, which a replacement may write as a plain variable" {
-  expect pattern("pair(?n?number, ?n)") fails :wrong_kind("n")
+  expect algebra_pattern("pair(?n?number, ?n)") fails :wrong_kind("n")
   expect rule("f(?n)", "g(?n?number)") fails :wrong_kind("n")
   expect rule("f(?n?number)", each("g(?n*)", "g(?n, ?n?number)")) fails :wrong_kind("n")
 
@@ -114,6 +110,6 @@ test "its portions are those of a plain variable whose value is a number" (seed:
 
 test "a variable for numbers doesn't go through a sum's other terms again for each number" {
   sum = List.filled_by(3000, i => if i % 100 == 0 { "{i}" } else { "{i}x" }).join(", ")
-  triple = pattern("pair(plus(?a?number, ?b?number, ?r*), plus(?c?number, ?s*))")
+  triple = algebra_pattern("pair(plus(?a?number, ?b?number, ?r*), plus(?c?number, ?s*))")
   expect triple.matches(parse("pair(plus({sum}), plus(x))"), 20_000).first() is none
 }

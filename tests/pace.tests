@@ -4,6 +4,7 @@
 import anyorder { Bindings, Laws, OutOfBudget, Pattern, RewriteRule, Rewriter, Term, parse }
 import random { Rng }
 import tasks
+import ./helpers { atoms, decline, many }
 import ./model { is_associative, is_commutative, model_substitute, test_laws }
 import ./samples { instance, plant, random_pattern }
 
@@ -12,8 +13,6 @@ const steps_per_ms = 2000
 
 // Rewriting tries the pattern's portions, with a function that declines them or with a replacement.
 type Search = matches | portions | declining | rewriting
-
-fn decline(_bindings: Bindings) -> Term? { none }
 
 // Fails the test unless the search ends in the time that its budget allows. The last move is
 // allowed to finish, so there's also time to go through the pattern and the subject.
@@ -51,11 +50,6 @@ fn size(term: Term) -> Int {
   }
 }
 
-// Returns many arguments, such as "g(p0), g(p1), …" for "g(p#)".
-fn many(shape: Str, count: Size) -> Text {
-  List.filled_by(count, i => shape.replace("#", "{i}")).join(", ")
-}
-
 test "many portions of a long sum are found within the budget" {
   sum = parse("ac(q, c({many("q#", 12)}), {many("p#", 2000)})")
   check_pace(:portions, parse("ac(q, c(?r*, ?s*))"), sum, 50_000)
@@ -85,7 +79,7 @@ test "one move doesn't go through a long value once for each time that its varia
 
 test "a long value that's given is copied into each match within the budget" {
   var given = Bindings {}
-  given.values["unused"] = :run(filler(50_000))
+  given.values["unused"] = :run(atoms("w#", 50_000))
   search = Pattern(test_laws(), parse("ac(?x, ?y)"))
     .matches_given(parse("ac({many("p#", 16)})"), given, 100_000)
   limits = tasks.Limits { cpu: :total(Duration.from_ms(100_000 / steps_per_ms)) }
@@ -104,10 +98,8 @@ fn changed(edit rng: Rng, term: Term, change: fn([Term]) -> List<Term>) -> Term 
 
 // Gives one of the term's operators far more arguments.
 fn widened(edit rng: Rng, term: Term) -> Term {
-  changed(edit rng, term, arguments => arguments + filler(2000))
+  changed(edit rng, term, arguments => arguments + atoms("w#", 2000))
 }
-
-fn filler(count: Size) -> List<Term> { List.filled_by(count, i => Term.atom("w{i}")) }
 
 const problems_per_seed = 10
 
@@ -174,7 +166,7 @@ test "a search keeps to its budget, however often its pattern repeats a long val
     plant(edit rng, small, edit bindings)
     for _, edit value in bindings.values {
       match edit value {
-        :run(terms) | :term(:apply(_, terms)) => terms.append(filler(500))
+        :run(terms) | :term(:apply(_, terms)) => terms.append(atoms("w#", 500))
         :term(_) => {}
       }
     }

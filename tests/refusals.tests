@@ -1,7 +1,7 @@
 // What a refusal says.
 
 import anyorder { Bindings, Kind, Pattern, Rewriter, Rule, Term, Value, parse }
-import ./rewriting { laws }
+import ./helpers { algebra_laws }
 
 fn refusal<E: Shown>(call: fn() fails E) -> Text {
   call() catch problem { return "{problem}" }
@@ -11,12 +11,13 @@ fn refusal<E: Shown>(call: fn() fails E) -> Text {
 test "the words fit a value that's given, as well as a name with two kinds" {
   var given = Bindings {}
   given.values["r"] = :run([])
-  (product, subject) = (Pattern(laws(), parse("times(?n?number, ?r+)")), parse("times(x, 2, 3)"))
+  (product, subject) =
+    (Pattern(algebra_laws(), parse("times(?n?number, ?r+)")), parse("times(x, 2, 3)"))
   expect refusal(() => { _ = product.matches_given(subject, given) })
     == "?r is used as more than one kind of variable, or has a value that doesn't suit it"
 
   mixed = parse("f(?n, ?n*)")
-  expect refusal(() => { _ = Pattern(laws(), mixed) })
+  expect refusal(() => { _ = Pattern(algebra_laws(), mixed) })
     == "?n is used as more than one kind of variable, or has a value that doesn't suit it"
 }
 
@@ -27,7 +28,7 @@ test "each call that refuses a value says that it may not suit" (kind: Kind, val
   var given = Bindings {}
   given.values["v"] = value
   term = Term.apply("f", [:variable("v", kind)])
-  pattern = Pattern(laws(), term)
+  pattern = Pattern(algebra_laws(), term)
 
   words = refusal(() => { _ = given.substitute(term) })
   expect words == "accepted" or words == wrong_kind
@@ -41,7 +42,7 @@ test "each call that refuses two kinds for one name says so" {
 
   plain = Term.apply("f", [:variable("v", first)])
   mixed = Term.apply("f", [:variable("v", first), :variable("v", second)])
-  expect refusal(() => { _ = Pattern(laws(), mixed) }) == wrong_kind
-  expect refusal(() => { _ = Rule(laws(), plain, mixed) }) == wrong_kind
-  expect refusal(() => { _ = Rewriter(laws(), [:replace(plain, mixed)]) }) == wrong_kind
+  expect refusal(() => { _ = Pattern(algebra_laws(), mixed) }) == wrong_kind
+  expect refusal(() => { _ = Rule(algebra_laws(), plain, mixed) }) == wrong_kind
+  expect refusal(() => { _ = Rewriter(algebra_laws(), [:replace(plain, mixed)]) }) == wrong_kind
 }

@@ -1,31 +1,5 @@
-import anyorder { Bindings, Laws, OutOfBudget, RewriteRule, Rewriter, Term, default_budget, parse }
-
-pub fn laws() -> Laws {
-  Laws(associative: ["plus", "times", "dot"], commutative: ["plus", "times"])
-}
-
-// Reads rules such as "f(?x) -> ?x; a -> b".
-pub fn rules(text: Str) -> List<RewriteRule> {
-  text.split(';').filter(rule => not rule.is_blank()).map(rule => {
-    (pattern, replacement) = rule.cut_text("->")
-    RewriteRule.replace(parse(pattern), parse(replacement else panic("a rule has an arrow")))
-  })
-}
-
-pub fn rewriter(text: Str) -> Rewriter { Rewriter(laws(), rules(text)) }
-
-fn number(bindings: Bindings, name: Str) -> Int? { "{try bindings.term(name)}".to_int() }
-
-fn add(bindings: Bindings) -> Term? {
-  :atom("{try (try number(bindings, "a")).checked_add(try number(bindings, "b"))}")
-}
-
-pub fn algebra_rules() -> List<RewriteRule> {
-  rules("plus(?x, neg(?x)) -> 0; plus(0, ?x) -> ?x; times(1, ?x) -> ?x")
-    + [RewriteRule.compute(parse("plus(?a?number, ?b?number)"), add)]
-}
-
-pub fn algebra() -> Rewriter { Rewriter(laws(), algebra_rules()) }
+import anyorder { Bindings, OutOfBudget, Rewriter, Term, default_budget, parse }
+import ./helpers { add, algebra, algebra_laws, rewriter }
 
 // Returns each step's rule and the term after it.
 fn steps(text: Str, term: Str) -> Text {
@@ -137,7 +111,7 @@ fn make_ten(bindings: Bindings) -> Term? {
 }
 
 test "a portion is passed over if my function declines it" {
-  tens = Rewriter(laws(), [:compute(parse("plus(?a?number, ?b?number)"), make_ten)])
+  tens = Rewriter(algebra_laws(), [:compute(parse("plus(?a?number, ?b?number)"), make_ten)])
   var rewriting = tens.steps(parse("plus(1, 4, x, 6)"))
   expect rewriting.next()?.portion == parse("plus(4, 6)")
   expect rewriting.next() is none
@@ -148,8 +122,8 @@ fn constant(_bindings: Bindings, term: Term) -> Term? { term }
 
 test "what my function returns is used as it is, and is paid for first" {
   large = Term.apply("g", List.filled(1000, Term.variable("x", :single)))
-  var rewriting =
-    Rewriter(laws(), [:compute(parse("f(?x)"), constant(_, large))]).steps(parse("f(a)"), 600)
+  var rewriting = Rewriter(algebra_laws(), [:compute(parse("f(?x)"), constant(_, large))])
+    .steps(parse("f(a)"), 600)
   expect rewriting.next() fails OutOfBudget {}
   expect rewriting.term() == parse("f(a)")
 
@@ -158,5 +132,5 @@ test "what my function returns is used as it is, and is paid for first" {
 }
 
 test "a function's pattern is refused like any other" {
-  expect Rewriter(laws(), [:compute(parse("f(?n?number, ?n)"), add)]) fails :wrong_kind("n")
+  expect Rewriter(algebra_laws(), [:compute(parse("f(?n?number, ?n)"), add)]) fails :wrong_kind("n")
 }

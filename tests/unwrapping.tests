@@ -2,42 +2,39 @@
 
 import anyorder { Rewriter, Term, parse }
 import random { Rng }
+import ./helpers { many, node_count, rewriter, rewritten }
 import ./model { flat, test_laws }
-import ./rewriting { rewriter }
 import ./samples { one_of, random_term, rearranged, with_numbers }
-
-fn atoms(count: Size) -> Text { List.filled_by(count, i => "a{i}").join(", ") }
-
-// Returns the number of steps, and the finished term.
-fn rewritten(rules: Str, term: Str) -> (Int, Text) {
-  var rewriting = rewriter(rules).steps(parse(term)), count = 0
-  while rewriting.next() is not none { count += 1 }
-  (count, "{rewriting.term()}")
-}
 
 test "a long sum or sequence is left as it is" {
   set_time_limit(120s)
   (operator, count) = each(("plus", 17), ("plus", 10_000), ("dot", 300), ("dot", 10_000))
-  term = "{operator}({atoms(count)})"
-  expect rewritten("{operator}(?x) -> ?x", term) == (0, term)
+  term = "{operator}({many("a#", count)})"
+  expect rewritten(rewriter("{operator}(?x) -> ?x"), term) == ([], term)
 }
 
-test rewritten {
-  "plus(?x) -> ?x", "plus(c, f(plus(a)), b)"                  => (1, "plus(c, f(a), b)")
-  "plus(?x) -> ?x", "f(plus(), plus(plus(a)))"                => (1, "f(plus(), a)")
-  // A later rule still gets its turn where there's nothing to unwrap.
-  "dot(?x) -> ?x; dot(?y) -> ?y; dot(a, b) -> c", "dot(a, b)" => (1, "c")
-  // These only look like it.
-  "plus(?x, ?x) -> ?x", "plus(a, a, b)"                       => (1, "plus(a, b)")
-  "plus(f(?x)) -> ?x", "plus(f(a), b)"                        => (1, "plus(a, b)")
-  "plus(?n?number) -> n", "plus(1, b)"                        => (1, "plus(n, b)")
+test "only an operator with one argument is unwrapped" {
+  unwrap = rewriter("plus(?x) -> ?x")
+  expect rewritten(unwrap, "plus(c, f(plus(a)), b)") == ([0], "plus(c, f(a), b)")
+  expect rewritten(unwrap, "f(plus(), plus(plus(a)))") == ([0], "f(plus(), a)")
+}
+
+test "a later rule still gets its turn where there's nothing to unwrap" {
+  by_rules = rewriter("dot(?x) -> ?x; dot(?y) -> ?y; dot(a, b) -> c")
+  expect rewritten(by_rules, "dot(a, b)") == ([2], "c")
+}
+
+test "a rule that only looks like unwrapping is tried on a longer sum" {
+  expect rewritten(rewriter("plus(?x, ?x) -> ?x"), "plus(a, a, b)") == ([0], "plus(a, b)")
+  expect rewritten(rewriter("plus(f(?x)) -> ?x"), "plus(f(a), b)") == ([0], "plus(a, b)")
+  expect rewritten(rewriter("plus(?n?number) -> n"), "plus(1, b)") == ([0], "plus(n, b)")
 }
 
 test "a sum of one that another rule leaves is unwrapped beside a long sum" {
   set_time_limit(120s)
-  sum = "plus({atoms(100)})"
-  expect rewritten("plus(0, ?r*) -> plus(?r*); plus(?x) -> ?x", "f(plus(0, y), {sum})")
-    == (2, "f(y, {sum})")
+  sum = "plus({many("a#", 100)})"
+  by_rules = rewriter("plus(0, ?r*) -> plus(?r*); plus(?x) -> ?x")
+  expect rewritten(by_rules, "f(plus(0, y), {sum})") == ([0, 1], "f(y, {sum})")
 }
 
 const ample_budget = 100_000
@@ -78,6 +75,6 @@ test "where it has nothing to unwrap it costs a pass at most, however it's writt
   if rng.below(4) == 0 { pattern = with_numbers(pattern) }
 
   term = random_long_term(edit rng, operator)
-  limit = cost(Rewriter(test_laws(), []), term) + subterms(term).size
+  limit = cost(Rewriter(test_laws(), []), term) + node_count(term)
   expect cost(Rewriter(test_laws(), [:replace(pattern, parse("?x"))]), term) <= limit
 }
