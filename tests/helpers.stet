@@ -1,6 +1,6 @@
 // What several test files share. It isn't a .tests file, so the scripts in test/ can use it too.
 
-import anyorder { Bindings, Laws, Pattern, RewriteRule, Rewriter, Term, parse }
+import anyorder { Bindings, Laws, Matches, Pattern, Portions, RewriteRule, Rewriter, Term, parse }
 
 // Returns many arguments, such as "g(p0), g(p1), …" for "g(p#)".
 pub fn many(shape: Str, count: Size, separator: Str = ", ", first: Int = 0) -> Text {
@@ -59,4 +59,17 @@ pub fn rewritten(by_rules: Rewriter, term: Str) -> (List<Size>, Text) {
   var rewriting = by_rules.steps(parse(term)), taken = List<Size>()
   while rewriting.next() is some(step) { taken.push(step.rule) }
   (taken, "{rewriting.term()}")
+}
+
+// Returns the steps of its budget that a search takes to find everything.
+pub fn cost_of_matches(take search: Matches) -> Int {
+  budget = search.budget_left()
+  while search.next() is not none {}
+  budget - search.budget_left()
+}
+
+pub fn cost_of_portions(take search: Portions) -> Int {
+  budget = search.budget_left()
+  while search.next() is not none {}
+  budget - search.budget_left()
 }

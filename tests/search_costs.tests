@@ -1,7 +1,8 @@
-// A budget only limits a search's time if the search is charged for all that it looks at or copies.
+// What a search costs, in steps of its budget. It has to be charged for all that it looks at or
+// copies, and an everyday pattern mustn't try every subset of a long sum.
 
-import anyorder { Bindings, Laws, OutOfBudget, Pattern, parse }
-import ./helpers { many }
+import anyorder { Bindings, Laws, Matches, OutOfBudget, Pattern, parse }
+import ./helpers { cost_of_matches, cost_of_portions, many }
 import ./model { test_laws }
 
 // Far more than any search here needs, but quick to use up if a test is given damaged input.
@@ -16,27 +17,19 @@ fn expanded(text: Str, count: Size) -> Text {
 
 type Search = matches | portions
 
-// Returns the steps that it takes to find everything.
-fn cost(kind: Search, pattern: Str, subject: Str, count: Size) -> Int {
+fn cost_of_search(kind: Search, pattern: Str, subject: Str, count: Size) -> Int {
   prepared = Pattern(test_laws(), parse(expanded(pattern, count)))
   term = parse(expanded(subject, count))
   match kind {
-    :matches => {
-      var search = prepared.matches(term, ample_budget)
-      while search.next() is not none {}
-      ample_budget - search.budget_left()
-    }
-    :portions => {
-      var search = prepared.portions(term, ample_budget)
-      while search.next() is not none {}
-      ample_budget - search.budget_left()
-    }
+    :matches => cost_of_matches(prepared.matches(term, ample_budget))
+    :portions => cost_of_portions(prepared.portions(term, ample_budget))
   }
 }
 
 // Returns what each further argument costs, once there are many.
 fn steps_per_argument(kind: Search, pattern: Str, subject: Str) -> Int {
-  extra = cost(kind, pattern, subject, 2000) - cost(kind, pattern, subject, 1000)
+  extra =
+    cost_of_search(kind, pattern, subject, 2000) - cost_of_search(kind, pattern, subject, 1000)
   if extra % 1000 != 0 { panic("the cost isn't linear") }
   extra / 1000
 }
@@ -81,8 +74,8 @@ test steps_per_argument {
 // Returns how many times a search pays for the name `~`, if that's long.
 fn passes_over_name(pattern: Str, subject: Str) -> Int {
   long = "_".repeat(64)
-  cost(:matches, pattern.replace("~", long), subject.replace("~", long), 0)
-    - cost(:matches, pattern, subject, 0)
+  cost_of_search(:matches, pattern.replace("~", long), subject.replace("~", long), 0)
+    - cost_of_search(:matches, pattern, subject, 0)
 }
 
 test passes_over_name {
@@ -142,11 +135,20 @@ test "picking a group from another operator's bag pays to compare the two operat
   expect cost_of_long_operator(pattern, subject, 0, is_commutative: true) == 3 * 1000
 }
 
-test "each variable of a match is paid for, even if it's empty" {
-  var search =
-    Pattern(test_laws(), parse(expanded("f([?r#*])", 1000))).matches(parse("f()"), ample_budget)
+fn cost_of_next(take search: Matches) -> Int {
+  before = search.budget_left()
   expect search.next() is not none
-  expect ample_budget - search.budget_left() >= 2 * 1000
+  before - search.budget_left()
+}
+
+test "each variable of a match is paid for, even if it's empty" {
+  pattern = Pattern(test_laws(), parse("f({many("?r#*", 1000)})"))
+  expect cost_of_next(pattern.matches(parse("f()"), ample_budget)) >= 2 * 1000
+
+  // A later match takes few moves, but it has as many variables.
+  var search = pattern.matches(parse("f(p)"), ample_budget)
+  _ = search.next()
+  expect cost_of_next(search) >= 1000
 }
 
 // Returns the steps that it takes to find the three matches of `pattern` in `c(p, q, r, s)`.
@@ -160,7 +162,7 @@ fn cost_given(pattern: Str, given: Bindings) -> Int {
 
 test "given bindings cost what writing them in would, and a copy of them for each match" {
   written = cost_given("c(p, ?x, ?r*)", Bindings {})
-  expect written == cost(:matches, "c(p, ?x, ?r*)", "c(p, q, r, s)", 0)
+  expect written == cost_of_search(:matches, "c(p, ?x, ?r*)", "c(p, q, r, s)", 0)
 
   // There's a step for each name and each node, and for each 64 bytes of a long name.
   var given = Bindings {}
@@ -186,4 +188,79 @@ test "a search gives no more than its budget pays for, however large each match 
 
   // Each match has all of the arguments in it, which are removed from a bag and then copied.
   expect 0 < found <= budget / (2 * count)
+}
+
+const width = 300
+
+// Returns the first match, on a budget that's linear in the size of the subject.
+fn first(pattern: Str, subject: Str) -> Bindings? {
+  Pattern(test_laws(), parse(pattern)).matches(parse(subject), 50 * width).first()
+}
+
+test "the first of a vast number of matches comes at once" {
+  expect first("ac(?x, ?y, ?z)", "ac({many("p#", width)})") is not none
+  expect first("a(?x, ?y, ?z, ?r*)", "a({many("p#", width)})") is not none
+}
+
+test "a fixed part that's missing ends the search" {
+  expect first("ac(?x, ?y, q)", "ac({many("p#", width)})") is none
+  expect first("a(?x, ?y, ?z, f(?w), ?r*)", "a({many("p#", width)})") is none
+  expect first("a(?x, ?y, ?z, f(?w), ?r*)", "a({many("p#", width)}, f())") is none
+  expect first("f(ac(?x, ?y), ac(?z, ?z))", "f(ac({many("p#", width)}), ac(p, q))") is none
+}
+
+test "a pair is found without trying every pair" {
+  expect first("ac(?x, f(?x), ?r*)", "ac({many("p#", width)}, {many("f(q#)", width)})") is none
+  expect first("ac(f(?x), g(?x), ?r*)", "ac({many("f(p#)", width)}, {many("g(q#)", width)})")
+    is none
+  expect first("ac(?x, ?x, ?r*)", "ac({many("p#", width)})") is none
+}
+
+test "applications aren't counted again each time that backtracking tries a sequence" {
+  // There's a try for each `f`, which fails at the first argument.
+  (sequence, wanted) = each(
+    ("a({many("q#", width)}, g(q))", "a(?x, ?s*, g(?y), ?t*)"),
+    ("a(q, {many("g#(q)", width)})", "a(?x, {many("g#(?y)", width)})"),
+  )
+
+  expect first("f(c(f(?x), ?r*), c({wanted}))", "f(c({many("f(p#)", width)}), c({sequence}))")
+    is none
+}
+
+test "two sums can only share what both of them have" {
+  left = "ac({many("p#", width)}, r, r)"
+  expect first("f(ac(?x, ?r*), ac(?x, ?s*))", "f({left}, ac({many("q#", width)}))") is none
+  expect first("f(ac(?n+, ?r*), c(?n+, ?s*))", "f({left}, c({many("q#", width)}))") is none
+  expect first("f(ac(?x, ?x, ?r*), ac(?x, ?s*))", "f({left}, ac(r, q))")?.term("x") == parse("r")
+}
+
+test "a variable gets its value from a sequence before it shares a sum" {
+  subject = "f(ac({many("p#", width)}), f({many("q#", width)}))"
+  expect first("f(ac(?x, ?r*), f(?s*, ?x, ?t*))", subject) is none
+}
+
+test "a factor is found among the terms of a sum" {
+  pattern = "ac(ac2(?x, ?y), ?x, ?r*)"
+  expect first(pattern, "ac({many("p#", width)}, ac2({many("q#", width)}))") is none
+  found = try first(pattern, "ac({many("p#", width)}, ac2(q, ac(p7, p8, p9)))")
+  expect found.term("x") == parse("ac(p7, p8, p9)")
+  expect first(pattern, "ac({many("p#", width)}, ac2(q, r), ac2(q, r, p))")?.term("x")
+    == parse("ac2(q, r)")
+}
+
+test "a repeated value is found even if its copies are nearly all of the subject" {
+  expect first(
+    "f(g(?r*), ?s*, h({many("?r*", width)}), ?t*)",
+    "f(g(p, q), h({many("p, q", width)}))",
+  ) is not none
+  expect first("f(a(?x), ?s*, a({many("?x", width)}), ?t*)", "f(a(p, q), a({many("p, q", width)}))")
+    is not none
+  expect first(
+    "f(a(?x), ?s*, h({many("?x", width)}), ?t*)",
+    "f(a(p, q), h({many("a(p, q)", width)}))",
+  ) is not none
+}
+
+test "a search that would take ages stops at its budget" {
+  expect first("ac(?x, ?x, ?y, ?y)", "ac({many("p#, p#", width)}, q, r)") fails OutOfBudget {}
 }

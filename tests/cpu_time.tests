@@ -1,5 +1,6 @@
-// A budget has to limit the work that's really done, whatever a search thinks that it has spent. A
-// test's CPU time is counted from calls, loops and copies, so it's the same on every machine.
+// A budget has to limit the work that's really done, whatever a search or a rewriting thinks that
+// it has spent. A test's CPU time is counted from calls, loops and copies, so it's the same on
+// every machine.
 
 import anyorder { Bindings, Laws, OutOfBudget, Pattern, RewriteRule, Rewriter, Term, parse }
 import random { Rng }
