@@ -1,5 +1,5 @@
 import anyorder { Bindings, OutOfBudget, Rewriter, Term, default_budget, parse }
-import ./helpers { add, algebra, algebra_laws, rewriter }
+import ./helpers { add, algebra, algebra_laws, rewriter, rewritten }
 
 // Returns each step's rule and the term after it.
 fn steps(text: Str, term: Str) -> Text {
@@ -42,6 +42,23 @@ test "a subterm that was left alone under one operator is tried again under anot
   var rewriting = rewriter("a -> plus(a); plus(?x, b) -> f(?x)").steps(parse("plus(a, b)"))
   expect rewriting.next()?.rule == 1 and rewriting.next()?.rule == 0
   expect rewriting.finish() == parse("f(plus(a))")
+}
+
+test "only an operator with one argument is unwrapped" {
+  unwrap = rewriter("plus(?x) -> ?x")
+  expect rewritten(unwrap, "plus(c, f(plus(a)), b)") == ([0], "plus(c, f(a), b)")
+  expect rewritten(unwrap, "f(plus(), plus(plus(a)))") == ([0], "f(plus(), a)")
+}
+
+test "a later rule still gets its turn where there's nothing to unwrap" {
+  by_rules = rewriter("dot(?x) -> ?x; dot(?y) -> ?y; dot(a, b) -> c")
+  expect rewritten(by_rules, "dot(a, b)") == ([2], "c")
+}
+
+test "a rule that only looks like unwrapping is tried on a longer sum" {
+  expect rewritten(rewriter("plus(?x, ?x) -> ?x"), "plus(a, a, b)") == ([0], "plus(a, b)")
+  expect rewritten(rewriter("plus(f(?x)) -> ?x"), "plus(f(a), b)") == ([0], "plus(a, b)")
+  expect rewritten(rewriter("plus(?n?number) -> n"), "plus(1, b)") == ([0], "plus(n, b)")
 }
 
 test "a step says what it matched, and what replaced it" {
