@@ -1,3 +1,5 @@
+// What rewriting does to a term, by examples.
+
 import anyorder { Bindings, OutOfBudget, Rewriter, Term, default_budget, parse }
 import ./helpers { add, algebra, algebra_laws, rewriter, rewritten }
 

@@ -1,3 +1,5 @@
+// Making a `Rule`, and applying it once.
+
 import anyorder { OutOfBudget, Pattern, Rule, Term, parse }
 import ./model { test_laws }
 

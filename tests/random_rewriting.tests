@@ -47,7 +47,7 @@ fn choosy(bindings: Bindings, template: Term) -> Term? {
   if mixed % 2 == 0 { none } else { model_substitute(template, bindings)[0] }
 }
 
-pub fn random_rewriting(edit rng: Rng) -> (List<RewriteRule>, Term) {
+fn random_rewriting(edit rng: Rng) -> (List<RewriteRule>, Term) {
   (planted, term) = random_portion_problem(edit rng)
   var patterns =
     List.filled_by(rng.below(4), _ => parse(small_patterns[rng.below(small_patterns.size)]))
