@@ -62,6 +62,18 @@ test "a given run is spliced in, in the order that it was given" {
   expect matches("f(?m*, g(?m*), ?z)", "f(g(), a)", "m = []") == `{m = [], z = a}`
 }
 
+test "a run that was found under an unordered operator is sorted, and keeps that order" {
+  sorted = try algebra_pattern("plus(?m*)").matches(parse("plus(b, a)")).first()
+  expect sorted == given("m = [a, b]")
+  expect algebra_pattern("dot(?m*)").matches_given(parse("dot(b, a)"), sorted).first() is none
+
+  // So the ordered premise has to be matched first.
+  ordered = try algebra_pattern("dot(?m*)").matches(parse("dot(b, a)")).first()
+  expect ordered == given("m = [b, a]")
+  expect algebra_pattern("plus(?m*)").matches_given(parse("plus(b, a)"), ordered).list()
+    == [ordered]
+}
+
 test "a given value is flattened into the pattern, as if it were written there" {
   expect matches("pair(?x, plus(?x, b))", "pair(plus(a), plus(a, b))", "x = plus(a)")
     == `{x = plus(a)}`

@@ -1,6 +1,8 @@
 // What several test files share. It isn't a .tests file, so the scripts in test/ can use it too.
 
-import anyorder { Bindings, Laws, Matches, Pattern, Portions, RewriteRule, Rewriter, Term, parse }
+import anyorder {
+  Bindings, Laws, Matches, Pattern, Portions, RewriteRule, Rewriter, Rule, Term, parse,
+}
 
 // Returns many arguments, such as "g(p0), g(p1), …" for "g(p#)".
 pub fn many(shape: Str, count: Size, separator: Str = ", ", first: Int = 0) -> Text {
@@ -28,6 +30,10 @@ pub fn algebra_laws() -> Laws {
 
 pub fn algebra_pattern(text: Str) -> Pattern { Pattern(algebra_laws(), parse(text)) }
 
+pub fn algebra_rule(pattern: Str, replacement: Str) -> Rule {
+  Rule(algebra_laws(), parse(pattern), parse(replacement))
+}
+
 // Reads rules such as "f(?x) -> ?x; a -> b".
 pub fn rules(text: Str) -> List<RewriteRule> {
   text.split(';').filter(rule => not rule.is_blank()).map(rule => {
@@ -43,6 +49,11 @@ pub fn add(bindings: Bindings) -> Term? {
   a = try "{try bindings.term("a")}".to_int()
   b = try "{try bindings.term("b")}".to_int()
   :atom("{try a.checked_add(b)}")
+}
+
+// Rewrites by README.md's rule for adding numbers, under this operator.
+pub fn adder(operator: Str) -> Rewriter {
+  Rewriter(algebra_laws(), [:compute(parse("{operator}(?a?number, ?b?number)"), add)])
 }
 
 pub fn decline(_bindings: Bindings) -> Term? { none }

@@ -1,5 +1,6 @@
 import anyorder { Laws, parse }
 import random
+import ./helpers { algebra_laws }
 import ./model { flat, normal, test_laws }
 import ./samples { random_term, rearranged }
 
@@ -29,6 +30,10 @@ test are_equal {
 test "arguments are sorted by height, and then by name, byte by byte" {
   sum = parse("ac(f(g(a)), g(a), f(b), f(a, a), f(a), b, B, 9, 10)")
   expect "{test_laws().normalize(sum)}" == "ac(10, 9, B, b, f(a), f(a, a), f(b), g(a), f(g(a)))"
+}
+
+test "atoms are sorted before variables, and variables before applications" {
+  expect algebra_laws().normalize(parse("plus(?a, z, a(), b)")) == parse("plus(b, z, ?a, a())")
 }
 
 test "with no laws, nothing changes" {

@@ -1,12 +1,10 @@
 // Variables for numbers, in matches, portions and single rules.
 
-import anyorder { Bindings, ParseError, Pattern, Rule, Term, parse }
+import anyorder { Bindings, ParseError, Pattern, Term, parse }
 import random
-import ./helpers { algebra_laws, algebra_pattern, many }
+import ./helpers { algebra_pattern, algebra_rule, many }
 import ./model { describe, is_number, model_matches, test_laws }
 import ./samples { random_portion_problem, random_problem, with_numbers }
-
-fn rule(left: Str, right: Str) -> Rule { Rule(algebra_laws(), parse(left), parse(right)) }
 
 // Returns the value of `?n` in each match.
 fn values(text: Str, subject: Str) -> Text {
@@ -44,6 +42,15 @@ test "a variable for numbers never tries groups" {
   expect algebra_pattern(text).portions(parse(subject), 1_000_000).first() is none
 }
 
+test "pairs of numbers come in sorted order, and the first of equal arguments is replaced" {
+  found = algebra_pattern("plus(?a?number, ?b?number)").portions(parse("plus(2, x, 2, 10)"))
+  expect found.map(each => "{each.bindings} {each.replace(:atom("_"))}") == [
+    `{a = 10, b = 2} plus(_, x, 2)`,
+    `{a = 2, b = 10} plus(_, x, 2)`,
+    `{a = 2, b = 2} plus(_, x, 10)`,
+  ]
+}
+
 test "it prints as it's written, and no other word may follow the second question mark" {
   expect "{parse("f(?n?number)")}" == "f(?n?number)"
   text = each("f(?n?atom)", "f(?n*?number)", "f(?n?number*)", "?n?numbers", "?n?", "?n? number")
@@ -52,13 +59,13 @@ test "it prints as it's written, and no other word may follow the second questio
 
 test "it's a kind of its own, which a replacement may write as a plain variable" {
   expect algebra_pattern("pair(?n?number, ?n)") fails :wrong_kind("n")
-  expect rule("f(?n)", "g(?n?number)") fails :wrong_kind("n")
-  expect rule("f(?n?number)", each("g(?n*)", "g(?n, ?n?number)")) fails :wrong_kind("n")
+  expect algebra_rule("f(?n)", "g(?n?number)") fails :wrong_kind("n")
+  expect algebra_rule("f(?n?number)", each("g(?n*)", "g(?n, ?n?number)")) fails :wrong_kind("n")
 
   subject = parse("pair(f(x), f(3))")
-  expect rule("f(?n?number)", each("g(?n)", "g(?n?number)")).apply(subject)
+  expect algebra_rule("f(?n?number)", each("g(?n)", "g(?n?number)")).apply(subject)
     == parse("pair(f(x), g(3))")
-  expect rule("f(?n?number)", "?n?number").apply(subject) == parse("pair(f(x), 3)")
+  expect algebra_rule("f(?n?number)", "?n?number").apply(subject) == parse("pair(f(x), 3)")
 }
 
 test "only a number can be put in its place" {

@@ -1,7 +1,7 @@
 // What rewriting does to a term, by examples.
 
 import anyorder { Bindings, OutOfBudget, Rewriter, Term, default_budget, parse }
-import ./helpers { add, algebra, algebra_laws, rewriter, rewritten }
+import ./helpers { add, adder, algebra, algebra_laws, rewriter, rewritten }
 
 // Returns each step's rule and the term after it.
 fn steps(text: Str, term: Str) -> Text {
@@ -22,6 +22,10 @@ test "a replacement is flattened, and is rewritten in its turn" {
     == "0: dot(a, b, c); 1: dot(p, c)"
   expect steps("a -> plus(); b -> f(a)", "plus(a, b)")
     == "0: plus(b); 1: plus(f(a)); 0: plus(f(plus()))"
+}
+
+test "the arguments that a run carries into a replacement are sorted" {
+  expect steps("plus(0, ?r*) -> plus(?r*)", "plus(z, 0, b, a)") == "0: plus(a, b, z)"
 }
 
 test "an empty list only flattens the term" {
@@ -50,6 +54,14 @@ test "only an operator with one argument is unwrapped" {
   unwrap = rewriter("plus(?x) -> ?x")
   expect rewritten(unwrap, "plus(c, f(plus(a)), b)") == ([0], "plus(c, f(a), b)")
   expect rewritten(unwrap, "f(plus(), plus(plus(a)))") == ([0], "f(plus(), a)")
+}
+
+test "what's unwrapped is flattened into the operator around it" {
+  var rewriting = rewriter("plus(?x) -> ?x").steps(parse("times(a, plus(times(b, c)))"))
+  step = try rewriting.next()
+  expect step.portion == parse("plus(times(b, c))") and step.replacement == parse("times(b, c)")
+  expect rewriting.next() is none
+  expect rewriting.term() == parse("times(a, b, c)")
 }
 
 test "a later rule still gets its turn where there's nothing to unwrap" {
@@ -135,6 +147,21 @@ test "a portion is passed over if my function declines it" {
   expect rewriting.next()?.portion == parse("plus(4, 6)")
   expect rewriting.next() is none
   expect rewriting.term() == parse("plus(1, 10, x)")
+}
+
+test "a step takes the first of equal numbers, and leaves the declined ones where they were" {
+  var rewriting = adder("plus").steps(parse("plus(3, 0.5, x, 3, 3)"))
+  expect rewriting.next() is not none
+  expect rewriting.term() == parse("plus(6, 0.5, x, 3)")
+
+  second = try rewriting.next()
+  expect "{second.bindings}" == `{a = 3, b = 6}` and second.portion == parse("plus(6, 3)")
+  expect rewriting.next() is none
+  expect rewriting.term() == parse("plus(9, 0.5, x)")
+}
+
+test "where order matters, only numbers that are neighbors are added" {
+  expect rewritten(adder("dot"), "dot(1, 0.5, 2, 3, x, 4)") == ([0], "dot(1, 0.5, 5, x, 4)")
 }
 
 fn constant(_bindings: Bindings, term: Term) -> Term? { term }

@@ -3,7 +3,7 @@
 import anyorder { Rewriter, Term, default_budget, parse }
 import random { Rng }
 import ./helpers {
-  add, algebra, algebra_laws, algebra_pattern, algebra_rules, cost_of_portions, decline, many,
+  adder, algebra, algebra_laws, algebra_pattern, algebra_rules, cost_of_portions, decline, many,
   nested, node_count, rewriter, rewritten, rules,
 }
 import ./model { flat, test_laws }
@@ -155,26 +155,22 @@ test "a survey is paid for, on top of the excerpts that led to it" {
   expect cost_of_rewriting(rewriter("{pattern} -> z"), term) >= least
 }
 
-fn adder() -> Rewriter {
-  Rewriter(algebra_laws(), [:compute(parse("plus(?a?number, ?b?number)"), add)])
-}
-
 test "300 decimals are left alone" {
   set_time_limit(120s)
   sum = "plus({many("#.5", 300)})"
-  expect rewritten(adder(), sum) == ([], sum)
+  expect rewritten(adder("plus"), sum) == ([], sum)
 }
 
 test "30 decimals among 3,000 names are left alone" {
   set_time_limit(120s)
   sum = "plus({many("#.5", 30)}, {many("x#", 3000)})"
-  expect rewritten(adder(), sum) == ([], sum)
+  expect rewritten(adder("plus"), sum) == ([], sum)
 }
 
 test "100 whole numbers are added up beside 30 decimals" {
   set_time_limit(120s)
   decimals = many("#.5", 30)
-  (taken, term) = rewritten(adder(), "plus({decimals}, {many("#", 100, first: 100)})")
+  (taken, term) = rewritten(adder("plus"), "plus({decimals}, {many("#", 100, first: 100)})")
   expect taken.size == 99 and term == "plus({decimals}, 14950)"
 }
 
@@ -213,6 +209,13 @@ test "the rule that unwraps leaves a long sum or sequence as it is" {
   (operator, count) = each(("plus", 17), ("plus", 10_000), ("dot", 300), ("dot", 10_000))
   term = "{operator}({many("a#", count)})"
   expect rewritten(rewriter("{operator}(?x) -> ?x"), term) == ([], term)
+}
+
+test "the rule that unwraps costs one step where there's more than one argument" {
+  unwrap = rewriter("plus(?x) -> ?x")
+  expect rewritten(unwrap, "plus(b, a)") == ([], "plus(b, a)")
+  expect cost_of_rewriting(unwrap, "plus(b, a)")
+    == cost_of_rewriting(rewriter(""), "plus(b, a)") + 1
 }
 
 test "a sum of one that another rule leaves is unwrapped beside a long sum" {

@@ -1,6 +1,7 @@
 // Making a `Rule`, and applying it once.
 
 import anyorder { OutOfBudget, Pattern, Rule, Term, parse }
+import ./helpers { algebra_rule }
 import ./model { test_laws }
 
 fn rule(pattern: Str, replacement: Str) -> Rule {
@@ -17,6 +18,15 @@ test applied {
   "ac(0, ?r*)", "0", "ac(p, 0, q)"               => "0"
   "f(?r+)", "a(?r*, ?r*)", "a(p, f(q, r), f(p))" => "a(p, q, r, q, r, f(p))"
   "ac(?x, f(?x))", "0", "ac(f(p), q)"            => none
+}
+
+test "a rule may return a term that's equal to its subject" {
+  expect algebra_rule("plus(?x)", "?x").apply(parse("plus(b, a)")) == parse("plus(a, b)")
+}
+
+test "the arguments that a run carries into the replacement are sorted" {
+  expect algebra_rule("plus(0, ?r*)", "plus(?r*)").apply(parse("plus(z, 0, b, a)"))
+    == parse("plus(a, b, z)")
 }
 
 test "a replacement that a match might not fill is refused" {

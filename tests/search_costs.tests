@@ -2,7 +2,7 @@
 // copies, and an everyday pattern mustn't try every subset of a long sum.
 
 import anyorder { Bindings, Laws, Matches, OutOfBudget, Pattern, parse }
-import ./helpers { cost_of_matches, cost_of_portions, many }
+import ./helpers { algebra_laws, algebra_pattern, cost_of_matches, cost_of_portions, many }
 import ./model { test_laws }
 
 // Far more than any search here needs, but quick to use up if a test is given damaged input.
@@ -263,4 +263,18 @@ test "a repeated value is found even if its copies are nearly all of the subject
 
 test "a search that would take ages stops at its budget" {
   expect first("ac(?x, ?x, ?y, ?y)", "ac({many("p#, p#", width)}, q, r)") fails OutOfBudget {}
+}
+
+fn first_shared(name: Str, budget: Size) -> Bindings? {
+  sum = many("a#", 18)
+  algebra_pattern("pair(plus(?{name}, ?y), plus(?{name}, ?y, ?y))")
+    .matches(parse("pair(plus({sum}, b), plus({sum}, b, b))"), budget)
+    .first()
+}
+
+test "a variable's name can decide which is shared out first, and so what a search costs" {
+  found = try first_shared("z", 228)
+  expect found.term("y") == parse("b")
+  expect found.term("z") == algebra_laws().normalize(parse("plus({many("a#", 18)})"))
+  expect first_shared("x", ample_budget) fails OutOfBudget {}
 }
