@@ -12,10 +12,10 @@ import ./term { Head }
 internal type RuleId = Size
 
 // Each pattern's top head, and for each operator or atom, the rules whose patterns have it.
-data Needs { tops: List<Head>, rules_by_head: Map<Head, List<RuleId>> }
+data RuleHeads { tops: List<Head>, rules_by_head: Map<Head, List<RuleId>> }
 
 internal type Agenda {
-  needs: Frozen<Needs>,
+  rule_heads: Frozen<RuleHeads>,
   // For each rule, how many of its heads haven't turned up.
   missing_counts: List<Size>,
   // How many of the store's heads have been counted.
@@ -37,7 +37,7 @@ internal fn Agenda.new(plans: [Frozen<CheckedPlan>]) -> Agenda {
 
   tops = plans.map(plan => plan.parts[plan.root].head)
   Agenda {
-    needs: Frozen.of(Needs { tops, rules_by_head }),
+    rule_heads: Frozen.of(RuleHeads { tops, rules_by_head }),
     missing_counts,
     ready: Map.of_pairs([(none, anywhere)]),
   }
@@ -45,15 +45,16 @@ internal fn Agenda.new(plans: [Frozen<CheckedPlan>]) -> Agenda {
 
 // Catches up with the heads that have been added to the store.
 internal fn Agenda.notice(edit self, store: Store, edit budget: Budget) {
-  needs = copy @needs  // This only adds to its count.
+  rule_heads = copy @rule_heads  // This only adds to its count.
   for head in @noticed..store.head_count() {
-    for rule in needs.rules_by_head.get(store.head(head)) else continue {
+    for rule in rule_heads.rules_by_head.get(store.head(head)) else continue {
       budget.spend(1)
       @missing_counts[rule] -= 1
       if @missing_counts[rule] > 0 { continue }
 
-      budget.spend_on_name(needs.tops[rule])
-      top = store.find_head(needs.tops[rule]) else panic("all of the rule's heads have turned up")
+      budget.spend_on_name(rule_heads.tops[rule])
+      top = store.find_head(rule_heads.tops[rule])
+        else panic("all of the rule's heads have turned up")
       edit rules = @ready.get_or_insert(top, [])
       rules.insert(rules.partition_point(earlier => earlier < rule), rule)
     }

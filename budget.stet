@@ -9,7 +9,8 @@ pub const default_budget = 10_000_000
 // Looking up this much of a name, which takes several passes over it, is about a step's work.
 const name_bytes_per_step = 64
 
-// The search stopped before it could tell whether there's another match.
+// A search or a rewriting used up its budget with work still to do, so there may be another match,
+// portion or step.
 pub data OutOfBudget {}
 
 OutOfBudget is Shown {

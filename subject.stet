@@ -212,14 +212,15 @@ internal fn Subject.replace(self, place: Place, group: Group?, replacement: Term
   from_outline(@laws.flat_outline(tokens))
 }
 
-// Returns the arguments without those in the group, and with a none where the first of those was.
-internal fn replace_group(arguments: [Place], group: Group) -> List<Place?> {
+// Returns an operator's arguments without those in the group, and with a none where the first of
+// those was. It doesn't matter how the arguments are identified.
+internal fn replace_group<Argument: Plain>(arguments: [Argument], group: Group) -> List<Argument?> {
   claim result
     == range_list(0, arguments.size)
       .filter(at => at == group[0] or not is_in(group, at))
       .map(at => if at == group[0] { none } else { arguments.get(at) })
 
-  var kept = List<Place?>(), passed = 0
+  var kept = List<Argument?>(), passed = 0
   for at, argument in arguments {
     invariant every i in 0..group.size { (i < passed) == (group[i] < at) }
 

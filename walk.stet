@@ -9,12 +9,12 @@ import ./term { Term, Token, from_outline }
 
 // An operator above the current place. Its arguments begin at `start` in `Walk.passed`, and the
 // rest of them are still waiting.
-data Open { head: HeadId, arity: Size, start: Size }
+data Ancestor { head: HeadId, arity: Size, start: Size }
 
 internal type Walk {
   // What a pass over the whole term would cost.
   internal readonly cost: Size,
-  open: List<Open> = [],
+  ancestors: List<Ancestor> = [],
   // The subterms to the left of the current place, and then that place's own.
   passed: List<TermId> = [],
   // The subterms to its right, with the next at the end.
@@ -28,14 +28,14 @@ internal fn Walk.new(store: Store, root: TermId) -> Walk {
   Walk { cost: store.cost(root), waiting: [root] }
 }
 
-internal fn Walk.is_finished(self) -> Bool { @open.is_empty() and @waiting.is_empty() }
+internal fn Walk.is_finished(self) -> Bool { @ancestors.is_empty() and @waiting.is_empty() }
 
 // Returns the subterm that `advance` stopped at.
 internal fn Walk.place(self) -> TermId { @passed[@passed.size - 1] }
 
 // Returns the operator just above the current place, if it's associative.
 internal fn Walk.grouping(self, store: Store) -> HeadId? {
-  head = (try @open.last()).head
+  head = (try @ancestors.last()).head
   if store.is_associative(head) { head } else { none }
 }
 
@@ -43,9 +43,9 @@ internal fn Walk.grouping(self, store: Store) -> HeadId? {
 // on the way is either skipped, which is paid for here, or is where a later move stops.
 internal fn Walk.advance(edit self, edit store: Store, edit budget: Budget) -> Bool {
   loop {
-    if @open.last() is some(open) and @passed.size == open.start + open.arity {
-      place = store.add(open.head, @passed.split_off(open.start), edit budget)
-      @open.pop()
+    if @ancestors.last() is some(parent) and @passed.size == parent.start + parent.arity {
+      place = store.add(parent.head, @passed.split_off(parent.start), edit budget)
+      @ancestors.pop()
       @passed.push(place)
       return true
     }
@@ -58,7 +58,12 @@ internal fn Walk.advance(edit self, edit store: Store, edit budget: Budget) -> B
     }
 
     arguments = store.arguments(term)
-    @open.push(Open { head: store.head_of(term), arity: arguments.size, start: @passed.size })
+    @ancestors.push(Ancestor {
+      head: store.head_of(term),
+      arity: arguments.size,
+      start: @passed.size,
+    })
+
     for argument in reverse arguments { @waiting.push(argument) }
   }
 }
@@ -73,17 +78,17 @@ internal fn Walk.replace(edit self, store: Store, replacement: TermId) {
   arguments = store.ungrouped(@grouping(store), replacement)
   @cost = @cost - store.cost(@place()) + arguments.sum(argument => store.cost(argument))
   @passed.pop()
-  if edit @open.last() is some(parent) { parent.arity = parent.arity - 1 + arguments.size }
+  if edit @ancestors.last() is some(parent) { parent.arity = parent.arity - 1 + arguments.size }
   for argument in reverse arguments { @waiting.push(argument) }
 }
 
 // Returns the whole term.
 internal fn Walk.term(self, store: Store) -> Term {
   var tokens = List<Token>(), written = 0
-  for open in @open {
-    for term in @passed[written..open.start] { store.write(term, edit tokens) }
-    tokens.push(Token { head: store.head(open.head), arity: open.arity })
-    written = open.start
+  for ancestor in @ancestors {
+    for term in @passed[written..ancestor.start] { store.write(term, edit tokens) }
+    tokens.push(Token { head: store.head(ancestor.head), arity: ancestor.arity })
+    written = ancestor.start
   }
 
   for term in @passed[written..] + @waiting.reversed() { store.write(term, edit tokens) }
