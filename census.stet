@@ -2,8 +2,6 @@
 //
 // An application in a flat pattern always matches one argument with the same name, so a subterm
 // needs at least as many of each as the part that it's tried for.
-//
-// It also lists each subterm's numbers, so that a variable for them needn't go through the rest.
 
 import ./budget { Budget }
 import ./catalog { Catalog, Id }
@@ -20,7 +18,6 @@ internal type Needs {
   operators: Map<Text, Operator>,
   // For each part, how many of its arguments apply each operator.
   of_part: List<List<Need>>,
-  wants_numbers: Bool,
 }
 
 internal fn Needs.new(parts: [Part]) -> Needs {
@@ -35,7 +32,7 @@ internal fn Needs.new(parts: [Part]) -> Needs {
     sorted.chunks_by(operator => operator).map(run => Need { operator: run[0], count: run.size })
   })
 
-  Needs { operators, of_part, wants_numbers: parts.any(part => part.wants_number()) }
+  Needs { operators, of_part }
 }
 
 fn operator_of(head: Head, operators: Map<Text, Operator>) -> Operator? {
@@ -50,8 +47,6 @@ internal type Census {
   // For each operator, the subterms that have it among their arguments, in order, and once for each
   // such argument.
   parents: List<List<Id>>,
-  // For each subterm, the numbers among its arguments. It's empty unless the pattern wants any.
-  internal readonly numbers: List<List<Id>>,
   // Backtracking tries the same pair again and again, and a part may need many operators.
   answers: Map<(PartId, Id), Bool> = Map(),
 }
@@ -69,18 +64,7 @@ internal fn Census.new(needs: Needs, catalog: Catalog) -> Census {
     }
   }
 
-  numbers: List<List<Id>> = if needs.wants_numbers { numbers_in(catalog) } else { [] }
-  Census { lacks_an_operator: is_applied.has(false), parents, numbers }
-}
-
-// A commutative operator's come once each and in order, as they do in its bag.
-fn numbers_in(catalog: Catalog) -> List<List<Id>> {
-  is_number = catalog.nodes.map(node => node.head.is_number())
-  catalog.nodes.map(node => {
-    var numbers = node.arguments.filter(argument => is_number[Int(argument)])
-    numbers.dedup()
-    numbers
-  })
+  Census { lacks_an_operator: is_applied.has(false), parents }
 }
 
 // Whether the subterm's arguments have as many applications of each name as the part's do.

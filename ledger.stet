@@ -16,6 +16,7 @@ internal type CheckedPlan {
   internal readonly span_count: Size,
   internal readonly bag_count: Size,
   internal readonly needs: Needs,
+  internal readonly picks_numbers: Bool,
   internal readonly ledger: ProofOnly<Ledger>,
   internal readonly laws: ProofOnly<Laws>,
 }
@@ -49,7 +50,18 @@ internal fn CheckedPlan.of(take plan: Plan, laws: ProofOnly<Laws>) -> CheckedPla
   }
 
   needs = Needs(parts)
-  CheckedPlan { parts, root, steps, span_count, bag_count, needs, ledger: proof_only(ledger), laws }
+  picks_numbers = steps.any(step => step is :pick_number(_))
+  CheckedPlan {
+    parts,
+    root,
+    steps,
+    span_count,
+    bag_count,
+    needs,
+    picks_numbers,
+    ledger: proof_only(ledger),
+    laws,
+  }
 }
 
 // Returns the plan with the two steps that give a margin its leftovers at the end, if it has them.
@@ -167,7 +179,7 @@ internal fn Ledger.allows(self, parts: [Part], steps: [Step], at: Size, step: St
     :open_bag(open) => @is_known(open.part, at)
       and parts.get(open.part)?.is_commutative == true
       and @opened_at.get(open.slot) == at
-    :pick(_) => true
+    :pick(_) | :pick_number(_) => true
     :share(share) => @is_open(steps, at, share.here.bag, share.parent)
       and parts.get(share.part) is some(part)
       and parts.get(share.parent) is some(parent)

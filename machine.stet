@@ -17,6 +17,7 @@ import ./equality {
   stays_alike, written_is_alike,
 }
 import ./ledger { CheckedPlan, Segment, removals_from }
+import ./numbers { Numbers }
 import ./parts { Part, PartId, are_tidy, has_distinct_names, has_parts, part_tree }
 import ./plan { Cut, Open, Pick, Remove, Share, Step }
 import ./room { Room, divide }
@@ -31,6 +32,8 @@ internal type Machine {
   internal readonly plan: Frozen<CheckedPlan>,
   internal readonly catalog: Catalog,
   internal readonly census: Census,
+  // Listing these takes a pass over the subject, so it's only done for a plan that picks any.
+  numbers: Numbers?,
   internal readonly captures: List<Capture>,
   spans: List<Span?>,
   internal readonly bags: List<Bag<Id>>,
@@ -92,6 +95,7 @@ internal fn Machine.new(take plan: Frozen<CheckedPlan>, take catalog: Catalog) -
 
   Machine {
     census: Census(plan.needs, catalog),
+    numbers: if plan.picks_numbers { Numbers(catalog) } else { none },
     captures: List.filled(plan.parts.size, :nothing),
     spans: List.filled(plan.span_count, none),
     bags: List.filled(plan.bag_count, Bag<Id>([])),
@@ -217,6 +221,7 @@ fn Machine.try_choice(edit self, at: Size, choice: Size, edit budget: Budget) ->
     :stretch(cut) => @stretch(cut, choice)
     :open_bag(open) => accepted_if(choice == 0 and @open_bag(open, edit budget))
     :pick(pick) => @pick(pick, choice, edit budget)
+    :pick_number(pick) => @pick_number(pick, choice)
     :share(share) if choice == 0 => @first_share(share, edit budget)
     :share(share) => @next_share(share, edit budget)
     :remove(remove) => @remove(remove, choice, edit budget)
@@ -390,14 +395,6 @@ fn Machine.pick(edit self, pick: Pick, choice: Size, edit budget: Budget) -> Out
   proved require @is_at(:pick(pick))
   claim @has_tried(old self, :pick(pick), result == :accepted)
 
-  if @plan.parts[pick.part].wants_number() {
-    numbers = @census.numbers[Int(@captured_term(pick.parent))]
-    number = copy (numbers.get(choice) else return :no_more_choices)
-    if @bags[pick.bag].count(number) == 0 { return :rejected }
-    @captures[pick.part] = :one(number)
-    return :accepted
-  }
-
   own = @bags[pick.bag].entries
   entry = own.get(choice) else {
     other = pick.groups_from else return :no_more_choices
@@ -409,6 +406,19 @@ fn Machine.pick(edit self, pick: Pick, choice: Size, edit budget: Budget) -> Out
 
   if entry.count == 0 { return :rejected }
   @captures[pick.part] = :one(entry.item)
+  :accepted
+}
+
+// Has the choices of `pick` that are numbers, in the same order.
+fn Machine.pick_number(edit self, pick: Pick, choice: Size) -> Outcome {
+  proved require @is_at(:pick_number(pick))
+  claim @has_tried(old self, :pick_number(pick), result == :accepted)
+
+  numbers = @numbers else panic("they're listed for a plan that picks any")
+  number =
+    copy (numbers.among(@captured_term(pick.parent)).get(choice) else return :no_more_choices)
+  if @bags[pick.bag].count(number) == 0 { return :rejected }
+  @captures[pick.part] = :one(number)
   :accepted
 }
 

@@ -26,6 +26,8 @@ internal type Step =
   | open_bag(Open)
   // Gives a part one of a bag's arguments, and leaves it in the bag.
   | pick(Pick)
+  // Like `pick`, but it only offers the bag's numbers.
+  | pick_number(Pick)
   // Gives a variable any number of a bag's arguments, and leaves them in the bag.
   | share(Share)
   // Takes a part whose value is known out of a bag.
@@ -55,7 +57,7 @@ internal fn Step.captured_part(self) -> PartId? {
   match self {
     :look_up(part) => part
     :take_one(cut) | :stretch(cut) => cut.part
-    :pick(pick) => pick.part
+    :pick(pick) | :pick_number(pick) => pick.part
     :share(share) => share.part
     :open_span(_) | :check_number(_) | :find(_) | :open_bag(_) | :remove(_) => none
   }
@@ -382,6 +384,7 @@ fn Planner.choose(edit self, choice: Choice) {
 fn Planner.bag_step(self, pending: Pending, part: PartId) -> Step {
   parent = pending.parent
   pick = Pick { part, parent, bag: pending.slot }
+  if @plan.parts[part].wants_number() { return :pick_number(pick) }
   if @has_known_width(part, parent) { return :pick(pick) }
 
   here = pending.use_of(part)

@@ -19,6 +19,7 @@ fn steps(pattern: Str) -> Text {
         :stretch(cut) => ("stretch", cut.part)
         :open_bag(open) => ("open", open.part)
         :pick(pick) => ("pick", pick.part)
+        :pick_number(pick) => ("pick number", pick.part)
         :share(share) => ("share", share.part)
         :remove(remove) => ("remove", remove.part)
       }
@@ -51,6 +52,6 @@ test "a bag loses its fixed parts before its variables share the rest" {
 
 test "a number is placed and checked before the variables that accept anything" {
   expect steps("ac(?a, ?a, ?n?number)")
-    == "open ac, pick n, check n, remove n, share a, remove a, remove a"
+    == "open ac, pick number n, check n, remove n, share a, remove a, remove a"
   expect steps("a(?a, ?n?number, ?r*)") == "open a, take n, check n, stretch a, stretch r"
 }

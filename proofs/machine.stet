@@ -51,7 +51,7 @@ spec fn Machine.holds(self, step: Step, was: [Bag<Id>], now: [Bag<Id>]) -> Bool 
     :open_bag(open) => @opened(open.part) is some(tree)
       and is_permutation(@bag_trees(now, open.slot), tree.arguments)
       and open.room.allows(tree.arguments.size)
-    :pick(_) | :share(_) => true
+    :pick(_) | :pick_number(_) | :share(_) => true
     :remove(remove) => remove.others.allows(@bag_trees(now, remove.bag).size)
       and is_permutation(
         @under(remove.parent, @bag_trees(was, remove.bag)),
