@@ -73,6 +73,9 @@ internal spec fn Budget.has_paid(self, before: Budget, steps: Int) -> Bool {
 // What a node with this name costs to copy: a step, and more if the name is long.
 internal fn cost_of_name(name: Str) -> Size { 1 + name.size / name_bytes_per_step }
 
+// A term that has just been copied, and what's owed for that.
+internal data Copied { term: Term, cost: Size } where cost >= 1
+
 internal fn cost_of_copying(term: Term) -> Size { sum_over_nodes(term, cost_of_node) }
 
 fn cost_of_value(value: Value) -> Size {

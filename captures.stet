@@ -3,14 +3,14 @@
 part proofs/captures
 
 import ./bindings { Value }
-import ./budget { Budget, is_same_head }
-import ./catalog { Catalog, Id, has_arguments }
+import ./budget { Budget, Copied, is_same_head }
+import ./catalog { Catalog, Id }
 import ./equality { is_written_as }
 import ./laws { Laws }
 import ./parts { Part }
 import ./shares { Shares }
-import ./term { Head, Term, from_outline }
-import ./tree { Tree, node, trees_of }
+import ./term { Head }
+import ./tree { Tree, node, tree_of }
 
 // The arguments of the subterm `owner` from `start` up to `end`.
 internal data Span { owner: Id, start: Size, end: Size }
@@ -86,9 +86,20 @@ internal fn Capture.arguments_in(
   catalog.alone(group)
 }
 
-// Returns the value of the variable `part`, given that this is its capture.
-internal fn Capture.value(self, part: Part, catalog: Catalog, edit budget: Budget) -> Value {
-  claim result.trees() == @trees(part, catalog)
+// Returns the value of the variable `part`, given that this is its capture. `copy_of` copies the
+// term that an id stands for.
+internal fn Capture.value(
+  self,
+  part: Part,
+  catalog: Catalog,
+  copy_of: pure fn(Id) -> Copied,
+  edit budget: Budget,
+) -> Value {
+  spec is_faithful = every id in @ids(catalog) {
+    if copy_of(id) returns copied { tree_of(copied.term) == catalog.tree(id) }
+  }
+
+  claim if is_faithful { result.trees() == @trees(part, catalog) }
   claim every laws: Laws {
     if part.head is :variable(_, kind) and @suits(part, catalog, laws) {
       result.suits(if kind == :number { :single } else { kind })
@@ -97,29 +108,15 @@ internal fn Capture.value(self, part: Part, catalog: Catalog, edit budget: Budge
 
   claim budget.has_paid(old budget, @ids(catalog).size)
 
-  terms = @arguments(catalog).map(id => {
-    outline = catalog.outline(id)
-    budget.spend(outline.size)
-    for token in outline { budget.spend_on_name(token.head) }
-    from_outline(outline)
+  var terms = @arguments(catalog).map(id => {
+    Copied { term, cost } = copy_of(id)
+    budget.spend(cost)
+    term
   })
 
-  @value_of(part, terms, catalog, edit budget)
-}
-
-// Returns the value of the variable `part`, given copies of the arguments that it captured.
-internal fn Capture.value_of(
-  self,
-  part: Part,
-  take terms: List<Term>,
-  catalog: Catalog,
-  edit budget: Budget,
-) -> Value {
-  claim if trees_of(old terms) == catalog.trees_of(@ids(catalog)) {
-    result.trees() == @trees(part, catalog)
+  prove if is_faithful {
+    terms.map(term => tree_of(term)) == catalog.trees_of(@ids(catalog))
   }
-
-  claim budget.left <= old budget.left
 
   if part.is_run() { return :run(terms) }
   if terms.size == 1 { return :term(terms.remove(0)) }

@@ -8,15 +8,16 @@
 
 part proofs/catalog
 
+import ./budget { Copied, cost_of_name }
 import ./equality {
   are_alike, common_start, flat_keeps_shape, has_one_order, height, is_before, is_flat, normal,
   normal_arguments, normal_is_normal, order_is_total, order_is_transitive, sorts,
 }
 import ./laws { Laws, is_flat_outline }
-import ./term { Head, Token, pop_arguments }
+import ./term { Head, Token, from_outline, pop_arguments }
 import ./tree {
   Tree, all_written, first_is_written, is_complete, is_outline, marks, reads_back, reads_token,
-  tree_at, trees_from, written,
+  tree_at, tree_of, trees_from, written,
 }
 
 internal type Id = index of Catalog.nodes
@@ -291,4 +292,14 @@ internal fn Catalog.outline(self, root: Id) -> List<Token> {
 
   proof reads_back(tokens, 0, [@tree(root)])
   tokens
+}
+
+internal fn Catalog.copy_of(self, id: Id) -> Copied {
+  claim tree_of(result.term) == @tree(id)
+
+  outline = @outline(id)
+  Copied {
+    term: from_outline(outline),
+    cost: outline.sum(token => cost_of_name(token.head.name())),
+  }
 }

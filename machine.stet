@@ -8,7 +8,7 @@ part proofs/machine
 
 import ./bag { Bag }
 import ./bindings { Bindings, equal_arguments_count_the_same }
-import ./budget { Budget, OutOfBudget, is_same_head }
+import ./budget { Budget, Copied, OutOfBudget, is_same_head }
 import ./captures { Capture, Span }
 import ./catalog { Catalog, Id, has_arguments }
 import ./census { Census }
@@ -23,7 +23,7 @@ import ./plan { Cut, Open, Pick, Remove, Share, Step }
 import ./room { Room, divide }
 import ./shares { Shares }
 import ./term { Head }
-import ./tree { Tree, node }
+import ./tree { Tree, node, tree_of }
 
 // How one of a step's choices went. After `:rejected`, the step may have other choices.
 type Outcome = accepted | rejected | no_more_choices
@@ -172,17 +172,36 @@ internal fn Machine.bindings(self, edit budget: Budget) -> Bindings {
   claim if has_distinct_names(@plan.parts[..@plan.root + 1]) { @has_bound(result) }
   claim budget.has_paid(old budget, @plan.parts.size)
 
+  @bindings_by(id => @catalog.copy_of(id), edit budget)
+}
+
+// Like `bindings`, but it's `copy_of` that copies each subterm.
+internal fn Machine.bindings_by(
+  self,
+  copy_of: pure fn(Id) -> Copied,
+  edit budget: Budget,
+) -> Bindings {
+  spec is_sound = @is_valid()
+    and @is_match()
+    and has_distinct_names(@plan.parts[..@plan.root + 1])
+    and every id: Id {
+      if copy_of(id) returns copied { tree_of(copied.term) == @catalog.tree(id) }
+    }
+
+  claim if is_sound { @has_bound(result) }
+  claim budget.has_paid(old budget, @plan.parts.size)
+
   budget.spend(@plan.parts.size)
   var bindings = Bindings {}
   for id in 0..@plan.root + 1 {
-    invariant if has_distinct_names(@plan.parts[..@plan.root + 1]) {
+    invariant if is_sound {
       every earlier in 0..id { @is_bound(bindings, earlier) }
     }
 
     part = @plan.parts[id]
     if part.head is :variable(name, _) {
       budget.spend_on_name(part.head)
-      bindings.values[name] = @captures[id].value(part, @catalog, edit budget)
+      bindings.values[name] = @captures[id].value(part, @catalog, copy_of, edit budget)
     }
   }
 

@@ -1,7 +1,7 @@
 // Numbers the flat terms that one rewriting meets. Unlike a catalog it can grow, so its ids are in
 // no useful order. It also keeps each term as it was written, beside its normal form.
 
-import ./budget { Budget, cost_of_name }
+import ./budget { Budget, Copied, cost_of_name }
 import ./catalog { Catalog, head_key }
 import ./laws { Laws }
 import ./subject { Group, replace_group }
@@ -149,12 +149,17 @@ internal fn Store.write(self, root: TermId, edit tokens: List<Token>) {
   }
 }
 
-// Returns a copy of a term, and pays for it.
-internal fn Store.term(self, term: TermId, edit budget: Budget) -> Term {
+internal fn Store.copy_of(self, term: TermId) -> Copied {
   var tokens = List<Token>()
   @write(term, edit tokens)
-  budget.spend(@cost(term))
-  from_outline(tokens)
+  Copied { term: from_outline(tokens), cost: @cost(term) }
+}
+
+// Returns a copy of a term, and pays for it.
+internal fn Store.term(self, term: TermId, edit budget: Budget) -> Term {
+  copied = @copy_of(term)
+  budget.spend(copied.cost)
+  copied.term
 }
 
 // Returns a copy of a term, or with a group, of just those of its arguments.

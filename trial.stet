@@ -4,12 +4,11 @@
 // gather what a portion leaves over. Those arguments are then still in their bag.
 
 import ./bag { Bag }
-import ./bindings { Bindings, Value }
+import ./bindings { Bindings }
 import ./budget { Budget, OutOfBudget, cost_of_copying }
 import ./catalog { Catalog, Id }
 import ./excerpt { Reach, id_of }
 import ./machine { Machine }
-import ./parts { PartId }
 import ./pattern { Pattern }
 import ./store { Store, TermId }
 import ./subject { Group }
@@ -80,23 +79,9 @@ fn Trial.leftovers(self) -> read Bag<Id>? {
   @machine.bags[try step.leftover_bag(@machine.plan.root)]
 }
 
+// The machine's own copies would stop where the excerpt does, so these come from the store.
 fn Trial.bindings(self, store: Store, edit budget: Budget) -> Bindings {
-  budget.spend(@machine.plan.parts.size)
-  var bindings = Bindings {}
-  for id, part in @machine.plan.parts[..@machine.plan.root + 1] {
-    :variable(name, _) = part.head else continue
-    budget.spend_on_name(part.head)
-    bindings.values[name] = @value(id, store, edit budget)
-  }
-
-  bindings
-}
-
-// The machine's own values would stop where the excerpt does, so this copies them from the store.
-fn Trial.value(self, part: PartId, store: Store, edit budget: Budget) -> Value {
-  capture = @machine.captures[part]
-  terms = capture.arguments(@machine.catalog).map(id => store.term(@stored(id), edit budget))
-  capture.value_of(@machine.plan.parts[part], terms, @machine.catalog, edit budget)
+  @machine.bindings_by(id => store.copy_of(@stored(id)), edit budget)
 }
 
 fn Trial.stored(self, id: Id) -> TermId { @terms.key_at(Int(id)) }
