@@ -2,7 +2,6 @@
 
 part proofs/portions
 
-import ./bag { Bag }
 import ./bindings {
   Bindings, equal_arguments_count_the_same, filling_obeys_laws, normal_keeps_variables,
 }
@@ -14,6 +13,7 @@ import ./equality {
 }
 import ./laws { Laws }
 import ./ledger { CheckedPlan }
+import ./leftovers { Leftovers, ids_at, is_outside }
 import ./machine { Machine, fills_part, fills_parts, part_can_be_filled }
 import ./parts { Part, PartId, are_tidy, has_distinct_names, has_margins, has_parts, part_tree }
 import ./subject { Group, Place, Subject, equal_replacement_keeps_subject, group_tree, is_group_of }
@@ -165,11 +165,9 @@ fn Portions.current(edit self) -> Portion? {
 
   claim @budget.left <= old @budget.left
 
+  proof margins_are_runs(@machine.plan, @pattern)
   var group: Group? = none
-  if @group_positions() is some(positions) {
-    // Where order doesn't matter, finding the group took a pass over all of the arguments.
-    is_commutative = @machine.plan.parts[@machine.plan.root].is_commutative
-    @budget.spend(if is_commutative { @subject.tokens[@place].arity } else { positions.size })
+  if group_positions(@machine, @subject, @place, edit @budget) is some(positions) {
     if positions.is_empty() { return none }
 
     // allow(slow-guard): it costs no more than making the list did.
@@ -182,52 +180,31 @@ fn Portions.current(edit self) -> Portion? {
 }
 
 // Returns the positions of the arguments that no margin took, or none if that's all of them.
-fn Portions.group_positions(self) -> List<Size>? {
-  proved require @machine.is_match() and @is_at_place()
+fn group_positions(
+  machine: Machine,
+  subject: Subject,
+  place: Place,
+  edit budget: Budget,
+) -> List<Size>? {
+  proved require machine.is_valid() and has_run_margins(machine.plan)
+  proved require is_numbered(subject, machine) and place < subject.tokens.size
   claim if result is some(positions) {
-    is_left_by(@machine, @subject, @place, positions)
+    is_left_by(machine, subject, place, positions)
   } else {
-    has_empty_margins(@machine)
+    has_empty_margins(machine)
   }
 
-  proof margins_are_runs(@machine.plan, @pattern)
-  margins = @machine.margins()
-  if margins.all(ids => ids.is_empty()) { return none }
+  claim budget.left <= old budget.left
 
-  match margins {
-    [before, after] => {
-      proof has_arity(@machine, @subject, @place)
-      arity = @machine.catalog.nodes[@subject.ids[@place]].arguments.size
-      List.filled_by(arity - before.size - after.size, i => Size(before.size + i))
+  leftovers = Leftovers.in_margins(machine)
+  proof has_arity(machine, subject, place)
+  arity = machine.catalog.nodes[subject.ids[place]].arguments.size
+  positions = try leftovers.group_positions(arity, () => subject.argument_ids(place), edit budget)
+  proof {
+    if leftovers is :gathered(rest) {
+      outside_is_left(machine, subject, place, subject.arguments(place), positions, rest)
     }
-    [rest] => {
-      places = @subject.arguments(@place)
-      outside = positions_outside(@subject.ids, places, rest)
-      proof outside_is_left(@machine, @subject, @place, places, outside, rest)
-      outside
-    }
-    else => panic("a pattern has at most two margins")
-  }
-}
-
-// Returns the positions of the arguments that aren't in `rest`. Of equal ones, it takes the first.
-fn positions_outside(ids: [Id], arguments: [Place], rest: [Id]) -> List<Size> {
-  proved require every place in arguments { place < ids.size }
-  claim is_outside(ids, arguments, result, rest)
-
-  spec all = ids_at(ids, arguments)
-  var left_over = Bag<Id>(rest), positions = List<Size>()
-  for at, argument in reverse arguments {
-    invariant every each in positions { each < arguments.size }
-    invariant every id: Id {
-      all[at..].count_of(id) + left_over.items().count_of(id)
-        == ids_at(all, positions).count_of(id) + rest.count_of(id)
-    }
-
-    if not left_over.remove([ids[argument]]) { positions.push(at) }
   }
 
-  if left_over.size() > 0 { panic("a margin only takes its operator's arguments") }
-  prove ids_at(all, positions.reversed()) == ids_at(all, positions).reversed()
-  positions.reversed()
+  positions
 }

@@ -73,6 +73,10 @@ internal fn Subject.arguments(self, place: Place) -> List<Place> {
   places
 }
 
+internal fn Subject.argument_ids(self, place: Place) -> List<Id> {
+  @arguments(place).map(argument => @ids[argument])
+}
+
 // Returns the places from the outside in and from left to right. Where a commutative operator has
 // equal arguments, replacing in any of them comes to the same thing, so only the first is entered.
 internal fn Subject.distinct_places(self) -> List<Place> {

@@ -8,6 +8,7 @@ import ./bindings { Bindings }
 import ./budget { Budget, OutOfBudget, cost_of_copying }
 import ./catalog { Catalog, Id }
 import ./excerpt { Reach, id_of }
+import ./leftovers { Leftovers }
 import ./machine { Machine }
 import ./pattern { Pattern }
 import ./store { Store, TermId }
@@ -55,16 +56,16 @@ internal fn Trial.survey(
 
 internal fn Trial.start(edit self, store: Store, place: TermId) {
   @place = place
-  @machine.start(id_of(store.normal(place), @terms, @machine.catalog))
+  @machine.start(@id_of(place, store))
 }
 
 // Moves on to the next portion and returns its bindings, or none if there are no more.
 internal fn Trial.next(edit self, store: Store, edit budget: Budget) -> Bindings?
     fails OutOfBudget {
-  stop = @leftovers().map(_ => Size(@machine.plan.steps.size - 2))
+  stop = @leftover_bag().map(_ => Size(@machine.plan.steps.size - 2))
   while @machine.advance(edit budget, stop) {
     // A match that leaves every argument over isn't a portion.
-    left_over = @leftovers()?.size() else @machine.margins().sum(ids => ids.size)
+    left_over = @leftovers().count()
     if left_over == 0 or left_over < store.arguments(@place).size {
       return @bindings(store, edit budget)
     }
@@ -74,9 +75,13 @@ internal fn Trial.next(edit self, store: Store, edit budget: Budget) -> Bindings
 }
 
 // Returns the bag that a portion's leftovers stay in, if the plan ends by gathering them.
-fn Trial.leftovers(self) -> read Bag<Id>? {
+fn Trial.leftover_bag(self) -> read Bag<Id>? {
   step = try @machine.plan.steps.get(@machine.plan.steps.size - 2)
   @machine.bags[try step.leftover_bag(@machine.plan.root)]
+}
+
+fn Trial.leftovers(self) -> Leftovers {
+  if @leftover_bag() is some(bag) { :in_bag(bag) } else { Leftovers.in_margins(@machine) }
 }
 
 // The machine's own copies would stop where the excerpt does, so these come from the store.
@@ -86,32 +91,18 @@ fn Trial.bindings(self, store: Store, edit budget: Budget) -> Bindings {
 
 fn Trial.stored(self, id: Id) -> TermId { @terms.key_at(Int(id)) }
 
+fn Trial.id_of(self, term: TermId, store: Store) -> Id {
+  id_of(store.normal(term), @terms, @machine.catalog)
+}
+
 // Returns the positions of the current portion's arguments, or none if it's the whole place.
 internal fn Trial.group(self, store: Store, edit budget: Budget) -> Group? {
   arguments = store.arguments(@place)
-  leftovers = @leftovers()?.list()
-  budget.spend(leftovers?.size else 0)
-  margins: List<[Id]> = if leftovers is some(ids) { [ids[..]] } else { @machine.margins() }
-  if margins.all(ids => ids.is_empty()) { return none }
-
-  positions = match margins {
-    [before, after] => {
-      count = arguments.size - before.size - after.size
-      budget.spend(count)
-      List.filled_by(count, i => Size(before.size + i))
-    }
-    [rest] => {
-      // Of equal arguments, the group has the first.
-      budget.spend(arguments.size)
-      var left_over = Bag<TermId>(rest.map(id => @stored(id)).sorted()), inside = List<Size>()
-      for at, argument in reverse arguments {
-        if not left_over.remove([store.normal(argument)]) { inside.push(at) }
-      }
-
-      inside.reversed()
-    }
-    else => panic("a pattern has at most two margins")
-  }
+  positions = try @leftovers().group_positions(
+    arguments.size,
+    () => arguments.map(argument => @id_of(argument, store)),
+    edit budget,
+  )
 
   // allow(slow-guard): it costs no more than making the list did.
   Group(positions)

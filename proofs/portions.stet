@@ -263,7 +263,8 @@ proof fn outside_is_left(
   spec all = tree.arguments.map(each => normal(subject.laws, each))
 
   require is_numbered(subject, machine), places.map(each => subject.tree(each)) == tree.arguments
-  require is_outside(subject.ids, places, positions, rest)
+  require every each in places { each < subject.ids.size }
+  require is_outside(ids_at(subject.ids, places), positions, rest)
 
   claim every at in positions { at < all.size }
   claim is_permutation(all, positions.map(at => all.get(at) else tree) + catalog.trees_of(rest))
@@ -274,20 +275,13 @@ proof fn outside_is_left(
   prove catalog.trees_of(ids_at(ids, positions)) == positions.map(at => all.get(at) else tree)
 }
 
-spec fn is_outside(ids: [Id], places: [Place], positions: [Size], rest: [Id]) -> Bool {
-  (every place in places { place < ids.size })
-    and (every at in positions { at < places.size })
-    and is_permutation(ids_at(ids, places), ids_at(ids_at(ids, places), positions) + rest)
-}
-
-spec fn ids_at(ids: [Id], positions: [Size]) -> [Id] {
-  first = ids.first() else return []
-  positions.map(at => ids.get(at) else first)
+spec fn has_run_margins(plan: CheckedPlan) -> Bool {
+  every id in plan.root + 1..plan.parts.size { plan.parts[id].is_run() }
 }
 
 proof fn margins_are_runs(plan: CheckedPlan, pattern: Tree) {
   require is_portion_plan_of(plan, pattern)
-  claim every id in plan.root + 1..plan.parts.size { plan.parts[id].is_run() }
+  claim has_run_margins(plan)
 }
 
 proof fn has_arity(machine: Machine, subject: Subject, place: Place) {
