@@ -64,17 +64,14 @@ internal fn CheckedPlan.of(take plan: Plan, laws: ProofOnly<Laws>) -> CheckedPla
   }
 }
 
-// Returns the plan with the two steps that give a margin its leftovers at the end, if it has them.
-// They choose nothing, so it finds the same matches in the same order.
-internal fn CheckedPlan.with_leftovers_last(self) -> CheckedPlan? {
+// Returns a plan for the same parts and slots with other steps, if it passes the check too.
+internal fn CheckedPlan.with_steps(self, take steps: List<Step>) -> CheckedPlan? {
   claim if result is some(plan) {
     plan.parts == @parts and plan.root == @root and identical(plan.laws, @laws)
   }
 
-  at = try @steps.find_where(step => step.leftover_bag(@root) is not none)
-  steps = @steps[..at] + @steps[at + 2..] + @steps[at..at + 2]
   plan = Plan { parts: @parts, root: @root, steps, span_count: @span_count, bag_count: @bag_count }
-  CheckedPlan.of(plan, @laws) else panic("no other step uses a margin or its bag")
+  CheckedPlan.of(plan, @laws)
 }
 
 // Says which step does each job. The check takes none of it on trust.

@@ -117,13 +117,21 @@ internal fn Machine.start(edit self, subject: Id) {
 
 internal fn Machine.is_finished(self) -> Bool { @trail.is_empty() }
 
-// Moves on to the next match, and returns false if there are no more. With a `stop`, it counts
-// reaching that step as a match, and never takes it.
-internal fn Machine.advance(edit self, edit budget: Budget, stop: Size? = none) -> Bool
-    fails OutOfBudget {
-  require stop is not some(at) or @plan.steps.get(at) is some(:share(_))
+// Moves on to the next match, and returns false if there are no more.
+internal fn Machine.advance(edit self, edit budget: Budget) -> Bool fails OutOfBudget {
   proved require @is_valid()
-  claim @is_valid() and if succeeds and result and stop is none { @is_match() }
+  claim @is_valid() and if succeeds and result { @is_match() }
+
+  @run_to(@plan.steps.size, edit budget)
+}
+
+// Moves on to the next way to take all of the steps before `end`, and returns false if there are no
+// more. One search has to keep to the same `end`.
+internal fn Machine.run_to(edit self, end: Size, edit budget: Budget) -> Bool fails OutOfBudget {
+  require end == @plan.steps.size or @plan.steps.get(end) is some(:share(_))
+  require @trail.size <= end + 1
+  proved require @is_valid()
+  claim @is_valid() and if succeeds and result and end == @plan.steps.size { @is_match() }
   claim @value(@plan.root) == (old self).value(@plan.root)
   claim terminates
   claim if fails { budget.left == 0 and not @is_finished() }
@@ -134,12 +142,13 @@ internal fn Machine.advance(edit self, edit budget: Budget, stop: Size? = none) 
   while not @is_finished() {
     invariant budget.left < old budget.left or (budget == old budget and @trail == old @trail)
     invariant @is_valid() and @captures.get(@plan.root) == (old @captures).get(@plan.root)
+    invariant @trail.size <= end + 1
     decreases budget.left
 
     spec earlier = self
     budget.begin_move()
     at = @trail.size - 1
-    if at == @plan.steps.size or at == stop {
+    if at == end {
       @trail.pop()
       proof steps_back(earlier, self)
       return true

@@ -52,14 +52,6 @@ pub fn Pattern.new(take laws: Laws, term: Term) -> Pattern fails BadVariable {
   }
 }
 
-// Returns the pattern as rewriting wants it, which is so that a trial can stop before it gathers
-// the arguments that a portion leaves over. `portions` needs those, and would gather them more
-// often.
-internal fn Pattern.with_leftovers_last(take self) -> Pattern {
-  if @portion_plan.with_leftovers_last() is some(plan) { @portion_plan = Frozen.of(plan) }
-  self
-}
-
 fn flat_parts(outline: [Token], laws: Laws) -> List<Part> fails BadVariable {
   spec tree = tree_at(outline, 0)
 

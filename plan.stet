@@ -79,13 +79,6 @@ internal fn Step.cut(self) -> Cut? {
   }
 }
 
-// If the step gives a margin all that's left of its bag, this returns the bag. Such a step has one
-// choice and can't fail, and nor can the removal that follows it.
-internal fn Step.leftover_bag(self, root: PartId) -> Size? {
-  :share(share) = self else return none
-  if share.part > root and share.others == Room {} { share.here.bag } else { none }
-}
-
 internal data Plan {
   parts: List<Part>,
   root: PartId,

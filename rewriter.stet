@@ -3,12 +3,12 @@
 import ./agenda { Agenda }
 import ./bindings { BadVariable, Bindings }
 import ./budget { OutOfBudget, default_budget }
-import ./excerpt { Reach }
 import ./laws { Laws }
 import ./pattern { Pattern }
 import ./rewriting { Rewriting }
 import ./rule { Rule }
 import ./term { Term }
+import ./trial_plan { TrialPlan }
 
 pub type RewriteRule =
   // A pattern, and a replacement for its bindings to fill in.
@@ -19,12 +19,7 @@ pub type RewriteRule =
 
 internal type Replacement = template(Term) | function(fn(Bindings) -> Term?)
 
-internal data PreparedRule {
-  pattern: Pattern,
-  reach: Reach,
-  replacement: Replacement,
-  only_unwraps: Bool,
-}
+internal data PreparedRule { planned: TrialPlan, replacement: Replacement, only_unwraps: Bool }
 
 // Make one once, and rewrite any number of terms by it.
 pub type Rewriter { laws: Laws, rules: Frozen<List<PreparedRule>>, agenda: Agenda }
@@ -32,7 +27,7 @@ pub type Rewriter { laws: Laws, rules: Frozen<List<PreparedRule>>, agenda: Agend
 // Fails if one of the rules wouldn't make a `Rule`, or with a function, a `Pattern`.
 pub fn Rewriter.new(take laws: Laws, rules: [RewriteRule]) -> Rewriter fails BadVariable {
   prepared = rules.map(rule => rule.prepared(laws))
-  agenda = Agenda(prepared.map(rule => rule.pattern.portion_plan))
+  agenda = Agenda(prepared.map(rule => rule.planned.plan))
   Rewriter { laws, rules: Frozen.of(prepared), agenda }
 }
 
@@ -42,13 +37,7 @@ fn RewriteRule.prepared(self, laws: Laws) -> PreparedRule fails BadVariable {
     :compute(term, function) => (Pattern(laws, term), Replacement.function(function))
   }
 
-  plan = pattern.portion_plan
-  PreparedRule {
-    reach: Reach(plan.parts, plan.root),
-    pattern: pattern.with_leftovers_last(),
-    replacement,
-    only_unwraps: @only_unwraps(laws),
-  }
+  PreparedRule { planned: TrialPlan(pattern), replacement, only_unwraps: @only_unwraps(laws) }
 }
 
 // Whether the rule is like `plus(?x)` to `?x`. That replaces a group by itself, or by its one

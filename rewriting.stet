@@ -127,7 +127,7 @@ pub fn Rewriting.set_budget(edit self, steps: Size) { @budget.left = steps }
 // Begins on the earliest rule from `first` on that could apply, or settles the place if none could.
 fn Rewriting.try_rules(edit self, first: RuleId) {
   rule = @next_rule(first) else return @walk.settle(@store)
-  trial = @surveys.begin(rule, @rules[rule], @walk, edit @store, edit @budget)
+  trial = @surveys.begin(rule, @rules[rule].planned, @walk, edit @store, edit @budget)
   @attempt = Attempt { rule, trial }
 }
 

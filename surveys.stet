@@ -7,9 +7,9 @@
 
 import ./agenda { RuleId }
 import ./budget { Budget }
-import ./rewriter { PreparedRule }
 import ./store { Store }
 import ./trial { Trial }
+import ./trial_plan { TrialPlan }
 import ./walk { Walk }
 
 // A survey takes more memory than excerpts do, so it waits until they've cost this many passes.
@@ -32,17 +32,16 @@ fn Surveys.is_due(self, rule: RuleId, walk: Walk) -> Bool {
 internal fn Surveys.begin(
   edit self,
   rule: RuleId,
-  prepared: PreparedRule,
+  planned: TrialPlan,
   walk: Walk,
   edit store: Store,
   edit budget: Budget,
 ) -> Trial {
   var trial = if @is_due(rule, walk) {
-    @kept.swap_remove(rule)
-      else Trial.survey(prepared.pattern, walk.term(store), edit store, edit budget)
+    @kept.swap_remove(rule) else Trial.survey(planned, walk.term(store), edit store, edit budget)
   } else {
     before = budget.left
-    excerpt = Trial.excerpt(prepared.pattern, prepared.reach, store, walk.place(), edit budget)
+    excerpt = Trial.excerpt(planned, store, walk.place(), edit budget)
     @spent_on_excerpts.get_or_insert(rule, 0) += before - budget.left
     excerpt
   }

@@ -1,25 +1,21 @@
 // Finds the portions at one place of a stored term, in the order that `Pattern.portions` does.
-//
-// Most portions may be declined, so where it can, a trial stops before the plan's last two steps
-// gather what a portion leaves over. Those arguments are then still in their bag.
 
-import ./bag { Bag }
 import ./bindings { Bindings }
 import ./budget { Budget, OutOfBudget, cost_of_copying }
 import ./catalog { Catalog, Id }
-import ./excerpt { Reach, id_of }
-import ./leftovers { Leftovers }
+import ./excerpt { id_of }
 import ./machine { Machine }
-import ./pattern { Pattern }
 import ./store { Store, TermId }
 import ./subject { Group }
 import ./term { Term }
+import ./trial_plan { Stop, TrialPlan }
 
 // Making a machine takes an empty slot or two for each step of its plan, which is quick.
 const plan_steps_per_step = 8
 
 internal type Trial {
   machine: Machine,
+  stop: Stop,
   // The term that each of the machine's ids stands for.
   terms: Set<TermId>,
   // Whether those are all of a term's subterms, so that it can be started again at any of them.
@@ -30,28 +26,27 @@ internal type Trial {
 
 // Returns a trial that can only be started at this place.
 internal fn Trial.excerpt(
-  pattern: Pattern,
-  reach: Reach,
+  planned: TrialPlan,
   store: Store,
   place: TermId,
   edit budget: Budget,
 ) -> Trial {
-  (catalog, terms) = reach.excerpt(store, store.normal(place), pattern.laws, edit budget)
-  budget.spend(pattern.portion_plan.steps.size / plan_steps_per_step)
-  Trial { machine: Machine(pattern.portion_plan, catalog), terms, is_survey: false }
+  (catalog, terms) = planned.reach.excerpt(store, store.normal(place), planned.laws, edit budget)
+  budget.spend(planned.plan.steps.size / plan_steps_per_step)
+  Trial { machine: Machine(planned.plan, catalog), stop: planned.stop, terms, is_survey: false }
 }
 
 // Returns a trial for any place in a term.
 internal fn Trial.survey(
-  pattern: Pattern,
+  planned: TrialPlan,
   term: Term,
   edit store: Store,
   edit budget: Budget,
 ) -> Trial {
   budget.spend(cost_of_copying(term))
-  (catalog, _) = Catalog.of(pattern.laws.flat_outline(term.outline()), pattern.laws)
+  (catalog, _) = Catalog.of(planned.laws.flat_outline(term.outline()), planned.laws)
   terms = Set.of(store.add_catalog(catalog))
-  Trial { machine: Machine(pattern.portion_plan, catalog), terms, is_survey: true }
+  Trial { machine: Machine(planned.plan, catalog), stop: planned.stop, terms, is_survey: true }
 }
 
 internal fn Trial.start(edit self, store: Store, place: TermId) {
@@ -62,26 +57,15 @@ internal fn Trial.start(edit self, store: Store, place: TermId) {
 // Moves on to the next portion and returns its bindings, or none if there are no more.
 internal fn Trial.next(edit self, store: Store, edit budget: Budget) -> Bindings?
     fails OutOfBudget {
-  stop = @leftover_bag().map(_ => Size(@machine.plan.steps.size - 2))
-  while @machine.advance(edit budget, stop) {
+  while @machine.run_to(@stop.step, edit budget) {
     // A match that leaves every argument over isn't a portion.
-    left_over = @leftovers().count()
+    left_over = @stop.leftovers(@machine).count()
     if left_over == 0 or left_over < store.arguments(@place).size {
       return @bindings(store, edit budget)
     }
   }
 
   none
-}
-
-// Returns the bag that a portion's leftovers stay in, if the plan ends by gathering them.
-fn Trial.leftover_bag(self) -> read Bag<Id>? {
-  step = try @machine.plan.steps.get(@machine.plan.steps.size - 2)
-  @machine.bags[try step.leftover_bag(@machine.plan.root)]
-}
-
-fn Trial.leftovers(self) -> Leftovers {
-  if @leftover_bag() is some(bag) { :in_bag(bag) } else { Leftovers.in_margins(@machine) }
 }
 
 // The machine's own copies would stop where the excerpt does, so these come from the store.
@@ -98,7 +82,7 @@ fn Trial.id_of(self, term: TermId, store: Store) -> Id {
 // Returns the positions of the current portion's arguments, or none if it's the whole place.
 internal fn Trial.group(self, store: Store, edit budget: Budget) -> Group? {
   arguments = store.arguments(@place)
-  positions = try @leftovers().group_positions(
+  positions = try @stop.leftovers(@machine).group_positions(
     arguments.size,
     () => arguments.map(argument => @id_of(argument, store)),
     edit budget,

@@ -1,5 +1,6 @@
 import random
 import ./budget { default_budget }
+import ./pattern { Pattern }
 import ./syntax
 import ./term { from_outline }
 import ./tests/model { flat, test_laws }
@@ -8,15 +9,14 @@ import ./tests/samples { random_portion_problem, random_problem, with_numbers }
 
 // Describes each portion at the top of the subject, and returns what they all cost.
 fn tried(term: Term, subject: Term, is_survey: Bool = false) -> (List<Text>, Int) {
-  (laws, pattern) = (test_laws(), Pattern(test_laws(), term).with_leftovers_last())
+  (laws, planned) = (test_laws(), TrialPlan(Pattern(test_laws(), term)))
   var store = Store(laws, Catalog.of(syntax.parse("q"), laws).0)
   var budget = Budget { left: default_budget }, found = List<Text>()
   place = store.add_outline(flat(subject).outline(), edit budget)
-  reach = Reach(pattern.portion_plan.parts, pattern.portion_plan.root)
   var trial = if is_survey {
-    Trial.survey(pattern, :apply("g", [subject, term]), edit store, edit budget)
+    Trial.survey(planned, :apply("g", [subject, term]), edit store, edit budget)
   } else {
-    Trial.excerpt(pattern, reach, store, place, edit budget)
+    Trial.excerpt(planned, store, place, edit budget)
   }
 
   trial.start(store, place)
