@@ -9,6 +9,7 @@ import scan
 import ./bindings
 import ./budget
 import ./laws
+import ./matches
 import ./pattern
 import ./portions
 import ./rewriter
@@ -24,7 +25,7 @@ pub type Bindings = bindings.Bindings
 pub type Value = bindings.Value
 pub type BadVariable = bindings.BadVariable
 pub type Pattern = pattern.Pattern
-pub type Matches = pattern.Matches
+pub type Matches = matches.Matches
 pub type Portions = portions.Portions
 pub type Portion = portions.Portion
 pub type Rule = rule.Rule

@@ -27,6 +27,20 @@ internal type CheckedPlan {
     if step is :open_bag(open) { empties_bag(@parts, open, removals_from(@steps, open.slot)) }
   }
 
+// Plans a pattern's parts, and checks the plan.
+internal fn CheckedPlan.for_parts(
+  take parts: List<Part>,
+  root: PartId,
+  laws: Laws,
+) -> Frozen<CheckedPlan> {
+  proved require follow_laws(parts, laws)
+  claim result.parts == old parts and result.root == root and identical(result.laws, laws)
+
+  Frozen.of(
+    CheckedPlan.of(Plan(parts, root), proof_only(laws)) else panic("the planner places every part")
+  )
+}
+
 // Returns none if the plan could accept a subject that doesn't match, which is a bug in the
 // planner.
 internal fn CheckedPlan.of(take plan: Plan, laws: ProofOnly<Laws>) -> CheckedPlan? {

@@ -3,12 +3,14 @@
 
 part proofs/parts
 
+import ./bindings { BadVariable }
 import ./catalog { Catalog, has_own_place }
-import ./equality { normal }
+import ./equality { flattening_keeps_normal, normal }
 import ./laws { Laws, is_flat_outline }
 import ./room { Room }
 import ./term { Head, Token }
-import ./tree { Tree, node, tree_at }
+import ./tree { Tree, is_outline, node, tree_at }
+import ./variables { variable_kinds }
 
 // A position in the list of parts.
 internal type PartId = Size
@@ -25,6 +27,25 @@ internal spec fn follow_laws(parts: [Part], laws: Laws) -> Bool {
     part.is_associative == laws.ignores_grouping(part.head)
       and part.is_commutative == laws.ignores_order(part.head)
   }
+}
+
+// Returns the parts of a pattern as it was written, once its variables have been checked.
+internal fn flat_parts(outline: [Token], laws: Laws) -> List<Part> fails BadVariable {
+  spec tree = tree_at(outline, 0)
+
+  proved require is_outline(outline, tree)
+  claim if succeeds {
+    follow_laws(result, laws)
+      and are_tidy(result)
+      and result.size > 0
+      and part_tree(result, result.size - 1) == normal(laws, tree)
+      and tree.head is not :variable(_, :run | :nonempty_run)
+  }
+
+  proof flattening_keeps_normal(laws, tree)
+  flat = laws.flat_outline(outline)
+  _ = variable_kinds(flat)
+  parts_of(flat, laws)
 }
 
 // Returns the parts of a flat outline. The last is the whole pattern.

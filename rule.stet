@@ -3,10 +3,11 @@
 import ./bindings { BadVariable }
 import ./budget { OutOfBudget, default_budget }
 import ./laws { Laws }
-import ./pattern { Pattern, variable_kinds }
+import ./pattern { Pattern }
 import ./portions { Portions }
 import ./term { Kind, Term }
 import ./tree { tree_of }
+import ./variables { variable_kinds }
 
 pub type Rule { internal readonly pattern: Pattern, replacement: Term }
 

@@ -1,4 +1,4 @@
-part of pattern
+part of matches
 
 proof fn gives_subject(machine: Machine, bindings: Bindings, pattern: Tree, subject: Tree) {
   spec (plan, laws) = (machine.plan, machine.plan.laws)
@@ -16,13 +16,13 @@ proof fn gives_subject(machine: Machine, bindings: Bindings, pattern: Tree, subj
 }
 
 // Whether this is a plan for matching the whole of a subject with this pattern.
-spec fn is_plan_of(plan: CheckedPlan, pattern: Tree) -> Bool {
+internal spec fn is_plan_of(plan: CheckedPlan, pattern: Tree) -> Bool {
   are_tidy(plan.parts)
     and plan.root == plan.parts.size - 1
     and part_tree(plan.parts, plan.root) == normal(plan.laws, pattern)
 }
 
 // Whether this is a plan for the pattern with these values written in.
-spec fn is_plan_given(plan: CheckedPlan, pattern: Tree, given: Bindings) -> Bool {
+internal spec fn is_plan_given(plan: CheckedPlan, pattern: Tree, given: Bindings) -> Bool {
   is_suitable(given, pattern) and written_in(given, pattern) is [tree] and is_plan_of(plan, tree)
 }
