@@ -5,10 +5,13 @@ part proofs/given
 
 import ./bindings { BadVariable, Bindings }
 import ./budget { Budget, cost_of_bindings }
+import ./laws { Laws }
+import ./ledger { CheckedPlan, is_plan_of }
+import ./parts { flat_parts }
 import ./term { Head, Term, Token, pop_arguments }
 import ./tree {
-  Mark, Tree, all_written, is_outline, marks, node, outline_is_written, reads_token, tree_at,
-  tree_of, trees_from, trees_of, written,
+  Mark, Tree, all_written, is_outline, marks, node, outline_is_written, reads_back, reads_token,
+  tree_at, tree_of, trees_from, trees_of, written,
 }
 
 // Whether each given value suits its variable, wherever the pattern has that.
@@ -34,9 +37,33 @@ spec fn literal_head(head: Head) -> Head {
   if head is :variable(name, kind) { :literal(name, kind) } else { head }
 }
 
+// Whether this is a plan for the pattern with these values written in.
+internal spec fn is_plan_given(plan: CheckedPlan, pattern: Tree, given: Bindings) -> Bool {
+  is_suitable(given, pattern) and written_in(given, pattern) is [tree] and is_plan_of(plan, tree)
+}
+
+// Returns the plan for a pattern with the given values written in. Fails if a value doesn't suit
+// its variable.
+internal fn plan_given(given: Bindings, pattern: [Token], laws: Laws) -> Frozen<CheckedPlan>
+    fails BadVariable {
+  spec whole = tree_at(pattern, 0)
+
+  proved require is_outline(pattern, whole) and whole.head is not :variable(_, :run | :nonempty_run)
+  claim succeeds == is_suitable(given, whole)
+  claim if succeeds {
+    identical(result.laws, laws) and is_plan_given(result, whole, given)
+  }
+
+  outline = write_in(given, pattern)
+  proof reads_back(outline, 0, written_in(given, whole))
+  parts = flat_parts(outline, laws) catch _ { panic("`Pattern.new` checked the variables") }
+  root = parts.size - 1
+  CheckedPlan.for_parts(parts, root, laws)
+}
+
 // Returns a pattern's outline with each given value in place of its variable, and each run spliced
 // in. Fails if a value doesn't suit its variable.
-internal fn write_in(given: Bindings, pattern: [Token]) -> List<Token> fails BadVariable {
+fn write_in(given: Bindings, pattern: [Token]) -> List<Token> fails BadVariable {
   spec whole = tree_at(pattern, 0)
 
   proved require is_outline(pattern, whole)

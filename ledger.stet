@@ -3,10 +3,12 @@
 // proof.
 
 import ./census { Needs }
+import ./equality { normal }
 import ./laws { Laws }
-import ./parts { Part, PartId, follow_laws }
+import ./parts { Part, PartId, are_tidy, follow_laws, part_tree }
 import ./plan { Cut, Open, Plan, Remove, Step }
 import ./room { Room }
+import ./tree { Tree }
 
 // A plan that has passed the check.
 internal type CheckedPlan {
@@ -39,6 +41,13 @@ internal fn CheckedPlan.for_parts(
   Frozen.of(
     CheckedPlan.of(Plan(parts, root), proof_only(laws)) else panic("the planner places every part")
   )
+}
+
+// Whether this is a plan for matching the whole of a subject with this pattern.
+internal spec fn is_plan_of(plan: CheckedPlan, pattern: Tree) -> Bool {
+  are_tidy(plan.parts)
+    and plan.root == plan.parts.size - 1
+    and part_tree(plan.parts, plan.root) == normal(plan.laws, pattern)
 }
 
 // Returns none if the plan could accept a subject that doesn't match, which is a bug in the

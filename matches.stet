@@ -6,11 +6,10 @@ import ./bindings { Bindings, filling_obeys_laws, normal_keeps_variables }
 import ./budget { Budget, OutOfBudget }
 import ./catalog { Catalog }
 import ./equality { are_equal, flattening_keeps_normal, normal, normal_is_normal }
-import ./given { is_suitable, joined, joins, written_in }
+import ./given { is_plan_given, joined, joins, written_in }
 import ./laws { Laws }
-import ./ledger { CheckedPlan }
+import ./ledger { CheckedPlan, is_plan_of }
 import ./machine { Machine, fills_part, part_can_be_filled }
-import ./parts { are_tidy, part_tree }
 import ./term { Term }
 import ./tree { Tree, tree_of }
 

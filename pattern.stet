@@ -3,14 +3,14 @@
 import ./bindings { BadVariable, Bindings }
 import ./budget { default_budget }
 import ./equality { flattened }
-import ./given { is_suitable, nothing_is_written_in, write_in, written_in }
+import ./given { is_suitable, nothing_is_written_in, plan_given }
 import ./laws { Laws }
-import ./ledger { CheckedPlan }
-import ./matches { Matches, is_plan_of }
-import ./parts { with_margins, flat_parts }
+import ./ledger { CheckedPlan, is_plan_of }
+import ./matches { Matches }
+import ./parts { flat_parts, with_margins }
 import ./portions { Portions, is_portion_plan_of }
 import ./term { Term, Token }
-import ./tree { Tree, is_outline, reads_back, tree_of }
+import ./tree { Tree, is_outline, tree_of }
 
 // Make one once, and match it against any number of subjects.
 pub type Pattern {
@@ -46,13 +46,26 @@ pub fn Pattern.new(take laws: Laws, term: Term) -> Pattern fails BadVariable {
   }
 }
 
+// Whether this is a search of the subject for this pattern, from these bindings, with all of its
+// budget left.
+spec fn Pattern.is_search(
+  self,
+  search: Matches,
+  subject: Term,
+  given: Bindings,
+  budget: Size,
+) -> Bool {
+  identical(search.laws(), @laws)
+    and search.pattern == @tree
+    and search.subject == tree_of(subject)
+    and search.given == given
+    and search.budget_left() == budget
+}
+
 // Returns the ways in which the pattern matches the whole subject. None is looked for until it's
 // asked for, and the budget is for all of them together.
 pub fn Pattern.matches(self, subject: Term, budget: Size = default_budget) -> Matches {
-  claim result.budget_left() == budget and result.given.values.is_empty()
-  claim identical(result.laws(), @laws)
-    and result.pattern == @tree
-    and result.subject == tree_of(subject)
+  claim @is_search(result, subject, Bindings {}, budget)
 
   proof nothing_is_written_in(Bindings {}, @tree)
   Matches(@laws, @plan, @tree, Frozen.of(Bindings {}), subject, budget)
@@ -68,15 +81,7 @@ pub fn Pattern.matches_given(
   budget: Size = default_budget,
 ) -> Matches fails BadVariable {
   claim succeeds == is_suitable(given, @tree)
-  claim if succeeds {
-    result.budget_left() == budget
-      and identical(result.laws(), @laws)
-      and result.pattern == @tree
-      and result.subject == tree_of(subject)
-      and result.given == given
-  }
-
-  // With nothing given, it's the very search that `matches` returns.
+  claim if succeeds { @is_search(result, subject, given, budget) }
   claim if given.values.is_empty() { succeeds and identical(result, @matches(subject, budget)) }
 
   @matches_shared(subject, Frozen.of(given), budget)
@@ -91,14 +96,7 @@ pub fn Pattern.matches_shared(
   budget: Size = default_budget,
 ) -> Matches fails BadVariable {
   claim succeeds == is_suitable(given, @tree)
-  claim if succeeds {
-    result.budget_left() == budget
-      and identical(result.laws(), @laws)
-      and result.pattern == @tree
-      and result.subject == tree_of(subject)
-      and result.given == given
-  }
-
+  claim if succeeds { @is_search(result, subject, given, budget) }
   claim if given.values.is_empty() { succeeds and identical(result, @matches(subject, budget)) }
 
   if given.values.is_empty() {
@@ -106,11 +104,7 @@ pub fn Pattern.matches_shared(
     return @matches(subject, budget)
   }
 
-  outline = write_in(given, @outline)
-  proof reads_back(outline, 0, written_in(given, @tree))
-  parts = flat_parts(outline, @laws) catch _ { panic("`new` checked the variables") }
-  root = parts.size - 1
-  Matches(@laws, CheckedPlan.for_parts(parts, root, @laws), @tree, given, subject, budget)
+  Matches(@laws, plan_given(given, @outline, @laws), @tree, given, subject, budget)
 }
 
 // Returns the portions of the subject that the pattern matches. Subterms are tried from the outside

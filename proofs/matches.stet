@@ -14,15 +14,3 @@ proof fn gives_subject(machine: Machine, bindings: Bindings, pattern: Tree, subj
   part_can_be_filled(machine, bindings, plan.parts, plan.root)
   normal_keeps_variables(laws, bindings, pattern)
 }
-
-// Whether this is a plan for matching the whole of a subject with this pattern.
-internal spec fn is_plan_of(plan: CheckedPlan, pattern: Tree) -> Bool {
-  are_tidy(plan.parts)
-    and plan.root == plan.parts.size - 1
-    and part_tree(plan.parts, plan.root) == normal(plan.laws, pattern)
-}
-
-// Whether this is a plan for the pattern with these values written in.
-internal spec fn is_plan_given(plan: CheckedPlan, pattern: Tree, given: Bindings) -> Bool {
-  is_suitable(given, pattern) and written_in(given, pattern) is [tree] and is_plan_of(plan, tree)
-}
