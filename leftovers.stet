@@ -74,6 +74,7 @@ fn positions_outside(arguments: [Id], rest: [Id]) -> List<Size> {
   claim is_outside(arguments, result, rest)
 
   var left_over = Bag<Id>(rest), positions = List<Size>()
+  positions.reserve(arguments.size)
   for at, argument in reverse arguments {
     invariant every each in positions { each < arguments.size }
     invariant every id: Id {
@@ -86,7 +87,8 @@ fn positions_outside(arguments: [Id], rest: [Id]) -> List<Size> {
 
   if left_over.size() > 0 { panic("a margin only takes its operator's arguments") }
   prove ids_at(arguments, positions.reversed()) == ids_at(arguments, positions).reversed()
-  positions.reversed()
+  positions.reverse()
+  positions
 }
 
 // Whether the arguments at these positions, along with `rest`, are all of them.

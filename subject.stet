@@ -59,6 +59,7 @@ internal fn Subject.arguments(self, place: Place) -> List<Place> {
   claim every each in result { each < @tokens.size }
 
   var places = List<Place>(), next = place + 1
+  places.reserve(@tokens[place].arity)
   while next < @ends[place] {
     invariant place >= @tokens.size
       or (is_past(@tokens, place, places.size, next)
