@@ -74,7 +74,7 @@ internal spec fn Budget.has_paid(self, before: Budget, steps: Int) -> Bool {
 internal fn cost_of_name(name: Str) -> Size { 1 + name.size / name_bytes_per_step }
 
 // A term that has just been copied, and what's owed for that.
-internal data Copied { term: Term, cost: Size } where cost >= 1
+internal data Copied { term: Term, cost: Size }
 
 internal fn cost_of_copying(term: Term) -> Size { sum_over_nodes(term, cost_of_node) }
 

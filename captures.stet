@@ -96,7 +96,7 @@ internal fn Capture.value(
   edit budget: Budget,
 ) -> Value {
   spec is_faithful = every id in @ids(catalog) {
-    if copy_of(id) returns copied { tree_of(copied.term) == catalog.tree(id) }
+    if copy_of(id) returns copied { catalog.is_copy(copied, id) }
   }
 
   claim if is_faithful { result.trees() == @trees(part, catalog) }
@@ -106,7 +106,7 @@ internal fn Capture.value(
     }
   }
 
-  claim budget.has_paid(old budget, @ids(catalog).size)
+  claim budget.has_paid(old budget, if is_faithful { @ids(catalog).size } else { 0 })
 
   var terms = @arguments(catalog).map(id => {
     Copied { term, cost } = copy_of(id)

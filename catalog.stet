@@ -294,8 +294,13 @@ internal fn Catalog.outline(self, root: Id) -> List<Token> {
   tokens
 }
 
+// Whether this is the subterm, at a cost of at least a step.
+internal spec fn Catalog.is_copy(self, copied: Copied, id: Id) -> Bool {
+  tree_of(copied.term) == @tree(id) and copied.cost >= 1
+}
+
 internal fn Catalog.copy_of(self, id: Id) -> Copied {
-  claim tree_of(result.term) == @tree(id)
+  claim @is_copy(result, id)
 
   outline = @outline(id)
   Copied {

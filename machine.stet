@@ -23,7 +23,7 @@ import ./plan { Cut, Open, Pick, Remove, Share, Step }
 import ./room { Room, divide }
 import ./shares { Shares }
 import ./term { Head }
-import ./tree { Tree, node, tree_of }
+import ./tree { Tree, node }
 
 // How one of a step's choices went. After `:rejected`, the step may have other choices.
 type Outcome = accepted | rejected | no_more_choices
@@ -194,7 +194,7 @@ internal fn Machine.bindings_by(
     and @is_match()
     and has_distinct_names(@plan.parts[..@plan.root + 1])
     and every id: Id {
-      if copy_of(id) returns copied { tree_of(copied.term) == @catalog.tree(id) }
+      if copy_of(id) returns copied { @catalog.is_copy(copied, id) }
     }
 
   claim if is_sound { @has_bound(result) }
