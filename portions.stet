@@ -165,7 +165,6 @@ fn Portions.current(edit self) -> Portion? {
 
   claim @budget.left <= old @budget.left
 
-  proof margins_are_runs(@machine.plan, @pattern)
   var group: Group? = none
   if group_positions(@machine, @subject, @place, edit @budget) is some(positions) {
     if positions.is_empty() { return none }

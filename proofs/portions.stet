@@ -279,11 +279,6 @@ spec fn has_run_margins(plan: CheckedPlan) -> Bool {
   every id in plan.root + 1..plan.parts.size { plan.parts[id].is_run() }
 }
 
-proof fn margins_are_runs(plan: CheckedPlan, pattern: Tree) {
-  require is_portion_plan_of(plan, pattern)
-  claim has_run_margins(plan)
-}
-
 proof fn has_arity(machine: Machine, subject: Subject, place: Place) {
   require is_numbered(subject, machine), place < subject.tokens.size
   claim machine.catalog.nodes.get(Int(subject.ids[place]))?.arguments.size
