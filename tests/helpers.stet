@@ -34,11 +34,13 @@ pub fn algebra_rule(pattern: Str, replacement: Str) -> Rule {
   Rule(algebra_laws(), parse(pattern), parse(replacement))
 }
 
+pub data MissingArrow {}
+
 // Reads rules such as "f(?x) -> ?x; a -> b".
 pub fn rules(text: Str) -> List<RewriteRule> {
   text.split(';').filter(rule => not rule.is_blank()).map(rule => {
     (pattern, replacement) = rule.cut_text("->")
-    RewriteRule.replace(parse(pattern), parse(replacement else panic("a rule has an arrow")))
+    RewriteRule.replace(parse(pattern), parse(replacement else fail MissingArrow {}))
   })
 }
 
